@@ -1,0 +1,24 @@
+// A batch report, which a worker writes as one line of JSON.
+import json { Json }
+import time
+
+pub type Name = Text where not it.is_empty(), "can't be empty"
+pub type Count = Int where it >= 0, "can't be negative"
+
+// The counts are for this batch alone, and aren't running totals.
+pub data Report {
+  build: Name,
+  worker: Name,
+  batch: Int,
+  ended: Moment,
+  took: time.Seconds,
+  inputs: Count,
+  // How often each branch was reached. Coverage tools also list branches with a count of 0.
+  hits: Map<Text, Count>,
+}
+  where took > 0s, "seconds has to be above 0",
+    inputs > 0 or hits.all((_, count) => count == 0), "no inputs can't reach a branch"
+
+pub Report is Json { took as "seconds" }
+
+pub fn parse(line: [u8]) -> Report { json.decode<Report>(line) }

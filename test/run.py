@@ -1,0 +1,15 @@
+#!/usr/bin/env python3
+"""Gives the built program a report, and checks what it draws."""
+import json
+
+from terminal import Monitor
+
+report = dict(
+    build="b1", worker="ann", batch=1, ended="2027-01-08T12:00:00Z", seconds=60, inputs=500, hits={}
+)
+with open("run.jsonl", "w") as log:
+    print(json.dumps(report), file=log)
+
+with Monitor("run.jsonl") as monitor:
+    monitor.wait_for("1 report")
+    monitor.quit()
