@@ -6,7 +6,8 @@ import io
 import screen_io { ScreenIo }
 import terminal
 import extra/term_ui as ui
-import ./report { Report }
+import ./campaign { Campaign }
+import ./report
 import ./view
 
 // Shows whether a random testing run is still finding anything.
@@ -17,11 +18,13 @@ Options is cli.Cli { path as "PATH" }
 // How long the program has to finish after a signal such as SIGTERM.
 const time_to_stop = 5s
 
-fn read_reports(path: Path) -> List<Report> {
-  io.read_text(path).lines().map(line => report.parse(line))
+fn read_reports(path: Path) -> Campaign {
+  var reports = Campaign.new()
+  for line in io.read_text(path).lines() { _ = reports.add(report.parse(line)) }
+  reports
 }
 
-fn run_on_screen(reports: [Report]) -> ui.Ending {
+fn run_on_screen(reports: Campaign) -> ui.Ending {
   (ending, received) = terminal.full_screen(time_to_stop, screen => with ScreenIo = screen.io() {
     ui.run_without_undo((edit provider) => with ui.View = edit provider { view.show(reports) })
   })

@@ -1,6 +1,7 @@
 // A batch report, which a worker writes as one line of JSON.
 import json { Json }
 import time
+import xxh
 
 pub type Name = Text where not it.is_empty(), "can't be empty"
 pub type Count = Int where it >= 0, "can't be negative"
@@ -22,3 +23,14 @@ pub data Report {
 pub Report is Json { took as "seconds" }
 
 pub fn parse(line: [u8]) -> Report { json.decode<Report>(line) }
+
+// Tells a repeat from a different report for the same batch. The order of the branches doesn't
+// matter, and nor do those that weren't reached.
+pub fn Report.fingerprint(self) -> u64 {
+  var sum = xxh.xxh64("{@ended} {@took.micros()} {@inputs}")
+  for name, count in @hits {
+    if count > 0 { sum = sum +% xxh.xxh64(name, seed: u64(count)) }
+  }
+
+  sum
+}

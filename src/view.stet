@@ -1,10 +1,12 @@
 // What the screen shows, and what each key does.
 import extra/term_ui as ui
-import ./report { Report }
+import ./campaign { Campaign }
 
-pub fn show(reports: [Report]) {
+pub fn show(reports: Campaign) {
   ui.panel("Is testing still finding anything?", height: :fill, () => {
-    ui.label("{reports.size.with_noun("report", "reports")}")
+    for build, tally in reports.builds {
+      ui.label("{build}: {tally.branches.size.with_noun("branch", "branches")}")
+    }
   })
 
   if ui.is_pressed(:char('q'), help: "quit") { ui.quit() }

@@ -11,5 +11,5 @@ with open("run.jsonl", "w") as log:
     print(json.dumps(report), file=log)
 
 with Monitor("run.jsonl") as monitor:
-    monitor.wait_for("1 report")
+    monitor.wait_for("b1: 0 branches")
     monitor.quit()

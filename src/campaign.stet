@@ -1,0 +1,25 @@
+// All that has been reported, with a separate tally for each build.
+import ./report { Report }
+import ./tally { Receipt, Tally }
+
+pub type Campaign { pub readonly builds: Map<Text, Tally> = Map() }
+
+pub fn Campaign.new() -> Campaign { Campaign {} }
+
+pub fn Campaign.add(edit self, report: Report) -> Receipt {
+  // A report never touches another build.
+  claim every other: Text {
+    other == report.build or identical(@builds.get(other), (old @builds).get(other))
+  }
+
+  // Only its own build can make it a repeat, and a repeat changes nothing.
+  claim (result is :counted) == not (old self).has_counted(report)
+  claim result is :counted or identical(self, old self)
+  claim @has_counted(report)
+
+  @builds.get_or_insert(report.build, Tally.new()).add(report)
+}
+
+pub spec fn Campaign.has_counted(self, report: Report) -> Bool {
+  @builds.get(report.build) is some(tally) and tally.has_counted(report)
+}

@@ -1,0 +1,104 @@
+// What the workers have reached in one build.
+import ./report { Report }
+
+// A report's counts are Ints, so more reports than memory can hold would still add up in an i128.
+pub type Total = i128 where it >= 0
+
+// A worker's position in its Tally's `workers`.
+pub type WorkerId = Size
+
+pub data Branch { hits: Total = 0, first_reached: Moment, reached_by: List<WorkerId> = [] }
+
+pub data Worker {
+  inputs: Total = 0,
+  time_spent: Duration = 0s,
+  longest_batch: Duration = 0s,
+  started: Moment,
+  last_report: Moment,
+}
+
+// A report conflicts if its batch has already been counted, and it says something else about it.
+pub type Receipt = counted | repeated | conflicting
+
+pub type Tally {
+  pub readonly branches: Map<Text, Branch> = Map(),
+  pub readonly workers: Map<Text, Worker> = Map(),
+  // The fingerprint of each report that was counted, by its worker and batch.
+  pub readonly batches: Map<(Text, Int), u64> = Map(),
+}
+
+pub fn Tally.new() -> Tally { Tally {} }
+
+pub fn Tally.has_counted(self, report: Report) -> Bool {
+  @batches.has((report.worker, report.batch))
+}
+
+pub fn Tally.add(edit self, report: Report) -> Receipt {
+  // A batch is counted the first time that it arrives, and after that it changes nothing.
+  claim (result is :counted) == not (old self).has_counted(report)
+  claim result is :counted or identical(self, old self)
+  claim @has_counted(report)
+  claim every batch, _ in old @batches { @batches.has(batch) }
+
+  // Whoever reports it, a branch has one entry, from its first hit on, and its hits add up there.
+  claim if result is :counted { gained(old @branches, @branches, report) }
+
+  batch = (report.worker, report.batch)
+  fingerprint = report.fingerprint()
+  if @batches.get(batch) is some(counted) {
+    return if counted == fingerprint { :repeated } else { :conflicting }
+  }
+
+  @batches[batch] = fingerprint
+  worker = add_work(edit @workers, report)
+  add_branches(edit @branches, report, worker)
+  :counted
+}
+
+pub spec fn gained(before: Map<Text, Branch>, after: Map<Text, Branch>, report: Report) -> Bool {
+  every name: Text { gained_on(before, after, name, report.hits.get(name) else 0) }
+}
+
+pub spec fn gained_on(
+  before: Map<Text, Branch>,
+  after: Map<Text, Branch>,
+  name: Text,
+  count: Int,
+) -> Bool {
+  after.has(name) == (before.has(name) or count > 0)
+    and (after.get(name)?.hits else 0) == (before.get(name)?.hits else 0) + count
+}
+
+// Reports may arrive in any order, so these two keep the earliest and latest times that they see.
+fn add_work(edit workers: Map<Text, Worker>, report: Report) -> WorkerId {
+  started = report.ended - report.took
+  id = workers.position_or_insert(report.worker, Worker { started, last_report: report.ended })
+  edit worker = workers.value_at(id)
+  worker.inputs += report.inputs
+  worker.time_spent += report.took
+  worker.longest_batch = max(worker.longest_batch, report.took)
+  worker.started = min(worker.started, started)
+  worker.last_report = max(worker.last_report, report.ended)
+  id
+}
+
+fn add_branches(edit branches: Map<Text, Branch>, report: Report, worker: WorkerId) {
+  claim gained(old branches, branches, report)
+
+  for name, count in report.hits {
+    invariant every other: Text {
+      gained_on(
+        old branches,
+        branches,
+        other,
+        if _rest.has(other) { 0 } else { report.hits.get(other) else 0 },
+      )
+    }
+
+    if count == 0 { continue }
+    edit branch = branches.get_or_insert(name, Branch { first_reached: report.ended })
+    branch.hits += count
+    branch.first_reached = min(branch.first_reached, report.ended)
+    branch.reached_by.push_unique(worker)
+  }
+}
