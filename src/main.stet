@@ -1,32 +1,47 @@
-// stillfinding PATH
+// stillfinding PATH...
 //
-// Shows what a random testing run has reported, until the user quits.
+// Follows the reports of a random testing run, and shows them on the terminal until the user quits.
 import cli
 import io
 import screen_io { ScreenIo }
 import terminal
 import extra/term_ui as ui
-import ./campaign { Campaign }
-import ./report
+import ./app { App }
+import ./follow { Follower }
 import ./view
 
-// Shows whether a random testing run is still finding anything.
-data Options { path: cli.File }
+// Shows whether a random testing run is still finding anything. Each PATH is a file with a report
+// on each line, or a folder of .jsonl files.
+data Options { paths: Paths }
 
-Options is cli.Cli { path as "PATH" }
+type Paths = List<cli.File> where it.size > 0
+
+Options is cli.Cli { paths as "PATH" }
 
 // How long the program has to finish after a signal such as SIGTERM.
 const time_to_stop = 5s
 
-fn read_reports(path: Path) -> Campaign {
-  var reports = Campaign.new()
-  for line in io.read_text(path).lines() { _ = reports.add(report.parse(line)) }
-  reports
+const poll_interval = 1s
+
+// This much takes some tens of milliseconds to count, and keys are handled in between.
+const max_poll_bytes = 4 << 20
+
+fn keep_reading(edit app: App, edit follower: Follower) {
+  if ui.every("poll", if app.status.is_caught_up { poll_interval } else { 1ms }) {
+    status = follower.poll(max_poll_bytes, (place, line) => app.receive(place, line))
+    app.finish_poll(status)
+  }
 }
 
-fn run_on_screen(reports: Campaign) -> ui.Ending {
+// The state is too large to copy at every event, as `ui.run` would. A panic loses nothing, since
+// the reports are still in their files.
+fn run_on_screen(take paths: List<Path>) -> ui.Ending {
+  var app = App.new(), follower = Follower.new(paths)
   (ending, received) = terminal.full_screen(time_to_stop, screen => with ScreenIo = screen.io() {
-    ui.run_without_undo((edit provider) => with ui.View = edit provider { view.show(reports) })
+    ui.run_without_undo((edit provider) => with ui.View = edit provider {
+      keep_reading(edit app, edit follower)
+      view.show(app)
+    })
   })
 
   // If a signal stopped the program, it exits by that signal once main has returned.
@@ -36,8 +51,14 @@ fn run_on_screen(reports: Campaign) -> ui.Ending {
 
 fn main() -> u8 {
   options = cli.read<Options>("stillfinding") catch e { return cli.report(e) }
-  reports = read_reports(options.path.path()) catch e { return io.report(1, "stillfinding: {e}") }
-  ending = run_on_screen(reports) catch e {
+  paths = options.paths.map(file => file.path())
+
+  // A path that's missing at the start is most likely mistyped.
+  for path in paths {
+    _ = follow.files_at(path) catch e { return io.report(1, "stillfinding: {e}") }
+  }
+
+  ending = run_on_screen(paths) catch e {
     return io.report(1, "stillfinding: can't use the terminal: {e}")
   }
 

@@ -42,3 +42,8 @@ test "it says so if there's no terminal" {
   Terminal.attached = false
   expect main() == 1 and Log.lines.any(line => line.contains("can't use the terminal"))
 }
+
+test "it says so if a path is missing" {
+  Env.arguments = ["run.jsonl", "typo"]
+  expect main() == 1 and Log.lines.any(line => line.contains("typo") and line.contains("no such"))
+}

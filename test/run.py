@@ -1,5 +1,5 @@
 #!/usr/bin/env python3
-"""Gives the built program a report, and checks what it draws."""
+"""Gives the built program reports as it runs, and checks what it draws."""
 import json
 
 from terminal import Monitor
@@ -12,4 +12,7 @@ with open("run.jsonl", "w") as log:
 
 with Monitor("run.jsonl") as monitor:
     monitor.wait_for("b1: 0 branches")
+    with open("run.jsonl", "a") as log:
+        print(json.dumps(dict(report, batch=2, hits={"a": 1, "b": 2})), file=log)
+    monitor.wait_for("b1: 2 branches")
     monitor.quit()

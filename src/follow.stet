@@ -1,0 +1,124 @@
+// Follows files of JSON lines as they grow. A line may be passed on more than once, as when its
+// file is replaced, which is safe because a repeated report changes nothing.
+import io
+import json
+
+// `troubles` lists what couldn't be read this time. It's all tried again at the next poll.
+pub data Status { is_caught_up: Bool = true, troubles: List<Text> = [] }
+
+// How far one file has been read.
+type Cursor {
+  offset: Size = 0,
+  lines_read: Size = 0,
+  // The line that ends at `offset`. If it's no longer there, the file has been rewritten.
+  last_line: List<u8> = [],
+  // The file as it was when it was last opened, and what another poll would find if it's the same.
+  read_as: io.Stat? = none,
+  progress: Progress = :behind,
+}
+
+// A file is stuck if it ends in half a line, and hasn't changed since the last poll.
+type Progress = caught_up | behind | stuck
+
+pub type Follower { paths: List<Path>, cursors: Map<Text, Cursor> = Map() }
+
+// Each path is a file of reports, or a folder of them.
+pub fn Follower.new(take paths: List<Path>) -> Follower { Follower { paths } }
+
+// Passes each new line to `receive`, after its place, such as "run.jsonl:12". It begins no more
+// lines once it has read `max_bytes`, so that the keys still work during a long backlog.
+pub fn Follower.poll(edit self, max_bytes: Size, receive: fn(Str, [u8])) -> Status {
+  var status = Status {}, files = List<Path>(), budget: Int = max_bytes
+  for path in @paths {
+    files += files_at(path) catch e {
+      status.troubles.push(e.unquoted())
+      continue
+    }
+  }
+
+  for path in files {
+    name = path.display()
+    edit cursor = @cursors.get_or_insert(name, Cursor {})
+    progress = cursor.read_new_lines(path, edit budget, receive) catch e {
+      status.troubles.push(e.unquoted())
+      continue
+    }
+
+    match progress {
+      :caught_up => {}
+      :behind => status.is_caught_up = false
+      :stuck => status.troubles.push("{name}:{cursor.lines_read + 1}: the line isn't finished")
+    }
+  }
+
+  status
+}
+
+// Fails if there's neither a file nor a folder at the path.
+pub fn files_at(path: Path) -> List<Path> {
+  if stat_of(path).kind is :file { return [path] }
+  var files = List<Path>()
+  for name in io.list_names(path) {
+    if is_log_name(name) { files.push("{path}/{name}") }
+  }
+
+  files
+}
+
+// A log that has been rotated, such as ann.jsonl.1, may end with lines that haven't been read.
+fn is_log_name(name: Str) -> Bool {
+  (stem, suffix) = name.cut_last('.')
+  name.ends_with(".jsonl") or (stem.ends_with(".jsonl") and suffix?.to_u64() is not none)
+}
+
+fn stat_of(path: Path) -> io.Stat {
+  stat = io.stat(path) else fail io.error(path, :missing)
+
+  // Opening a named pipe would freeze the screen until something wrote to it.
+  if stat.kind is not :file | :folder { fail io.error(path, :not_file) }
+  stat
+}
+
+fn Cursor.read_new_lines(
+  edit self,
+  path: Path,
+  edit budget: Int,
+  receive: fn(Str, [u8]),
+) -> Progress {
+  stat = stat_of(path)
+  if stat == @read_as and @progress is not :behind { return @progress }
+  if budget <= 0 { return :behind }
+
+  file = io.open(path)
+  is_replaced = @read_as is some(before) and not before.is_same_file(stat)
+  if is_replaced or file.read_exact(@offset - @last_line.size, @last_line.size) != @last_line {
+    self = Cursor {}
+  }
+
+  @read_as = stat
+  @progress = :behind
+  var reader = file.reader(at: @offset), has_half_line = false
+  while reader.read_until('\n') is some(line) {
+    place = "{path.display()}:{@lines_read + 1}"
+    if reader.position() == @offset + line.size {
+      // With no newline, the writer may be partway through, so this is read again next time.
+      if is_json(line) { receive(place, line) } else { has_half_line = not line.trim().is_empty() }
+      break
+    }
+
+    if not line.trim().is_empty() { receive(place, line) }
+    @offset = reader.position()
+    @lines_read += 1
+    @last_line = concat([line, "\n"])
+    budget -= @last_line.size
+    if budget <= 0 { return :behind }
+  }
+
+  @progress = if has_half_line { :stuck } else { :caught_up }
+  :caught_up
+}
+
+fn is_json(line: [u8]) -> Bool {
+  _ = json.parse(line) catch _ { return false }
+  true
+}

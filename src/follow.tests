@@ -1,0 +1,104 @@
+import system { FakeDisk }
+
+with Fs, Disk, FileInfo, FileControl = FakeDisk.new()
+
+fn append(path: Path, text: Str) {
+  file = io.open_to_write(path)
+  file.add(text)
+}
+
+// Returns each line after its place, and then each trouble.
+fn Follower.news(edit self) -> List<Text> {
+  var lines = List<Text>()
+  status = @poll(1000, (place, line) => lines.push("{place} {line.utf8_lossy()}"))
+  lines + status.troubles
+}
+
+test "each poll gives the lines that are new, without the blank ones" {
+  var follower = Follower.new(["log"])
+  append("log", "[1]\n\n[2]\n")
+  expect follower.news() == ["log:1 [1]", "log:3 [2]"]
+  expect follower.news().is_empty()
+  append("log", "[3]\n")
+  expect follower.news() == ["log:4 [3]"]
+}
+
+test "half a line waits for the rest, and is a trouble if that doesn't come" {
+  var follower = Follower.new(["log"])
+  append("log", "[1]\n[2,")
+  expect follower.news() == ["log:1 [1]"]
+  expect follower.news() == ["log:2: the line isn't finished"]
+  append("log", "3]\n")
+  expect follower.news() == ["log:2 [2,3]"]
+  expect follower.news().is_empty()
+}
+
+test "a whole value is read without waiting for its newline" {
+  var follower = Follower.new(["log"])
+  append("log", "[1]")
+  expect follower.news() == ["log:1 [1]"]
+  expect follower.news().is_empty()
+}
+
+test "a file that's rewritten is read from its start, whatever its size" {
+  var follower = Follower.new(["log"])
+  append("log", "[10]\n")
+  _ = follower.news()
+  line = each("[2]", "[20]", "[2000]")
+  io.open_to_write("log").resize(0)
+  append("log", "{line}\n")
+  expect follower.news() == ["log:1 {line}"]
+}
+
+test "a file that's replaced by a corrected copy is read from its start" {
+  var follower = Follower.new(["log"])
+  append("log", "[1}\n[2]\n")
+  _ = follower.news()
+  io.save("log", "[1]\n[2]\n")
+  expect follower.news() == ["log:1 [1]", "log:2 [2]"]
+}
+
+test "a folder's new logs and rotated logs are found, and its other files are left" {
+  io.make_folders("run")
+  var follower = Follower.new(["run"])
+  expect follower.news().is_empty()
+  append("run/ann.jsonl", "[1]\n")
+  append("run/ann.jsonl.2.gz", "[2]\n")
+  append("run/notes.txt", "[3]\n")
+  expect follower.news() == ["run/ann.jsonl:1 [1]"]
+  append("run/ann.jsonl", "[4]\n")
+  io.rename("run/ann.jsonl", "run/ann.jsonl.1")
+  expect follower.news() == ["run/ann.jsonl.1:1 [1]", "run/ann.jsonl.1:2 [4]"]
+}
+
+test "a file that can't be read is a trouble until it can, and holds up no other" {
+  var follower = Follower.new(["gone", "locked", "log"])
+  append("locked", "[1]\n")
+  append("log", "[2]\n")
+  Fs.denied = ["locked"]
+  expect follower.news()
+    == ["log:1 [2]", "gone: no such file or folder", "locked: access is denied"]
+  Fs.denied = []
+  append("gone", "")
+  expect follower.news() == ["locked:1 [1]"]
+}
+
+test "every line arrives in order, however the writes and polls are cut" (
+  cuts: List<u8>,
+  max_bytes: u8,
+) {
+  text = "[1]\n[22,22]\r\n\n[3]\n[4444,4444]\n[5]\n"
+  var follower = Follower.new(["log"]), lines = List<Text>(), written = 0
+  for cut in cuts + [255] {
+    end = if cut == 255 { text.size } else { min(written + cut % 8, text.size) }
+    append("log", text[written..end])
+    written = end
+    while not follower.poll(
+      1 + Int(max_bytes),
+      (_, line) => lines.push(line.trim().utf8_lossy()),
+    ).is_caught_up {}
+  }
+
+  lines.dedup()
+  expect lines == ["[1]", "[22,22]", "[3]", "[4444,4444]", "[5]"]
+}

@@ -1,0 +1,60 @@
+// Numbers and times, as the screen shows them. Estimates are rough, so they get few digits.
+
+// Writes 950, 12k or 3.4M.
+pub fn amount(value: F64) -> Text {
+  var scaled = value
+  for suffix in ["", "k", "M", "G", "T", "P", "E"] {
+    if scaled < 999.5 { return "{few_digits(scaled)}{suffix}" }
+    scaled /= 1000.0
+  }
+
+  "{few_digits(scaled)}Z"
+}
+
+expect [0.0, 7.0, 950.0, 999.7, 12_345.0, 3.44e6].map(amount)
+  == ["0", "7", "950", "1k", "12k", "3.4M"]
+
+// This takes seconds, since a wait can be longer than any Duration.
+pub fn span(seconds: F64) -> Text {
+  days = seconds / 86_400.0
+  if seconds < 1.0 { return "1 s" }
+  if seconds < 90.0 { return "{seconds.to_fixed(0)} s" }
+  if seconds < 5400.0 { return "{(seconds / 60.0).to_fixed(0)} min" }
+  if days < 2.0 { return "{few_digits(seconds / 3600.0)} h" }
+  if days < 730.0 { "{few_digits(days)} days" } else { "{amount(days / 365.25)} years" }
+}
+
+expect [0.2, 45.0, 600.0, 9000.0, 3e5, 1e12].map(span)
+  == ["1 s", "45 s", "10 min", "2.5 h", "3.5 days", "32k years"]
+
+// A worker's clock may be ahead of this one. A few seconds of that aren't worth mentioning.
+pub fn age(moment: Moment, now: Moment) -> Text {
+  length = span((now - moment).abs().float_seconds())
+  if moment > now + 10s {
+    "{length} from now"
+  } else if moment > now {
+    "1 s ago"
+  } else {
+    "{length} ago"
+  }
+}
+
+expect [-2m, 5s, 1h].map(offset => age(Moment.epoch() + offset, Moment.epoch()))
+  == ["2 min ago", "1 s ago", "60 min from now"]
+
+// A chance is never rounded to a certainty.
+pub fn percent(chance: F64) -> Text {
+  if chance < 0.01 {
+    "<1%"
+  } else if chance > 0.99 {
+    ">99%"
+  } else {
+    "{(chance * 100.0).to_fixed(0)}%"
+  }
+}
+
+expect [0.0, 0.004, 0.5, 0.996, 1.0].map(percent) == ["<1%", "<1%", "50%", ">99%", ">99%"]
+
+fn few_digits(value: F64) -> Text {
+  value.to_fixed(if value < 9.95 { 1 } else { 0 }).trim_suffix(".0")
+}
