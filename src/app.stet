@@ -2,12 +2,22 @@
 import ./campaign { Campaign }
 import ./follow
 import ./report
+import ./survey { Survey }
+
+// Workers fall silent without any report to say so, so a survey is also redone when it's this old.
+const survey_lifetime = 10s
 
 pub type App {
   pub readonly campaign: Campaign = Campaign.new(),
   pub readonly status: follow.Status = follow.Status { is_caught_up: false },
   // Why each line that wasn't counted was left out. Reading a line again adds nothing to this set.
   refusals: Set<Text> = Set(),
+  // Oldest first.
+  pub readonly builds: List<Text> = [],
+  // The screen follows the newest build until the user chooses an older one.
+  chosen_build: Text? = none,
+  pub readonly survey: Survey? = none,
+  has_news: Bool = false,
 }
 
 pub fn App.new() -> App { App {} }
@@ -18,14 +28,41 @@ pub fn App.receive(edit self, place: Str, line: [u8]) {
     return
   }
 
-  if @campaign.add(batch) is :conflicting {
-    @refusals.add(
-      "{batch.worker} sent different reports for batch {batch.batch} of {batch.build}. Only the first is counted."
-    )
+  match @campaign.add(batch) {
+    :counted => @has_news = true
+    :repeated => {}
+    :conflicting => {
+      subject = "{batch.worker} sent different reports for batch {batch.batch} of {batch.build}"
+      @refusals.add("{subject}. Only the first is counted.")
+    }
   }
 }
 
-pub fn App.finish_poll(edit self, take status: follow.Status) { @status = status }
+// Half of a backlog would make the workers that haven't been read look idle, so a survey waits
+// until every file has been read to its end.
+pub fn App.finish_poll(edit self, take status: follow.Status, now: Moment) {
+  @status = status
+  is_old = @survey is some(last) and (now - last.taken).abs() >= survey_lifetime
+  if @status.is_caught_up and (@has_news or is_old) { @take_survey(now) }
+}
+
+fn App.take_survey(edit self, now: Moment) {
+  @has_news = false
+  @builds = @campaign.builds_by_age()
+  build = @chosen_build else @builds.last() else return
+  @survey = Survey.of(build, @campaign.builds[build], now)
+}
+
+pub fn App.build_position(self) -> Size? { @builds.find(try @survey?.build) }
+
+// Moves to a newer build, or to an older one if `step` is negative.
+pub fn App.change_build(edit self, step: Int, now: Moment) {
+  position = (@build_position() else return) + step
+  build = @builds.get(position) else return
+  if not @status.is_caught_up { return }
+  @chosen_build = if position == @builds.size - 1 { none } else { build }
+  @take_survey(now)
+}
 
 pub fn App.problem_count(self) -> Size { @status.troubles.size + @refusals.size }
 

@@ -23,3 +23,7 @@ pub fn Campaign.add(edit self, report: Report) -> Receipt {
 pub spec fn Campaign.has_counted(self, report: Report) -> Bool {
   @builds.get(report.build) is some(tally) and tally.has_counted(report)
 }
+
+pub fn Campaign.builds_by_age(self) -> List<Text> {
+  @builds.map((name, tally) => (tally.started(), copy name)).sorted().map(((_, name)) => name)
+}

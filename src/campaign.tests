@@ -58,7 +58,7 @@ test "each build's tally is the sum of its own first reports" (sketches: List<Sk
     for name, worker in counted.workers {
       own = firsts.filter(first => first.worker == name)
       expect worker.inputs == 6000 * own.size and worker.time_spent == 10m * own.size
-      expect worker.last_report == own.map(first => first.ended).max()
+      expect worker.latest.ended == own.map(first => first.ended).max()
       expect worker.started == own.map(first => first.ended - 10m).min()
     }
 

@@ -29,7 +29,7 @@ const max_poll_bytes = 4 << 20
 fn keep_reading(edit app: App, edit follower: Follower) {
   if ui.every("poll", if app.status.is_caught_up { poll_interval } else { 1ms }) {
     status = follower.poll(max_poll_bytes, (place, line) => app.receive(place, line))
-    app.finish_poll(status)
+    app.finish_poll(status, Clock.now())
   }
 }
 
@@ -40,7 +40,7 @@ fn run_on_screen(take paths: List<Path>) -> ui.Ending {
   (ending, received) = terminal.full_screen(time_to_stop, screen => with ScreenIo = screen.io() {
     ui.run_without_undo((edit provider) => with ui.View = edit provider {
       keep_reading(edit app, edit follower)
-      view.show(app)
+      view.show(edit app, Clock.now())
     })
   })
 

@@ -1,5 +1,5 @@
 // What the workers have reached in one build.
-import ./report { Report }
+import ./report { Count, Report }
 
 // A report's counts are Ints, so more reports than memory can hold would still add up in an i128.
 pub type Total = i128 where it >= 0
@@ -14,8 +14,10 @@ pub data Worker {
   time_spent: Duration = 0s,
   longest_batch: Duration = 0s,
   started: Moment,
-  last_report: Moment,
+  latest: Batch,
 }
+
+pub data Batch { ended: Moment, number: Int, inputs: Count, took: Duration }
 
 // A report conflicts if its batch has already been counted, and it says something else about it.
 pub type Receipt = counted | repeated | conflicting
@@ -28,6 +30,10 @@ pub type Tally {
 }
 
 pub fn Tally.new() -> Tally { Tally {} }
+
+pub fn Tally.started(self) -> Moment {
+  @workers.map((_, worker) => worker.started).min() else panic("a build begins with a report")
+}
 
 pub fn Tally.has_counted(self, report: Report) -> Bool {
   @batches.has((report.worker, report.batch))
@@ -72,13 +78,23 @@ pub spec fn gained_on(
 // Reports may arrive in any order, so these two keep the earliest and latest times that they see.
 fn add_work(edit workers: Map<Text, Worker>, report: Report) -> WorkerId {
   started = report.ended - report.took
-  id = workers.position_or_insert(report.worker, Worker { started, last_report: report.ended })
+  batch = Batch {
+    ended: report.ended,
+    number: report.batch,
+    inputs: report.inputs,
+    took: report.took,
+  }
+
+  id = workers.position_or_insert(report.worker, Worker { started, latest: batch })
   edit worker = workers.value_at(id)
   worker.inputs += report.inputs
   worker.time_spent += report.took
   worker.longest_batch = max(worker.longest_batch, report.took)
   worker.started = min(worker.started, started)
-  worker.last_report = max(worker.last_report, report.ended)
+  if (batch.ended, batch.number) > (worker.latest.ended, worker.latest.number) {
+    worker.latest = batch
+  }
+
   id
 }
 

@@ -1,16 +1,60 @@
 // What the screen shows, and what each key does.
 import extra/term_ui as ui
+import extra/tui { Style }
 import ./app { App }
+import ./outlook
+import ./words
 
-pub fn show(app: App) {
-  ui.panel("Is testing still finding anything?", height: :fill, () => {
-    for build, tally in app.campaign.builds {
-      ui.label("{build}: {tally.branches.size.with_noun("branch", "branches")}")
-    }
+// This runs again after every key or timer, so it changes the app only in a key's handler.
+pub fn show(edit app: App, now: Moment) {
+  header(app)
+  overview(app, now)
+  for index in 0..app.problem_count() { ui.label(app.problem(index)) }
+  ui.key_help()
 
-    for index in 0..app.problem_count() { ui.label(app.problem(index)) }
-  })
+  if app.builds.size > 1 {
+    if ui.is_pressed(:char('['), help: "older") { app.change_build(-1, now) }
+    if ui.is_pressed(:char(']'), help: "newer") { app.change_build(1, now) }
+  }
 
   if ui.is_pressed(:char('q'), help: "quit") { ui.quit() }
-  ui.key_help()
+}
+
+fn header(app: App) {
+  ui.row(gap: 2, padding: (1, 0), () => {
+    ui.label(build_title(app), style: Style { bold: true }, width: :fill)
+    if not app.status.is_caught_up {
+      ui.spinner(title: "Reading reports")
+    } else if app.survey is some(survey) {
+      if survey.is_live {
+        ui.label("{words.amount(survey.pace)} inputs/s", style: Style { color: :green })
+      } else {
+        ui.label("No worker is running", style: Style { color: :yellow })
+      }
+    }
+  })
+}
+
+// The position comes first, so that a long name can't push it off the screen.
+fn build_title(app: App) -> Text {
+  position = app.build_position() else return ""
+  name = app.builds[position]
+  if app.builds.size == 1 {
+    "Build {name}"
+  } else {
+    "Build {position + 1} of {app.builds.size}: {name}"
+  }
+}
+
+fn overview(app: App, now: Moment) {
+  survey = app.survey else {
+    ui.panel("Is testing still finding anything?", height: :fill, padding: (1, 0), () => {
+      if app.status.is_caught_up { ui.text("Waiting for the first report.") }
+    })
+
+    return
+  }
+
+  outlook.show(survey, now)
+  ui.spacer()
 }

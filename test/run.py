@@ -11,8 +11,8 @@ with open("run.jsonl", "w") as log:
     print(json.dumps(report), file=log)
 
 with Monitor("run.jsonl") as monitor:
-    monitor.wait_for("b1: 0 branches")
+    monitor.wait_for("Build b1")
     with open("run.jsonl", "a") as log:
         print(json.dumps(dict(report, batch=2, hits={"a": 1, "b": 2})), file=log)
-    monitor.wait_for("b1: 2 branches")
+    monitor.wait_for("1 in 1k")
     monitor.quit()

@@ -1,0 +1,86 @@
+// The panel that says how likely a new branch is, and what that's based on.
+import extra/term_ui as ui
+import extra/tui { Style }
+import ./forecast { Forecast }
+import ./survey { Survey }
+import ./words
+
+const caveat = "These are estimates. However long it stays quiet, more may remain."
+const horizons: [(Str, Duration)] = [("Next hour", 1h), ("Next day", 24h), ("Next week", 168h)]
+const muted = Style { dim: true }
+
+pub fn show(survey: Survey, now: Moment) {
+  ui.panel("Is testing still finding anything?", height: :fit, padding: (1, 0), () => {
+    ui.text(headline(survey), style: Style { bold: true })
+    ui.label("")
+    ui.row(gap: 4, () => {
+      ui.column(width: :weighted(4), () => chances(survey))
+      ui.column(width: :weighted(3), () => evidence(survey, now))
+    })
+
+    ui.text(caveat, style: muted)
+  })
+}
+
+fn headline(survey: Survey) -> Text {
+  forecast = survey.forecast else return "No inputs have been tried yet."
+  (even, likely) = (wait(survey, forecast, 0.5), wait(survey, forecast, 0.9))
+  if not forecast.is_measured {
+    return "No branch has been seen just once, so the chance is too small to measure. That doesn't make it zero. At a guess, the next one takes {even} or more."
+  }
+
+  opening = if survey.is_live { "Even" } else { "If testing resumes: even" }
+  "{opening} odds of a new branch within {even}, and 9 in 10 within {likely}."
+}
+
+fn wait(survey: Survey, forecast: Forecast, chance: F64) -> Text {
+  inputs = forecast.inputs_for(chance)
+  if survey.pace > 0.0 {
+    words.span(inputs / survey.pace)
+  } else {
+    "{words.amount(inputs.ceil())} inputs"
+  }
+}
+
+fn chances(survey: Survey) {
+  forecast = survey.forecast else return
+  title = if forecast.is_measured {
+    "Chance of a new branch"
+  } else {
+    "Chance of a new branch (a guess)"
+  }
+
+  ui.label(title, style: muted)
+  fact("Next input", "1 in {words.amount(1.0 / forecast.chance_within(1.0))}")
+  if survey.pace == 0.0 { return }
+
+  for (name, length) in horizons {
+    chance = forecast.chance_within(survey.pace * length.float_seconds())
+    ui.row(() => {
+      ui.label(name, width: :fixed(11))
+      ui.progress_bar((chance * 1000.0).to_int_clamped(0, 1000), 1000, style: Style {
+        color: :cyan,
+      })
+
+      ui.label(words.percent(chance), align: :right, width: :fixed(5))
+    })
+  }
+}
+
+fn evidence(survey: Survey, now: Moment) {
+  fact("Inputs tried", words.amount(F64(survey.inputs)))
+  fact("Branches reached", survey.branches.with_commas())
+  fact("Seen once", survey.once.with_commas())
+  fact("Seen twice", survey.twice.with_commas())
+  fact(
+    "Last new one",
+    if survey.last_discovery is some(at) { words.age(at, now) } else { "none yet" },
+  )
+}
+
+fn fact(name: Str, value: Str) {
+  ui.row(gap: 1, () => {
+    ui.label(name)
+    ui.label(value, align: :right, width: :fill)
+  })
+}

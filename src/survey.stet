@@ -1,0 +1,58 @@
+// What one build's tally says at one moment. The screen is drawn from this, so that a key doesn't
+// have to wait for a pass over every branch.
+import ./forecast { Forecast }
+import ./tally { Tally, Total, Worker }
+
+pub data Survey {
+  build: Text,
+  taken: Moment,
+  // False if no worker is running. The pace is then the one that the run had when it stopped.
+  is_live: Bool,
+  // Inputs a second, from all the running workers.
+  pace: F64,
+  inputs: Total,
+  branches: Size,
+  once: Size,
+  twice: Size,
+  last_discovery: Moment?,
+  forecast: Forecast?,
+}
+
+pub fn Survey.of(build: Str, tally: Tally, now: Moment) -> Survey {
+  workers = tally.workers.values()
+  is_live = workers.any(worker => is_running(worker, now))
+  as_of = if is_live { now } else { end_of_run(workers, now) }
+
+  var inputs: Total = 0
+  for worker in workers { inputs += worker.inputs }
+  once = tally.branches.count((_, branch) => branch.hits == 1)
+  twice = tally.branches.count((_, branch) => branch.hits == 2)
+  Survey {
+    build,
+    taken: now,
+    is_live,
+    pace: workers.filter(worker => is_running(worker, as_of)).sum(pace_of),
+    inputs,
+    branches: tally.branches.size,
+    once,
+    twice,
+    last_discovery: tally.branches.map((_, branch) => branch.first_reached).max(),
+    forecast: Forecast.of(inputs, once, twice),
+  }
+}
+
+// A report that's dated far ahead is no better a sign of life than one from long ago.
+fn is_running(worker: Worker, at: Moment) -> Bool {
+  worker.latest.inputs > 0 and (at - worker.latest.ended).abs() <= worker.longest_batch * 3 + 1m
+}
+
+// Returns when work was last reported. Times in the future only count if there are no others.
+fn end_of_run(workers: [Worker], now: Moment) -> Moment {
+  ends = workers.filter(worker => worker.latest.inputs > 0).map(worker => worker.latest.ended)
+  ends.filter(end => end <= now).max() else ends.max() else now
+}
+
+// Workers slow down as their inputs grow, so this goes by the latest batch.
+fn pace_of(worker: Worker) -> F64 {
+  F64(worker.latest.inputs) / worker.latest.took.float_seconds()
+}

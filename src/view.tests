@@ -1,0 +1,61 @@
+import json
+import ./follow
+import ./report { Report }
+import ./samples { batch, minute }
+
+fn app_with(reports: [Report], now: Moment) -> App {
+  var app = App.new()
+  for each in reports { app.receive("log", json.encode(each)) }
+  app.finish_poll(follow.Status {}, now)
+  app
+}
+
+fn render(edit session: ui.Session, edit app: App, now: Moment) -> tui.Frame {
+  session.render((edit provider) => with ui.View = edit provider { show(edit app, now) })
+}
+
+// Returns the text on the screen after these keys, with one space between its words.
+fn screen(reports: [Report], now: Moment, keys: Str = "") -> Text {
+  var app = app_with(reports, now), session = ui.Session.new((80, 24))
+  session.send_keys(keys)
+  render(edit session, edit app, now).text().replace("│", " ").words().list().join(" ")
+}
+
+// An hour's testing, in which `a` was seen once and `b` twice.
+fn an_hour() -> List<Report> {
+  [Report { ..batch("ann", 60, [("a", 1), ("b", 2), ("c", 9)]), took: 1h, inputs: 360_000 }]
+}
+
+expect screen([], minute(0)).contains("Waiting for the first report.")
+
+test "the overview gives the wait, the chances and the counts behind them" {
+  text = screen(an_hour(), minute(65))
+  expect text.contains("Build b1 100 inputs/s")
+  expect text.contains("Even odds of a new branch within 60 min, and 9 in 10 within 9 h.")
+  expect text.contains("Next input 1 in 360k Branches reached 3")
+  expect text.contains("50% Seen once 1") and text.contains("96% Seen twice 1")
+  expect text.contains("Last new one 5 min ago")
+}
+
+test "a run that has stopped says so" {
+  text = screen(an_hour(), minute(6000))
+  expect text.contains("No worker is running") and text.contains("If testing resumes: even odds")
+}
+
+test "years of quiet aren't called the end" {
+  quiet = Report { ..batch("ann", 5_000_000, [("a", 99)]), inputs: 1 << 50, took: 1m * 4_999_999 }
+  text = screen([batch("ann", 1, [("a", 99)]), quiet], minute(5_000_000))
+  expect text.contains(
+    "That doesn't make it zero. At a guess, the next one takes 9.5 years or more."
+  )
+  expect text.contains("However long it stays quiet, more may remain.")
+  expect text.contains("<1%") and not text.contains(" 0%")
+}
+
+test "[ and ] move between builds, which keep their own counts" {
+  reports = an_hour() + [Report { ..batch("ann", 61, [("a", 1)]), build: "b2" }]
+  newer = screen(reports, minute(61), each("", "[]", "]"))
+  expect newer.contains("Build 2 of 2: b2") and newer.contains("Branches reached 1")
+  older = screen(reports, minute(61), each("[", "[["))
+  expect older.contains("Build 1 of 2: b1") and older.contains("Branches reached 3")
+}
