@@ -1,5 +1,6 @@
 // What one build's tally says at one moment. The screen is drawn from this, so that a key doesn't
 // have to wait for a pass over every branch.
+import ./advice { Advice, Standing }
 import ./forecast { Forecast }
 import ./tally { Tally, Total, Worker }
 
@@ -16,7 +17,11 @@ pub data Survey {
   twice: Size,
   last_discovery: Moment?,
   forecast: Forecast?,
+  // Those with the most branches of their own come first.
+  workers: List<Ranking>,
 }
+
+pub data Ranking { standing: Standing, advice: Advice, pace: F64, last_report: Moment }
 
 pub fn Survey.of(build: Str, tally: Tally, now: Moment) -> Survey {
   workers = tally.workers.values()
@@ -38,7 +43,39 @@ pub fn Survey.of(build: Str, tally: Tally, now: Moment) -> Survey {
     twice,
     last_discovery: tally.branches.map((_, branch) => branch.first_reached).max(),
     forecast: Forecast.of(inputs, once, twice),
+    workers: rank_workers(tally, as_of),
   }
+}
+
+fn rank_workers(tally: Tally, as_of: Moment) -> List<Ranking> {
+  var standings = tally.workers.map((name, worker) => Standing {
+    name,
+    is_running: is_running(worker, as_of),
+    time_spent: worker.time_spent,
+  })
+
+  for _, branch in tally.branches {
+    for id in branch.reached_by {
+      edit standing = standings[id]
+      standing.reached += 1
+      if branch.reached_by.size == 1 { standing.alone += 1 }
+      if branch.hits == 1 { standing.once += 1 }
+    }
+  }
+
+  var rankings = List<Ranking>()
+  for id, verdict in advice.advise(tally.branches, standings) {
+    worker = tally.workers.value_at(id)
+    rankings.push(Ranking {
+      standing: standings[id],
+      advice: verdict,
+      pace: pace_of(worker),
+      last_report: worker.latest.ended,
+    })
+  }
+
+  rankings.sort_by(ranking => (-ranking.standing.alone, ranking.standing.name[..]))
+  rankings
 }
 
 // A report that's dated far ahead is no better a sign of life than one from long ago.

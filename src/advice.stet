@@ -1,0 +1,100 @@
+// Compares workers by what they alone have reached, and recommends what to do with each.
+import ./tally { Branch, WorkerId }
+
+// A worker isn't judged until it has had this long, and this share of the longest-serving one's
+// time.
+const shortest_trial = 5m
+const trial_divisor = 10
+
+pub data Standing {
+  name: Text,
+  is_running: Bool,
+  time_spent: Duration,
+  // How many branches it has reached, how many of those nobody else has, and how many of those it
+  // has only reached once.
+  reached: Size = 0,
+  alone: Size = 0,
+  once: Size = 0,
+}
+
+pub type Advice =
+  // Give it more time, since it turns up rare branches at least as fast as the average.
+  | promising
+  | untried    // Give it more time, since it's too new to judge.
+  | distinct   // Keep it, since it has branches of its own.
+  | needed     // Keep it, since the other workers that carry on can't stand in for it.
+  | repeating  // Stop it.
+  | silent     // Check on it.
+
+pub fn carries_on(advice: Advice?) -> Bool {
+  advice is some(:promising | :untried | :distinct | :needed)
+}
+
+// `standings` and the result are indexed by WorkerId.
+pub fn advise(branches: Map<Text, Branch>, standings: [Standing]) -> List<Advice> {
+  claim result.size == standings.size
+  claim every id, standing in standings { (result[id] is :silent) == not standing.is_running }
+
+  // Following all of the advice at once abandons no branch, and leaves somebody testing.
+  claim abandons_nothing(branches, result)
+  claim if result.has(:repeating) { result.any(each => carries_on(each)) }
+
+  var advice = standings.map(standing => on_its_own_merits(standing, standings))
+
+  // Two workers that only repeat each other can't both stop, so they're decided one at a time.
+  for id in weakest_first(standings) {
+    if advice[id] is :needed and others_stand_in(branches, advice, id) { advice[id] = :repeating }
+  }
+
+  advice
+}
+
+pub spec fn abandons_nothing(branches: Map<Text, Branch>, advice: [Advice]) -> Bool {
+  every _, branch in branches {
+    if branch.reached_by.any(id => advice.get(id) == :repeating) {
+      branch.reached_by.any(
+        id => advice.get(id) is some(other) and other is not :repeating | :silent
+      )
+    }
+  }
+}
+
+fn on_its_own_merits(standing: Standing, all: [Standing]) -> Advice {
+  claim (result is :silent) == not standing.is_running
+  claim result is not :repeating
+
+  if not standing.is_running { return :silent }
+  running = all.filter(other => other.is_running)
+  if is_promising(standing, running) { return :promising }
+  if running.any(other => standing.time_spent < fair_trial_beside(other)) { return :untried }
+  if standing.alone > 0 { :distinct } else { :needed }
+}
+
+// The branches that a worker saw once, in the time that it spent, estimate its rate of discovery.
+fn is_promising(standing: Standing, running: [Standing]) -> Bool {
+  all_once = running.sum(other => F64(other.once))
+  all_time = running.sum(other => F64(other.time_spent.micros()))
+  standing.once > 0
+    and F64(standing.once) * all_time >= all_once * F64(standing.time_spent.micros())
+}
+
+fn fair_trial_beside(other: Standing) -> Duration {
+  max(shortest_trial, other.time_spent / trial_divisor)
+}
+
+// Of two that reached as much, the weaker is the one that took longer. Names settle a tie, so that
+// the advice doesn't depend on the order that reports arrived in.
+fn weakest_first(standings: [Standing]) -> List<WorkerId> {
+  var ids = List.filled_by(standings.size, id => WorkerId(id))
+  ids.sort_by(id => standings[id].name[..])
+  ids.reverse()
+  ids.sort_by(id => (standings[id].reached, -standings[id].time_spent))
+  ids
+}
+
+fn others_stand_in(branches: Map<Text, Branch>, advice: [Advice], id: WorkerId) -> Bool {
+  advice.count(each => carries_on(each)) > 1 and branches.all((_, branch) => {
+    branch.reached_by.any(other => other != id and carries_on(advice.get(other)))
+      or not branch.reached_by.has(id)
+  })
+}
