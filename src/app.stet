@@ -18,6 +18,8 @@ pub type App {
   chosen_build: Text? = none,
   pub readonly survey: Survey? = none,
   has_news: Bool = false,
+  // This is a name, so that the selection stays on its worker when the ranking changes.
+  chosen_worker: Text? = none,
 }
 
 pub fn App.new() -> App { App {} }
@@ -62,6 +64,15 @@ pub fn App.change_build(edit self, step: Int, now: Moment) {
   if not @status.is_caught_up { return }
   @chosen_build = if position == @builds.size - 1 { none } else { build }
   @take_survey(now)
+}
+
+pub fn App.worker_row(self) -> Size {
+  shown = @survey else return 0
+  shown.workers.find_where(worker => worker.standing.name == @chosen_worker) else 0
+}
+
+pub fn App.select_worker(edit self, row: Size) {
+  if row != @worker_row() { @chosen_worker = @survey?.workers.get(row)?.standing.name }
 }
 
 pub fn App.problem_count(self) -> Size { @status.troubles.size + @refusals.size }

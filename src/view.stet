@@ -4,11 +4,12 @@ import extra/tui { Style }
 import ./app { App }
 import ./outlook
 import ./words
+import ./workers
 
 // This runs again after every key or timer, so it changes the app only in a key's handler.
 pub fn show(edit app: App, now: Moment) {
   header(app)
-  overview(app, now)
+  overview(edit app, now)
   for index in 0..app.problem_count() { ui.label(app.problem(index)) }
   ui.key_help()
 
@@ -46,7 +47,7 @@ fn build_title(app: App) -> Text {
   }
 }
 
-fn overview(app: App, now: Moment) {
+fn overview(edit app: App, now: Moment) {
   survey = app.survey else {
     ui.panel("Is testing still finding anything?", height: :fill, padding: (1, 0), () => {
       if app.status.is_caught_up { ui.text("Waiting for the first report.") }
@@ -56,5 +57,6 @@ fn overview(app: App, now: Moment) {
   }
 
   outlook.show(survey, now)
-  ui.spacer()
+  row = workers.show(survey.workers, app.worker_row(), now)
+  app.select_worker(row)
 }

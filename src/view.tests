@@ -59,3 +59,28 @@ test "[ and ] move between builds, which keep their own counts" {
   older = screen(reports, minute(61), each("[", "[["))
   expect older.contains("Build 1 of 2: b1") and older.contains("Branches reached 3")
 }
+
+const down = "\x1b[B"
+
+fn two_workers() -> List<Report> {
+  an_hour() + [Report { ..batch("bob", 60, [("c", 9)]), took: 1h, inputs: 7200 }]
+}
+
+test "each worker has its advice, and the selected one has the reason" {
+  text = screen(two_workers(), minute(60))
+  expect text.contains("2 workers: 1 to give more time, 1 to stop")
+  expect text.contains("ann 60 min 100 3 2 1 More time bob 60 min 2 1 0 0 Stop: repeats")
+  expect text.contains("ann has 2 branches that no other worker has reached.")
+  expect screen(two_workers(), minute(60), down)
+    .contains("bob has only repeated workers that carry on")
+}
+
+test "the selection stays on its worker when the ranking changes" {
+  var app = app_with(two_workers(), minute(60)), session = ui.Session.new((80, 24))
+  session.send_keys(down)
+  _ = render(edit session, edit app, minute(60))
+  app.receive("log", json.encode(batch("bob", 61, [("x", 1), ("y", 1), ("z", 1)])))
+  app.finish_poll(follow.Status {}, minute(61))
+  frame = render(edit session, edit app, minute(61))
+  expect app.worker_row() == 0 and ui.highlighted_text(frame).contains("bob")
+}

@@ -42,6 +42,12 @@ pub fn age(moment: Moment, now: Moment) -> Text {
 expect [-2m, 5s, 1h].map(offset => age(Moment.epoch() + offset, Moment.epoch()))
   == ["2 min ago", "1 s ago", "60 min from now"]
 
+pub fn branches(count: Size) -> Text {
+  "{count.with_commas()} {if count == 1 { "branch" } else { "branches" }}"
+}
+
+expect [1, 1200].map(count => branches(count)) == ["1 branch", "1,200 branches"]
+
 // A chance is never rounded to a certainty.
 pub fn percent(chance: F64) -> Text {
   if chance < 0.01 {
