@@ -7,7 +7,10 @@ import ./survey { Survey }
 // Workers fall silent without any report to say so, so a survey is also redone when it's this old.
 const survey_lifetime = 10s
 
+pub type Page = overview | problems | help
+
 pub type App {
+  pub page: Page = :overview,
   pub readonly campaign: Campaign = Campaign.new(),
   pub readonly status: follow.Status = follow.Status { is_caught_up: false },
   // Why each line that wasn't counted was left out. Reading a line again adds nothing to this set.

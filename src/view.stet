@@ -1,7 +1,8 @@
 // What the screen shows, and what each key does.
 import extra/term_ui as ui
 import extra/tui { Style }
-import ./app { App }
+import ./app { App, Page }
+import ./help
 import ./outlook
 import ./words
 import ./workers
@@ -9,21 +10,45 @@ import ./workers
 // This runs again after every key or timer, so it changes the app only in a key's handler.
 pub fn show(edit app: App, now: Moment) {
   header(app)
-  overview(edit app, now)
-  for index in 0..app.problem_count() { ui.label(app.problem(index)) }
-  ui.key_help()
+  match app.page {
+    :overview => overview(edit app, now)
+    :problems => problems(app)
+    :help => help.show()
+  }
 
+  ui.key_help()
+  keys(edit app, now)
+}
+
+fn keys(edit app: App, now: Moment) {
+  if app.page is not :overview and ui.is_pressed(:escape, help: "back") { app.page = :overview }
+  page_key(edit app, 'p', :problems, "problems")
   if app.builds.size > 1 {
     if ui.is_pressed(:char('['), help: "older") { app.change_build(-1, now) }
     if ui.is_pressed(:char(']'), help: "newer") { app.change_build(1, now) }
   }
 
+  page_key(edit app, '?', :help, "help")
   if ui.is_pressed(:char('q'), help: "quit") { ui.quit() }
+}
+
+// The key that opens a page also closes it.
+fn page_key(edit app: App, key: Char, page: Page, title: Str) {
+  if ui.is_pressed(:char(key), help: title) {
+    app.page = if app.page == page { :overview } else { page }
+  }
 }
 
 fn header(app: App) {
   ui.row(gap: 2, padding: (1, 0), () => {
     ui.label(build_title(app), style: Style { bold: true }, width: :fill)
+    if app.problem_count() > 0 {
+      ui.label(app.problem_count().with_noun("problem", "problems"), style: Style {
+        color: :red,
+        bold: true,
+      })
+    }
+
     if not app.status.is_caught_up {
       ui.spinner(title: "Reading reports")
     } else if app.survey is some(survey) {
@@ -59,4 +84,11 @@ fn overview(edit app: App, now: Moment) {
   outlook.show(survey, now)
   row = workers.show(survey.workers, app.worker_row(), now)
   app.select_worker(row)
+}
+
+fn problems(app: App) {
+  ui.panel("What couldn't be counted", height: :fill, padding: (1, 0), () => {
+    if app.problem_count() == 0 { return ui.text("There are no problems.") }
+    ui.scroll_list("problems", app.problem_count(), index => ui.text(app.problem(index)))
+  })
 }

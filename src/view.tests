@@ -84,3 +84,23 @@ test "the selection stays on its worker when the ranking changes" {
   frame = render(edit session, edit app, minute(61))
   expect app.worker_row() == 0 and ui.highlighted_text(frame).contains("bob")
 }
+
+const escape = "\x1b"
+
+test "a problem is flagged on the overview, and p lists it" {
+  reports = an_hour() + [batch("ann", 60, [])]
+  expect screen(reports, minute(60)).contains("Build b1 1 problem")
+  expect screen(reports, minute(60), "p").contains("ann sent different reports for batch 60 of b1")
+  expect screen(an_hour(), minute(60), "p").contains("There are no problems.")
+}
+
+test "? opens the help, and either it or Esc closes it" {
+  expect screen(an_hour(), minute(60), "?").contains("never proof that nothing remains")
+  expect screen(an_hour(), minute(60), each("??", "?{escape}")) == screen(an_hour(), minute(60))
+}
+
+test "repeated reports change nothing on any page" {
+  keys = each("", "p")
+  expect screen(two_workers() + two_workers(), minute(60), keys)
+    == screen(two_workers(), minute(60), keys)
+}
