@@ -7,10 +7,12 @@ import ./survey { Survey }
 // Workers fall silent without any report to say so, so a survey is also redone when it's this old.
 const survey_lifetime = 10s
 
-pub type Page = overview | problems | help
+// The page of discoveries may be limited to those that one worker alone has reached.
+pub type Page = overview | discoveries(worker: Text?) | problems | help
 
 pub type App {
-  pub page: Page = :overview,
+  pub readonly page: Page = :overview,
+  pub discovery_row: Size = 0,
   pub readonly campaign: Campaign = Campaign.new(),
   pub readonly status: follow.Status = follow.Status { is_caught_up: false },
   // Why each line that wasn't counted was left out. Reading a line again adds nothing to this set.
@@ -67,6 +69,11 @@ pub fn App.change_build(edit self, step: Int, now: Moment) {
   if not @status.is_caught_up { return }
   @chosen_build = if position == @builds.size - 1 { none } else { build }
   @take_survey(now)
+}
+
+pub fn App.open(edit self, take page: Page) {
+  @page = page
+  @discovery_row = 0
 }
 
 pub fn App.worker_row(self) -> Size {

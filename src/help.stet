@@ -23,7 +23,10 @@ const topics: [(Str, Str)] = [
     "All that it has reached, workers that carry on have reached too. That still holds if you stop all of these at once.",
   ),
   ("Check", "Its reports are overdue, are dated in the future or show no inputs."),
-  ("Keys", "Up and Down move through a list. [ and ] go to an older or a newer build."),
+  (
+    "Keys",
+    "Up and Down move through a list. Enter shows the branches that only the selected worker has reached. [ and ] go to an older or a newer build.",
+  ),
 ]
 
 pub fn show() {

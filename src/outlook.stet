@@ -69,12 +69,12 @@ fn chances(survey: Survey) {
 
 fn evidence(survey: Survey, now: Moment) {
   fact("Inputs tried", words.amount(F64(survey.inputs)))
-  fact("Branches reached", survey.branches.with_commas())
+  fact("Branches reached", survey.discoveries.size.with_commas())
   fact("Seen once", survey.once.with_commas())
   fact("Seen twice", survey.twice.with_commas())
   fact(
     "Last new one",
-    if survey.last_discovery is some(at) { words.age(at, now) } else { "none yet" },
+    if survey.discoveries.first()?.at is some(at) { words.age(at, now) } else { "none yet" },
   )
 }
 

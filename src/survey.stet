@@ -7,19 +7,23 @@ import ./tally { Tally, Total, Worker }
 pub data Survey {
   build: Text,
   taken: Moment,
-  // False if no worker is running. The pace is then the one that the run had when it stopped.
+  // False if no worker is running. The pace and the advice are then as of the end of the run.
   is_live: Bool,
+  started: Moment,
+  as_of: Moment,
   // Inputs a second, from all the running workers.
   pace: F64,
   inputs: Total,
-  branches: Size,
   once: Size,
   twice: Size,
-  last_discovery: Moment?,
+  // Every branch that has been reached, newest first.
+  discoveries: List<Discovery>,
   forecast: Forecast?,
   // Those with the most branches of their own come first.
   workers: List<Ranking>,
 }
+
+pub data Discovery { branch: Text, at: Moment, hits: Total, workers: Size, only_worker: Text? }
 
 pub data Ranking { standing: Standing, advice: Advice, pace: F64, last_report: Moment }
 
@@ -36,15 +40,29 @@ pub fn Survey.of(build: Str, tally: Tally, now: Moment) -> Survey {
     build,
     taken: now,
     is_live,
+    started: tally.started(),
+    as_of,
     pace: workers.filter(worker => is_running(worker, as_of)).sum(pace_of),
     inputs,
-    branches: tally.branches.size,
     once,
     twice,
-    last_discovery: tally.branches.map((_, branch) => branch.first_reached).max(),
+    discoveries: list_discoveries(tally),
     forecast: Forecast.of(inputs, once, twice),
     workers: rank_workers(tally, as_of),
   }
+}
+
+fn list_discoveries(tally: Tally) -> List<Discovery> {
+  var found = tally.branches.map((name, branch) => Discovery {
+    branch: name,
+    at: branch.first_reached,
+    hits: branch.hits,
+    workers: branch.reached_by.size,
+    only_worker: if branch.reached_by is [id] { tally.workers.key_at(id) } else { none },
+  })
+
+  found.sort_by(discovery => (Moment.epoch() - discovery.at, discovery.branch[..]))
+  found
 }
 
 fn rank_workers(tally: Tally, as_of: Moment) -> List<Ranking> {

@@ -12,8 +12,10 @@ test "a branch that two workers each reached once has been seen twice" {
     [batch("ann", 1, [("a", 1), ("b", 1)]), batch("bob", 2, [("a", 1), ("c", 3)])],
     minute(2),
   )
-  expect (found.branches, found.once, found.twice) == (3, 1, 1)
-  expect found.inputs == 12_000 and found.last_discovery == minute(2)
+  expect (found.discoveries.size, found.once, found.twice) == (3, 1, 1)
+  expect found.inputs == 12_000
+  expect found.discoveries.map(each => (each.branch, each.at, each.only_worker))
+    == [("c", minute(2), "bob"), ("a", minute(1), none), ("b", minute(1), "ann")]
 }
 
 test "the pace is that of the running workers' latest batches" {
@@ -99,6 +101,9 @@ test "a new worker gets five minutes, and a tenth of the longest time" {
   expect advice_for([ann, shift("bob", trial, [])])[1] == ("bob", :repeating)
 }
 
+// A build only exists once it has a report.
+type Sketches = List<Sketch> where it.size > 0
+
 // Keeps the first report for each batch, as if they were all for one build.
 fn distinct_reports(sketches: [Sketch]) -> List<Report> {
   var seen = Set<(Text, Int)>()
@@ -111,7 +116,7 @@ fn reached_by(reports: [Report], workers: [Text]) -> Set<Text> {
 }
 
 test "the order that reports arrive in makes no difference, and nor do repeats" (
-  sketches: List<Sketch>,
+  sketches: Sketches,
 ) {
   reports = distinct_reports(sketches)
   (forward, backward) =
@@ -119,7 +124,7 @@ test "the order that reports arrive in makes no difference, and nor do repeats" 
   expect forward == backward
 }
 
-test "the standings and the advice agree with the reports themselves" (sketches: List<Sketch>) {
+test "the standings and the advice agree with the reports themselves" (sketches: Sketches) {
   reports = distinct_reports(sketches)
   workers = survey_of(reports, minute(45)).workers
   names = workers.map(worker => worker.standing.name)

@@ -2,6 +2,7 @@
 import extra/term_ui as ui
 import extra/tui { Style }
 import ./app { App, Page }
+import ./discoveries
 import ./help
 import ./outlook
 import ./words
@@ -12,6 +13,11 @@ pub fn show(edit app: App, now: Moment) {
   header(app)
   match app.page {
     :overview => overview(edit app, now)
+    :discoveries(worker) => if app.survey is some(survey) {
+      app.discovery_row = discoveries.show(survey, worker, app.discovery_row, now)
+    } else {
+      waiting(app)
+    }
     :problems => problems(app)
     :help => help.show()
   }
@@ -21,7 +27,12 @@ pub fn show(edit app: App, now: Moment) {
 }
 
 fn keys(edit app: App, now: Moment) {
-  if app.page is not :overview and ui.is_pressed(:escape, help: "back") { app.page = :overview }
+  if app.page is not :overview and ui.is_pressed(:escape, help: "back") { app.open(:overview) }
+  if app.page is :overview and app.survey?.workers.get(app.worker_row()) is some(worker) {
+    if ui.is_pressed(:enter, help: "its own") { app.open(:discoveries(worker.standing.name)) }
+  }
+
+  page_key(edit app, 'b', :discoveries(none), "branches")
   page_key(edit app, 'p', :problems, "problems")
   if app.builds.size > 1 {
     if ui.is_pressed(:char('['), help: "older") { app.change_build(-1, now) }
@@ -35,7 +46,7 @@ fn keys(edit app: App, now: Moment) {
 // The key that opens a page also closes it.
 fn page_key(edit app: App, key: Char, page: Page, title: Str) {
   if ui.is_pressed(:char(key), help: title) {
-    app.page = if app.page == page { :overview } else { page }
+    app.open(if app.page == page { :overview } else { page })
   }
 }
 
@@ -73,17 +84,16 @@ fn build_title(app: App) -> Text {
 }
 
 fn overview(edit app: App, now: Moment) {
-  survey = app.survey else {
-    ui.panel("Is testing still finding anything?", height: :fill, padding: (1, 0), () => {
-      if app.status.is_caught_up { ui.text("Waiting for the first report.") }
-    })
-
-    return
-  }
-
+  survey = app.survey else return waiting(app)
   outlook.show(survey, now)
   row = workers.show(survey.workers, app.worker_row(), now)
   app.select_worker(row)
+}
+
+fn waiting(app: App) {
+  ui.panel("Is testing still finding anything?", height: :fill, padding: (1, 0), () => {
+    if app.status.is_caught_up { ui.text("Waiting for the first report.") }
+  })
 }
 
 fn problems(app: App) {

@@ -1,7 +1,7 @@
 import json
 import ./follow
 import ./report { Report }
-import ./samples { batch, minute }
+import ./samples { Sketch, batch, minute }
 
 fn app_with(reports: [Report], now: Moment) -> App {
   var app = App.new()
@@ -100,7 +100,48 @@ test "? opens the help, and either it or Esc closes it" {
 }
 
 test "repeated reports change nothing on any page" {
-  keys = each("", "p")
+  keys = each("", "b", "p")
   expect screen(two_workers() + two_workers(), minute(60), keys)
     == screen(two_workers(), minute(60), keys)
+}
+
+test "b lists every branch, and Enter just the selected worker's own" {
+  all = screen(two_workers(), minute(62), "b")
+  expect all.contains("3 branches, newest first") and all.contains("c 2 min ago 18 2 workers")
+  own = screen(two_workers(), minute(62), "\r")
+  expect own.contains("2 branches that only ann has reached") and own.contains("a 2 min ago 1 ann")
+  expect not own.contains("2 workers")
+  expect screen(two_workers(), minute(62), "{down}\r")
+    .contains("0 branches that only bob has reached")
+}
+
+type Step = arrive(Sketch) | press(u8)
+
+test "any reports and keys can be drawn at any size" (steps: List<Step>, columns: u8, rows: u8) {
+  var app = App.new(), session = ui.Session.new((Int(columns), Int(rows / 4)))
+  _ = render(edit session, edit app, minute(45))
+  for step in steps.first_items(40) {
+    match step {
+      :arrive(sketch) => {
+        app.receive("log", json.encode(sketch.report()))
+        app.finish_poll(follow.Status {}, minute(45))
+      }
+      :press(choice) => {
+        events = session.active_events()
+        session.send_event(events[choice % events.size])
+      }
+    }
+
+    _ = render(edit session, edit app, minute(45))
+  }
+}
+
+test "the most extreme report can be drawn" {
+  most = each(1, Int.max_value())
+  ended = Moment.from_seconds(each(-62_000_000_000, 1_800_000_000, 253_000_000_000))
+  took = each(1us, Duration.from_seconds(1 << 50))
+  extreme = Report { ..batch("ann", 1, [("a", 1), ("\x1b[2J", most)]), inputs: most, ended, took }
+  text = screen([extreme], minute(0), each("", "b"))
+  expect text.contains("Build b1") and not text.contains("problem ")
+  expect not ["NaN", "inf", "Inf", "\x1b"].any(word => text.contains(word))
 }
