@@ -102,3 +102,16 @@ test "every line arrives in order, however the writes and polls are cut" (
   lines.dedup()
   expect lines == ["[1]", "[22,22]", "[3]", "[4444,4444]", "[5]"]
 }
+
+test "no line is lost or garbled when the disk fails for a while" {
+  append("log", "[1]\n[2]\n[3]\n")
+  var follower = Follower.new(["log"]), lines = Set<Text>()
+  simulate(() => {
+    for _ in 0..3 {
+      _ = follower.poll(1, (place, line) => lines.add("{place} {line.utf8_lossy()}"))
+    }
+  })
+
+  lines.extend(follower.news())
+  expect lines.keys() == ["log:1 [1]", "log:2 [2]", "log:3 [3]"]
+}

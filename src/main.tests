@@ -1,7 +1,11 @@
 // These tests run the real main on a fake terminal. Time is simulated, so waiting takes no time.
+import json
 import sockets { FakeSignals }
 import system { FakeDisk, FakeEnv, FakeLog, FakeStdin, FakeStdout }
+import tasks
 import unix { FakeTerminal }
+import ./report { Report }
+import ./samples { batch }
 
 fn disk_with_empty_log() -> FakeDisk {
   var disk = FakeDisk.new()
@@ -46,4 +50,21 @@ test "it says so if there's no terminal" {
 test "it says so if a path is missing" {
   Env.arguments = ["run.jsonl", "typo"]
   expect main() == 1 and Log.lines.any(line => line.contains("typo") and line.contains("no such"))
+}
+
+test "a report that's written while it runs reaches the screen, and the log is left alone" {
+  run_as_written()
+  line = json.encode(Report { ..batch("annabel", 1, [("a", 1)]), ended: Clock.now() })
+  Stdin.after(10s, "q")
+  (code, _) = tasks.all(
+    () => main(),
+    () => {
+      _ = tasks.sleep(5s)
+      expect not Stdout.out.contains("annabel")
+      Fs.files["run.jsonl"] = concat([line, "\n"])
+    },
+  )
+
+  expect code == 0 and Stdout.out.contains("annabel")
+  expect Fs.files.keys() == ["run.jsonl"] and Fs.files["run.jsonl"] == concat([line, "\n"])
 }

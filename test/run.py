@@ -1,18 +1,49 @@
 #!/usr/bin/env python3
-"""Gives the built program reports as it runs, and checks what it draws."""
+"""Has several workers report to the built program at once, and checks what it draws."""
 import json
+import os
+import threading
+import time
+from datetime import datetime, timezone
 
 from terminal import Monitor
 
-report = dict(
-    build="b1", worker="ann", batch=1, ended="2027-01-08T12:00:00Z", seconds=60, inputs=500, hits={}
-)
-with open("run.jsonl", "w") as log:
-    print(json.dumps(report), file=log)
+WORKERS, BATCHES = 4, 50
 
-with Monitor("run.jsonl") as monitor:
-    monitor.wait_for("Build b1")
-    with open("run.jsonl", "a") as log:
-        print(json.dumps(dict(report, batch=2, hits={"a": 1, "b": 2})), file=log)
-    monitor.wait_for("1 in 1k")
+
+def work(number):
+    """Writes each report twice: in halves to the worker's own log, and whole to a shared one."""
+    with open(f"run/{number}.jsonl", "ab", 0) as own, open("run/all.jsonl", "ab", 0) as shared:
+        for batch in range(BATCHES):
+            report = {
+                "build": "b1",
+                "worker": f"w{number}",
+                "batch": batch,
+                "ended": datetime.now(timezone.utc).isoformat(),
+                "seconds": 60,
+                "inputs": 1000,
+                "hits": {"main": 1000, f"rare {number} {batch}": 1},
+            }
+            line = json.dumps(report).encode() + b"\n"
+            own.write(line[:40])
+            time.sleep(0.05)
+            own.write(line[40:])
+            shared.write(line)
+
+
+os.mkdir("run")
+with Monitor("run") as monitor:
+    monitor.wait_for("Waiting for the first report")
+    workers = [threading.Thread(target=work, args=[number]) for number in range(WORKERS)]
+    for worker in workers:
+        worker.start()
+    for worker in workers:
+        worker.join()
+
+    monitor.wait_for(r"Inputs tried +200k.*Branches reached +201.*Seen once +200.*Seen twice +0")
+    monitor.press("p")
+    monitor.wait_for("There are no problems")
+
+    os.mkfifo("run/pipe.jsonl")
+    monitor.wait_for("run/pipe.jsonl: ")
     monitor.quit()

@@ -2,6 +2,7 @@
 import fcntl
 import os
 import pty
+import re
 import select
 import struct
 import subprocess
@@ -28,16 +29,18 @@ class Monitor:
     def press(self, keys):
         os.write(self.keyboard, keys.encode())
 
-    def wait_for(self, text, seconds=30):
-        drawn = b""
+    def wait_for(self, pattern, seconds=30):
         deadline = time.monotonic() + seconds
-        while text.encode() not in drawn:
-            assert time.monotonic() < deadline, f"it didn't show {text!r}, but {drawn[-6000:]!r}"
-            if select.select([self.keyboard], [], [], 0.2)[0]:
-                drawn += os.read(self.keyboard, 1 << 16)
-            else:
-                # The program only sends the cells that change, unless Ctrl-L asks for them all.
-                self.press("\x0c")
+        while not re.search(pattern, text := self.redraw()):
+            assert time.monotonic() < deadline, f"it didn't show {pattern!r}, but {text!r}"
+
+    def redraw(self):
+        """Returns the text that's drawn after Ctrl-L, which asks for every cell to be sent again."""
+        self.press("\x0c")
+        drawn, until = b"", time.monotonic() + 0.3
+        while select.select([self.keyboard], [], [], max(0, until - time.monotonic()))[0]:
+            drawn += os.read(self.keyboard, 1 << 16)
+        return re.sub(r"(\x1b\[[0-9;?]*[a-zA-Z]|\s)+", " ", drawn.decode(errors="replace"))
 
     def quit(self):
         self.press("q")
