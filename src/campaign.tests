@@ -10,7 +10,8 @@ test "a branch that two workers reach is one discovery, dated by the earlier" {
   campaign = campaign_of([batch("ann", 5, [("a", 1)]), batch("bob", 2, [("a", 1), ("b", 0)])])
   branches = campaign.builds["b1"].branches
   expect branches.keys() == ["a"]
-  expect branches["a"] == tally.Branch { hits: 2, first_reached: minute(2), reached_by: [0, 1] }
+  expect branches["a"].hits == 2 and branches["a"].reached_by == [0, 1]
+  expect branches["a"].first_batch.ended == minute(2)
 }
 
 test "a repeat changes nothing, however its branches are listed" {
@@ -67,7 +68,7 @@ test "each build's tally is the sum of its own first reports" (sketches: List<Sk
       expect counted.branches.has(name) == (reaching.size > 0)
       branch = counted.branches.get(name) else continue
       expect branch.hits == reaching.sum(first => first.hits[name])
-      expect branch.first_reached == reaching.map(first => first.ended).min()
+      expect branch.first_batch.ended == reaching.map(first => first.ended).min()
       expect branch.reached_by.map(id => copy counted.workers.key_at(id)).sorted()
         == Set.of(reaching.map(first => first.worker)).keys().sorted()
     }

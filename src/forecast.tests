@@ -1,10 +1,11 @@
 import random
 
+// Here no input has reached more than one of the branches that were seen once.
 fn forecast(inputs: i128, once: Size, twice: Size) -> Forecast {
-  Forecast.of(inputs, once, twice) else panic("some inputs were tried")
+  Forecast.of(inputs, once, once, twice) else panic("some inputs were tried")
 }
 
-expect Forecast.of(0, 0, 0) is none
+expect Forecast.of(0, 0, 0, 0) is none
 
 test "the next input's chance is the share of inputs that found something unique" {
   expect forecast(1_000_000, 50, each(0, 10, 500)).chance_within(1.0).is_near(50e-6, 1e-8)

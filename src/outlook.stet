@@ -70,7 +70,13 @@ fn chances(survey: Survey) {
 fn evidence(survey: Survey, now: Moment) {
   fact("Inputs tried", words.amount(F64(survey.inputs)))
   fact("Branches reached", survey.discoveries.size.with_commas())
-  fact("Seen once", survey.once.with_commas())
+  source = if survey.finds < survey.once {
+    " in ~{survey.finds.with_noun("input", "inputs")}"
+  } else {
+    ""
+  }
+
+  fact("Seen once", "{survey.once.with_commas()}{source}")
   fact("Seen twice", survey.twice.with_commas())
   fact(
     "Last new one",

@@ -1,6 +1,7 @@
 // What one build's tally says at one moment. The screen is drawn from this, so that a key doesn't
 // have to wait for a pass over every branch.
 import ./advice { Advice, Standing }
+import ./finds
 import ./forecast { Forecast }
 import ./tally { Tally, Total, Worker }
 
@@ -16,6 +17,8 @@ pub data Survey {
   inputs: Total,
   once: Size,
   twice: Size,
+  // About how many inputs reached the branches that were seen once.
+  finds: Size,
   // Every branch that has been reached, newest first.
   discoveries: List<Discovery>,
   forecast: Forecast?,
@@ -36,6 +39,7 @@ pub fn Survey.of(build: Str, tally: Tally, now: Moment) -> Survey {
   for worker in workers { inputs += worker.inputs }
   once = tally.branches.count((_, branch) => branch.hits == 1)
   twice = tally.branches.count((_, branch) => branch.hits == 2)
+  lone_finds = finds.estimate(tally)
   Survey {
     build,
     taken: now,
@@ -46,8 +50,9 @@ pub fn Survey.of(build: Str, tally: Tally, now: Moment) -> Survey {
     inputs,
     once,
     twice,
+    finds: lone_finds,
     discoveries: list_discoveries(tally),
-    forecast: Forecast.of(inputs, once, twice),
+    forecast: Forecast.of(inputs, lone_finds, once, twice),
     workers: rank_workers(tally, as_of),
   }
 }
@@ -55,7 +60,7 @@ pub fn Survey.of(build: Str, tally: Tally, now: Moment) -> Survey {
 fn list_discoveries(tally: Tally) -> List<Discovery> {
   var found = tally.branches.map((name, branch) => Discovery {
     branch: name,
-    at: branch.first_reached,
+    at: branch.first_batch.ended,
     hits: branch.hits,
     workers: branch.reached_by.size,
     only_worker: if branch.reached_by is [id] { tally.workers.key_at(id) } else { none },

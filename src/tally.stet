@@ -7,7 +7,7 @@ pub type Total = i128 where it >= 0
 // A worker's position in its Tally's `workers`.
 pub type WorkerId = Size
 
-pub data Branch { hits: Total = 0, first_reached: Moment, reached_by: List<WorkerId> = [] }
+pub data Branch { hits: Total = 0, first_batch: Batch, reached_by: List<WorkerId> = [] }
 
 pub data Worker {
   inputs: Total = 0,
@@ -18,6 +18,10 @@ pub data Worker {
 }
 
 pub data Batch { ended: Moment, number: Int, inputs: Count, took: Duration }
+
+fn Batch.of(report: Report) -> Batch {
+  Batch { ended: report.ended, number: report.batch, inputs: report.inputs, took: report.took }
+}
 
 // A report conflicts if its batch has already been counted, and it says something else about it.
 pub type Receipt = counted | repeated | conflicting
@@ -78,12 +82,7 @@ pub spec fn gained_on(
 // Reports may arrive in any order, so these two keep the earliest and latest times that they see.
 fn add_work(edit workers: Map<Text, Worker>, report: Report) -> WorkerId {
   started = report.ended - report.took
-  batch = Batch {
-    ended: report.ended,
-    number: report.batch,
-    inputs: report.inputs,
-    took: report.took,
-  }
+  batch = Batch.of(report)
 
   id = workers.position_or_insert(report.worker, Worker { started, latest: batch })
   edit worker = workers.value_at(id)
@@ -101,6 +100,7 @@ fn add_work(edit workers: Map<Text, Worker>, report: Report) -> WorkerId {
 fn add_branches(edit branches: Map<Text, Branch>, report: Report, worker: WorkerId) {
   claim gained(old branches, branches, report)
 
+  batch = Batch.of(report)
   for name, count in report.hits {
     invariant every other: Text {
       gained_on(
@@ -112,9 +112,9 @@ fn add_branches(edit branches: Map<Text, Branch>, report: Report, worker: Worker
     }
 
     if count == 0 { continue }
-    edit branch = branches.get_or_insert(name, Branch { first_reached: report.ended })
+    edit branch = branches.get_or_insert(name, Branch { first_batch: batch })
     branch.hits += count
-    branch.first_reached = min(branch.first_reached, report.ended)
+    if batch.ended < branch.first_batch.ended { branch.first_batch = batch }
     branch.reached_by.push_unique(worker)
   }
 }

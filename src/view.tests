@@ -145,3 +145,9 @@ test "the most extreme report can be drawn" {
   expect text.contains("Build b1") and not text.contains("problem ")
   expect not ["NaN", "inf", "Inf", "\x1b"].any(word => text.contains(word))
 }
+
+test "branches that one input most likely reached together count as one find" {
+  burst = batch("ann", 10, [("a", 1), ("b", 1), ("c", 1)])
+  text = screen(List.filled_by(9, number => batch("ann", number + 1, [])) + [burst], minute(10))
+  expect text.contains("Seen once 3 in ~1 input") and text.contains("Next input 1 in 60k")
+}
