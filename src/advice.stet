@@ -26,7 +26,7 @@ pub type Advice =
   | repeating  // Stop it.
   | silent     // Check on it.
 
-pub fn carries_on(advice: Advice?) -> Bool {
+fn carries_on(advice: Advice?) -> Bool {
   advice is some(:promising | :untried | :distinct | :needed)
 }
 
@@ -37,7 +37,7 @@ pub fn advise(branches: Map<Text, Branch>, standings: [Standing]) -> List<Advice
 
   // Following all of the advice at once abandons no branch, and leaves somebody testing.
   claim abandons_nothing(branches, result)
-  claim if result.has(:repeating) { result.any(each => carries_on(each)) }
+  claim if result.has(:repeating) { result.any(each => each is not :repeating | :silent) }
 
   var advice = standings.map(standing => on_its_own_merits(standing, standings))
 

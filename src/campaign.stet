@@ -12,6 +12,14 @@ pub fn Campaign.add(edit self, report: Report) -> Receipt {
     other == report.build or identical(@builds.get(other), (old @builds).get(other))
   }
 
+  // Its own build gains its hits and no others, and a new build starts with none.
+  claim if result is :counted {
+    every name: Text {
+      @hits_on(report.build, name)
+        == (old self).hits_on(report.build, name) + (report.hits.get(name) else 0)
+    }
+  }
+
   // Only its own build can make it a repeat, and a repeat changes nothing.
   claim (result is :counted) == not (old self).has_counted(report)
   claim result is :counted or identical(self, old self)
@@ -22,6 +30,10 @@ pub fn Campaign.add(edit self, report: Report) -> Receipt {
 
 pub spec fn Campaign.has_counted(self, report: Report) -> Bool {
   @builds.get(report.build) is some(tally) and tally.has_counted(report)
+}
+
+pub spec fn Campaign.hits_on(self, build: Text, branch: Text) -> Int {
+  if @builds.get(build) is some(tally) { tally.branches.get(branch)?.hits else 0 } else { 0 }
 }
 
 pub fn Campaign.builds_by_age(self) -> List<Text> {

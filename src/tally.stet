@@ -83,7 +83,6 @@ pub spec fn gained_on(
 fn add_work(edit workers: Map<Text, Worker>, report: Report) -> WorkerId {
   started = report.ended - report.took
   batch = Batch.of(report)
-
   id = workers.position_or_insert(report.worker, Worker { started, latest: batch })
   edit worker = workers.value_at(id)
   worker.inputs += report.inputs
