@@ -15,8 +15,8 @@ fn render(edit session: ui.Session, edit app: App, now: Moment) -> tui.Frame {
 }
 
 // Returns the text on the screen after these keys, with one space between its words.
-fn screen(reports: [Report], now: Moment, keys: Str = "") -> Text {
-  var app = app_with(reports, now), session = ui.Session.new((80, 24))
+fn screen(reports: [Report], now: Moment, keys: Str = "", columns: Int = 80) -> Text {
+  var app = app_with(reports, now), session = ui.Session.new((columns, 24))
   session.send_keys(keys)
   render(edit session, edit app, now).text().replace("│", " ").words().list().join(" ")
 }
@@ -150,4 +150,8 @@ test "branches that one input most likely reached together count as one find" {
   burst = batch("ann", 10, [("a", 1), ("b", 1), ("c", 1)])
   text = screen(List.filled_by(9, number => batch("ann", number + 1, [])) + [burst], minute(10))
   expect text.contains("Seen once 3 in ~1 input") and text.contains("Next input 1 in 60k")
+}
+
+test "a narrow screen still names each worker beside its advice" {
+  expect screen(two_workers(), minute(60), columns: 50).contains("bob 1 0 Stop: repeats")
 }

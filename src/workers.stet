@@ -5,15 +5,18 @@ import ./advice { Advice }
 import ./survey { Ranking }
 import ./words
 
-const columns = [
-  ui.TableColumn { title: "Worker" },
-  ui.TableColumn { title: "Time", width: :fixed(9), align: :right },
-  ui.TableColumn { title: "Inputs/s", width: :fixed(8), align: :right },
-  ui.TableColumn { title: "Reached", width: :fixed(7), align: :right },
-  ui.TableColumn { title: "Alone", width: :fixed(7), align: :right },
-  ui.TableColumn { title: "Once", width: :fixed(6), align: :right },
-  ui.TableColumn { title: "Advice", width: :fixed(15) },
-]
+table Column | title: Str | width: ui.Length | align: ui.Align {
+  worker     | "Worker"   | :fill            | :left
+  time       | "Time"     | :fixed(9)        | :right
+  pace       | "Inputs/s" | :fixed(8)        | :right
+  reached    | "Reached"  | :fixed(7)        | :right
+  alone      | "Alone"    | :fixed(7)        | :right
+  once       | "Once"     | :fixed(6)        | :right
+  advice     | "Advice"   | :fixed(15)       | :left
+}
+
+// Below this width, some columns give up their room to the workers' names.
+const full_width = 72
 
 table badge(advice: Advice) -> (Str, tui.Color) {
   :promising => ("More time", :green)
@@ -28,13 +31,24 @@ table badge(advice: Advice) -> (Str, tui.Color) {
 pub fn show(workers: [Ranking], selected: Size, now: Moment) -> Size {
   var row = selected
   ui.panel(title(workers), height: :fill, padding: (1, 0), () => {
-    row = ui.table_list(
-      "workers",
-      columns,
-      workers.size,
-      selected,
-      (index, column) => cell(workers[index], column),
-    )
+    ui.with_size((width, _) => {
+      columns =
+        Column.all.filter(column => width >= full_width or column is not :time | :pace | :once)
+      headings = columns.map(column => ui.TableColumn {
+        title: column.title,
+        width: column.width,
+        align: column.align,
+      })
+
+      row = ui.table_list(
+        "workers",
+        headings,
+        workers.size,
+        selected,
+        (index, at) => cell(workers[index], columns[at]),
+      )
+    })
+
     if workers.get(row) is some(worker) {
       ui.column(height: :fixed(2), () => ui.text("{worker.standing.name} {reason(worker, now)}"))
     }
@@ -53,20 +67,24 @@ fn title(workers: [Ranking]) -> Text {
   if silent > 0 { "{summary}, {silent} to check" } else { summary }
 }
 
-fn cell(worker: Ranking, column: Size) {
+fn cell(worker: Ranking, column: Column) {
   standing = worker.standing
-  match column {
-    0 => ui.label(standing.name)
-    1 => ui.label(words.span(standing.time_spent.float_seconds()), align: :right)
-    2 => ui.label(if standing.is_running { words.amount(worker.pace) } else { "-" }, align: :right)
-    3 => ui.label(standing.reached.with_commas(), align: :right)
-    4 => ui.label(standing.alone.with_commas(), align: :right)
-    5 => ui.label(standing.once.with_commas(), align: :right)
-    else => {
-      (text, color) = badge(worker.advice)
-      ui.label(text, style: Style { color })
-    }
+  (verdict, color) = badge(worker.advice)
+  text: Text = match column {
+    :worker => standing.name
+    :time => words.span(standing.time_spent.float_seconds())
+    :pace => if standing.is_running { words.amount(worker.pace) } else { "-" }
+    :reached => standing.reached.with_commas()
+    :alone => standing.alone.with_commas()
+    :once => standing.once.with_commas()
+    :advice => verdict
   }
+
+  ui.label(
+    text,
+    style: Style { color: if column is :advice { color } else { :usual } },
+    align: column.align,
+  )
 }
 
 // This follows the worker's name.
