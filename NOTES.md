@@ -16,3 +16,25 @@
 5. If I stop every worker that I'm told to stop, each branch that they reached has also been reached
    by a worker that's still running.
 6. No report is dropped without my being told.
+
+## Other rules
+- A worker is running if its latest batch tried some inputs, and is dated within three times its
+  longest batch, plus a minute, of now. Any other is shown as silent, even if you stopped it.
+- If no worker is running, the pace and the advice are those of the moment that the run ended.
+- The pace comes from each running worker's latest batch.
+- A worker gets more time if it has branches that were seen once, and has as many for its time as
+  the running workers do on average.
+- It also gets more time until it has run for five minutes, and for a tenth as long as any running
+  worker.
+- Of workers that repeat each other, the one that has reached least is stopped first, then the one
+  that has taken longest, and then the last by name.
+- If no branch was seen just once, the forecast is made as if one had been, and is called a guess.
+- The build that started last is shown, unless the user has gone back to an older one.
+- While a backlog is being read, the figures stay as they were and the build can't be changed.
+- A branch is dated by the end of the earliest batch that reached it. A count of 0 isn't a hit.
+- Hits are taken as given, even if they outnumber the inputs. Unknown fields are skipped.
+- A folder's rotated logs, such as ann.jsonl.1, are read too, but not its subfolders. A file that's
+  named by itself isn't followed to a new name, so name the folder if its logs are rotated.
+- A file that's replaced or rewritten is read again. Reports stay counted, and bad lines stay
+  listed, until the monitor is restarted. It saves nothing.
+- A path that's missing at the start is an error. One that goes missing later is listed as a problem.
