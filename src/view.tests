@@ -2,24 +2,7 @@ import json
 import ./follow
 import ./report { Report }
 import ./samples { Sketch, batch, minute }
-
-fn app_with(reports: [Report], now: Moment) -> App {
-  var app = App.new()
-  for each in reports { app.receive("log", json.encode(each)) }
-  app.finish_poll(follow.Status {}, now)
-  app
-}
-
-fn render(edit session: ui.Session, edit app: App, now: Moment) -> tui.Frame {
-  session.render((edit provider) => with ui.View = edit provider { show(edit app, now) })
-}
-
-// Returns the text on the screen after these keys, with one space between its words.
-fn screen(reports: [Report], now: Moment, keys: Str = "", columns: Int = 80) -> Text {
-  var app = app_with(reports, now), session = ui.Session.new((columns, 24))
-  session.send_keys(keys)
-  render(edit session, edit app, now).text().replace("│", " ").words().list().join(" ")
-}
+import ./screens { app_with, render, screen }
 
 // An hour's testing, in which `a` was seen once and `b` twice.
 fn an_hour() -> List<Report> {

@@ -1,0 +1,26 @@
+// Draws the screen for the other tests.
+import json
+import extra/term_ui as ui
+import extra/tui
+import ./app { App }
+import ./follow
+import ./report { Report }
+import ./view
+
+pub fn app_with(reports: [Report], now: Moment) -> App {
+  var app = App.new()
+  for each in reports { app.receive("log", json.encode(each)) }
+  app.finish_poll(follow.Status {}, now)
+  app
+}
+
+pub fn render(edit session: ui.Session, edit app: App, now: Moment) -> tui.Frame {
+  session.render((edit provider) => with ui.View = edit provider { view.show(edit app, now) })
+}
+
+// Returns the text on the screen after these keys, with one space between its words.
+pub fn screen(reports: [Report], now: Moment, keys: Str = "", columns: Int = 80) -> Text {
+  var app = app_with(reports, now), session = ui.Session.new((columns, 24))
+  session.send_keys(keys)
+  render(edit session, edit app, now).text().replace("│", " ").words().list().join(" ")
+}
