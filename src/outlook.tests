@@ -1,0 +1,79 @@
+import ./report { Count, Report }
+import ./samples { batch, minute }
+import ./screens { screen }
+
+fn noon() -> Moment { minute(10_000) }
+
+// Batches of ten minutes, back to back, of which the last ended this long before noon. Every input
+// reaches `main`.
+fn repeater(worker: Str, batches: Int, inputs: Count, ago: Duration) -> List<Report> {
+  List.filled_by(batches, index => Report {
+    ..batch(worker, index + 1, [("main", inputs)]),
+    ended: noon() - ago - 10m * (batches - 1 - index),
+    took: 10m,
+    inputs,
+  })
+}
+
+// In its 100 batches, it reaches ten branches of its own once, and five twice.
+fn finder(worker: Str, inputs: Count, ago: Duration) -> List<Report> {
+  var reports = repeater(worker, 100, inputs, ago)
+  for edit each in reports {
+    if each.batch % 10 == 0 { each.hits["{worker} {each.batch}"] = 1 }
+    if each.batch % 20 == 5 { each.hits["{worker} {each.batch}"] = 2 }
+  }
+
+  reports
+}
+
+fn grammar(ago: Duration = 0s) -> List<Report> { finder("grammar", 60_000, ago) }
+
+fn mutate(ago: Duration = 0s) -> List<Report> { finder("mutate", 6_000_000, ago) }
+
+fn bytes(ago: Duration = 0s, batches: Int = 100) -> List<Report> {
+  repeater("bytes", batches, 6_000_000, ago)
+}
+
+// Returns the screen's text at noon, without the bars.
+fn shown(reports: [Report]) -> Text {
+  screen(reports, noon()).words().filter(word => word.is_ascii()).join(" ")
+}
+
+const grammars_odds = "Even odds of a new branch within 72 min, and 9 in 10 within 4.3 h."
+
+test "a worker that only repeats makes just the next input less likely to find something" {
+  (others, odds) = each((List<Report>(), "600k"), (bytes(), "61M"), (bytes(batches: 6), "61M"))
+  text = shown(grammar() + others)
+  expect text.contains(grammars_odds) and text.contains("Next hour 44%")
+  expect text.contains("Next input 1 in {odds}")
+}
+
+test "stopping a worker that only repeats leaves the wait as it was" {
+  text = shown(grammar() + bytes(ago: 1h))
+  expect text.contains(grammars_odds) and text.contains("Next hour 44%")
+  expect text.contains("Next input 1 in 600k") and text.contains("Inputs tried 606M")
+}
+
+test "once the only worker that finds anything is silent, the wait is a guess" {
+  text = shown(grammar(ago: 1h) + bytes())
+  expect text.contains("That doesn't make it zero. At a guess, the next one takes 17 h or more.")
+  expect text.contains("Chance of a new branch (a guess)") and text.contains("Seen once 10")
+  expect not text.contains("No branch has been seen just once")
+}
+
+test "two workers' finds add up" {
+  text = shown(grammar() + mutate())
+  expect text.contains("Even odds of a new branch within 35 min, and 9 in 10 within 2 h.")
+  expect text.contains("Next hour 69%")
+}
+
+test "a silent worker's finds stay in the counts, and leave the forecast" {
+  text = shown(grammar() + mutate(ago: 1h))
+  expect text.contains(grammars_odds) and text.contains("Next hour 44% Seen once 20")
+}
+
+test "a run that has ended is forecast from the workers that ran to the end" {
+  expect shown(grammar(ago: 24h) + bytes(ago: 25h)).contains(
+    "If testing resumes: even odds of a new branch within 72 min, and 9 in 10 within 4.3 h."
+  )
+}
