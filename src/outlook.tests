@@ -1,5 +1,5 @@
 import ./report { Count, Report }
-import ./samples { batch, minute }
+import ./samples { Effort, Few, Stints, batch, minute, reports_of }
 import ./screens { screen }
 
 fn noon() -> Moment { minute(10_000) }
@@ -76,4 +76,38 @@ test "a run that has ended is forecast from the workers that ran to the end" {
   expect shown(grammar(ago: 24h) + bytes(ago: 25h)).contains(
     "If testing resumes: even odds of a new branch within 72 min, and 9 in 10 within 4.3 h."
   )
+}
+
+// Returns the headline, and the chances for the next hour, day and week.
+fn waits_and_chances(reports: [Report]) -> List<Text> {
+  text = screen(reports, minute(60))
+  (top, _) = text.cut_text("These are estimates")
+  (before, _) = top.cut_text("Chance of a new branch")
+  (_, some(headline)) = before.cut('?') else panic("the panel's title is a question")
+  [copy headline] + top.words().filter(word => word.ends_with("%")).map(word => copy word)
+}
+
+test "while something is being found, no worker that only repeats changes the waits or chances" (
+  stints: Stints,
+  repeats: List<(Few, Effort)>,
+) {
+  // By herself, Eve has even odds in exactly 90 minutes, where any rounding would change the words.
+  eve = Report { ..batch("eve", 60, [("main", 3), ("x", 1), ("y", 2)]), took: 90m }
+  others = reports_of(stints) + [eve]
+  zed = repeats.map(((number, effort)) => Report {
+    ..batch("zed", 20 * number, [("main", effort.inputs)]),
+    inputs: effort.inputs,
+  })
+
+  without = waits_and_chances(others)
+  expect without.size == 4 and waits_and_chances(zed + others) == without
+}
+
+test "however the workers come and go, the chance is never zero" (stints: Stints) {
+  (reports, now) = (reports_of(stints), minute(each(0, 60, 200)))
+  text = screen(reports, now)
+  expect text.contains("more may remain")
+  expect not [" 0%", "NaN", "inf", "Inf"].any(word => text.contains(word))
+  expect text.contains("Next input 1 in ") == reports.any(each => each.inputs > 0)
+  if text.contains("No branch has been seen just once") { expect text.contains("Seen once 0") }
 }

@@ -33,3 +33,34 @@ pub fn Sketch.report(self) -> Report {
     hits: Map.of(@hits, ((branch, count)) => ("{branch.name}", Count(count))),
   }
 }
+
+pub table Effort | inputs: Count {
+  idle           | 0
+  slow           | 7
+  usual          | 6000
+  fast           | 6_000_000
+}
+
+pub type RareBranch = Int where 0 <= it <= 5
+pub type RareHits = Int where 1 <= it <= 2
+
+// A batch at any pace. It reaches at most one rare branch, so each that's seen once is one find.
+pub data Stint { worker: WorkerName, number: Few, effort: Effort, rare: (RareBranch, RareHits)? }
+
+pub type Stints = List<Stint> where 1 <= it.size <= 12
+
+// Each batch takes ten minutes, and they end 20 minutes apart. So at minute 60, a worker is silent
+// unless it has sent batch 2 or 3. Only the first stint with each worker and number is kept.
+pub fn reports_of(stints: [Stint]) -> List<Report> {
+  var seen = Set<(WorkerName, Few)>()
+  stints.filter(stint => seen.add((stint.worker, stint.number))).map(stint => {
+    inputs = stint.effort.inputs
+    var report = Report { ..batch(stint.worker.name, 20 * stint.number, []), took: 10m, inputs }
+    if inputs > 0 {
+      report.hits["main"] = inputs
+      if stint.rare is some((branch, count)) { report.hits["rare {branch}"] = count }
+    }
+
+    report
+  })
+}

@@ -1,5 +1,5 @@
 import ./report { Count, Report }
-import ./samples { Sketch, batch, minute }
+import ./samples { Sketch, Stints, batch, minute, reports_of }
 
 fn survey_of(reports: [Report], now: Moment) -> Survey {
   var counted = Tally.new()
@@ -142,5 +142,83 @@ test "the standings and the advice agree with the reports themselves" (sketches:
     rest = staying.filter(other => other != name)
     can_be_spared = rest.size > 0 and reached_by(reports, rest).has_all(own)
     expect (worker.advice == :repeating) == (worker.standing.is_running and can_be_spared)
+  }
+}
+
+// A slow model of the forecast, which works from the reports themselves.
+
+// Returns the latest report of each worker that's running. Every batch here takes ten minutes.
+fn running_at(reports: [Report], at: Moment) -> List<Report> {
+  reports.filter(last => {
+    not reports.any(other => other.worker == last.worker and other.ended > last.ended)
+      and last.inputs > 0
+      and last.ended >= at - 31m
+  })
+}
+
+fn running_now_or_last(reports: [Report], now: Moment) -> List<Report> {
+  running = running_at(reports, now)
+  if running.size > 0 { return running }
+  end = running_at(reports, minute(0)).map(last => last.ended).max() else now
+  running_at(reports, end)
+}
+
+// How often this worker reached the branches that the whole build has seen so many times.
+fn hits_on_seen(reports: [Report], worker: Str, times: Int) -> F64 {
+  own = reports.filter(each => each.worker == worker)
+  F64(
+    own.sum(
+      each => each.hits
+        .map((branch, count) => {
+          if reports.sum(other => other.hits.get(branch) else 0) == times { Int(count) } else { 0 }
+        })
+        .sum()
+    )
+  )
+}
+
+fn inputs_by(reports: [Report], worker: Str) -> F64 {
+  F64(reports.filter(each => each.worker == worker).sum(each => each.inputs))
+}
+
+fn joint_pace(running: [Report]) -> F64 { running.sum(last => F64(last.inputs)) / 600.0 }
+
+fn model_chance(reports: [Report], running: [Report], seconds: F64) -> F64 {
+  var expected = 0.0
+  for last in running {
+    once = hits_on_seen(reports, last.worker, 1)
+    if once == 0.0 { continue }
+    growth = 1.0 - hits_on_seen(reports, last.worker, 2) / once
+    stretch = (F64(last.inputs) / 600.0 * seconds / inputs_by(reports, last.worker)).log1p()
+    expected += once * if growth > 0.0 { (growth * stretch).expm1() / growth } else { stretch }
+  }
+
+  if expected > 0.0 { return -(-expected).expm1() }
+
+  // The guess is that a find is as likely to come in any input, of those tried and those to come.
+  more = joint_pace(running) * seconds
+  more / (running.sum(last => inputs_by(reports, last.worker)) + more)
+}
+
+test "the forecast is that of the running workers, each by its own record and pace" (
+  stints: Stints,
+) {
+  (reports, now) = (reports_of(stints), minute(each(60, 200)))
+  running = running_now_or_last(reports, now)
+  if running.is_empty() { return }
+
+  found = survey_of(reports, now)
+  forecast = found.forecast else panic("a running worker has tried some inputs")
+  expect forecast.is_measured == running.any(last => hits_on_seen(reports, last.worker, 1) > 0.0)
+  next_input = model_chance(reports, running, 1.0 / joint_pace(running))
+  expect (forecast.chance_within(1.0) / next_input).is_near(1.0, 1e-6)
+  for seconds in [60.0, 3600.0, 604_800.0] {
+    expect forecast.chance_within(found.pace * seconds)
+      .is_near(model_chance(reports, running, seconds), 1e-9)
+  }
+
+  for chance in [0.5, 0.9] {
+    wait = forecast.inputs_for(chance) / found.pace
+    expect model_chance(reports, running, wait).is_near(chance, 1e-9)
   }
 }
