@@ -1,7 +1,7 @@
 // The panel that says how likely a new branch is, and what that's based on.
 import extra/term_ui as ui
 import extra/tui { Style }
-import ./forecast { Forecast }
+import ./curve { Curve }
 import ./survey { Survey }
 import ./words
 
@@ -33,7 +33,7 @@ fn headline(survey: Survey) -> Text {
   "{opening} odds of a new branch within {even}, and 9 in 10 within {likely}."
 }
 
-fn wait(survey: Survey, forecast: Forecast, chance: F64) -> Text {
+fn wait(survey: Survey, forecast: Curve, chance: F64) -> Text {
   inputs = forecast.inputs_for(chance)
   if survey.pace > 0.0 {
     words.span(inputs / survey.pace)

@@ -1,8 +1,8 @@
 // What one build's tally says at one moment. The screen is drawn from this, so that a key doesn't
 // have to wait for a pass over every branch.
 import ./advice { Advice, Standing }
+import ./curve { Curve }
 import ./finds
-import ./forecast { Forecast }
 import ./tally { Tally, Total, Worker }
 
 pub data Survey {
@@ -21,7 +21,7 @@ pub data Survey {
   finds: Size,
   // Every branch that has been reached, newest first.
   discoveries: List<Discovery>,
-  forecast: Forecast?,
+  forecast: Curve?,
   // Those with the most branches of their own come first.
   workers: List<Ranking>,
 }
@@ -52,7 +52,7 @@ pub fn Survey.of(build: Str, tally: Tally, now: Moment) -> Survey {
     twice,
     finds: lone_finds,
     discoveries: list_discoveries(tally),
-    forecast: Forecast.of(inputs, lone_finds, once, twice),
+    forecast: Curve.of(inputs, lone_finds, once, twice),
     workers: rank_workers(tally, as_of),
   }
 }

@@ -1,22 +1,22 @@
 import random
 
 // Here no input has reached more than one of the branches that were seen once.
-fn forecast(inputs: i128, once: Size, twice: Size) -> Forecast {
-  Forecast.of(inputs, once, once, twice) else panic("some inputs were tried")
+fn curve(inputs: i128, once: Size, twice: Size) -> Curve {
+  Curve.of(inputs, once, once, twice) else panic("some inputs were tried")
 }
 
-expect Forecast.of(0, 0, 0, 0) is none
+expect Curve.of(0, 0, 0, 0) is none
 
 test "the next input's chance is the share of inputs that found something unique" {
-  expect forecast(1_000_000, 50, each(0, 10, 500)).chance_within(1.0).is_near(50e-6, 1e-8)
+  expect curve(1_000_000, 50, each(0, 10, 500)).chance_within(1.0).is_near(50e-6, 1e-8)
 }
 
 test "more branches seen twice mean a longer wait" {
-  expect forecast(1000, 10, 4).inputs_for(0.9) > forecast(1000, 10, 1).inputs_for(0.9)
+  expect curve(1000, 10, 4).inputs_for(0.9) > curve(1000, 10, 1).inputs_for(0.9)
 }
 
 test "with nothing to measure, it's even odds to find something by doubling the run" {
-  quiet = forecast(1_000_000, 0, each(0, 7))
+  quiet = curve(1_000_000, 0, each(0, 7))
   expect not quiet.is_measured and quiet.inputs_for(0.5).is_near(1e6, 1e-3)
 }
 
@@ -25,7 +25,7 @@ test "the chance is never zero, and the wait is never endless" (
   once: Size,
   twice: Size,
 ) {
-  outlook = forecast(i128(inputs) * each(1, 1 << 50) + 1, once, twice)
+  outlook = curve(i128(inputs) * each(1, 1 << 50) + 1, once, twice)
   expect 0.0 < outlook.chance_within(1.0) <= 1.0
   for chance in [0.5, 0.9] {
     wait = outlook.inputs_for(chance)
@@ -52,7 +52,7 @@ fn true_chance(edit rng: random.Rng, inputs: Int, steepness: F64, chance: F64) -
     }
   }
 
-  1.0 - (-missed * forecast(inputs, once, twice).inputs_for(chance)).exp()
+  1.0 - (-missed * curve(inputs, once, twice).inputs_for(chance)).exp()
 }
 
 test "its odds come true on programs whose branches have known chances" {

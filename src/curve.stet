@@ -12,7 +12,7 @@
 // With a growth below 0, the curve would level off, and say that only so many branches remain. No
 // count can show that, so growth stops at 0, where the curve is finds * ln(1 + m / n).
 
-pub type Forecast {
+pub type Curve {
   // False if no branch was reached just once. The rate is then too low to measure, which doesn't
   // make it zero, so the forecast is made as if one had been.
   pub readonly is_measured: Bool,
@@ -22,21 +22,21 @@ pub type Forecast {
 }
 
 // There's no forecast until an input has been tried.
-pub fn Forecast.of(inputs: i128, finds: Size, once: Size, twice: Size) -> Forecast? {
+pub fn Curve.of(inputs: i128, finds: Size, once: Size, twice: Size) -> Curve? {
   if inputs <= 0 { return none }
   growth = if 2 * twice >= once { 0.0 } else { 1.0 - 2.0 * F64(twice) / F64(once) }
-  Forecast { is_measured: once > 0, inputs: F64(inputs), finds: F64(max(finds, 1)), growth }
+  Curve { is_measured: once > 0, inputs: F64(inputs), finds: F64(max(finds, 1)), growth }
 }
 
 // The chance that at least one new branch is reached in this many more inputs.
-pub fn Forecast.chance_within(self, more_inputs: F64) -> F64 {
+pub fn Curve.chance_within(self, more_inputs: F64) -> F64 {
   stretch = (more_inputs / @inputs).log1p()
   expected = @finds * if @growth == 0.0 { stretch } else { (@growth * stretch).expm1() / @growth }
   -(-expected).expm1()
 }
 
 // How many more inputs it takes to have this chance of a new branch. This undoes `chance_within`.
-pub fn Forecast.inputs_for(self, chance: F64) -> F64 {
+pub fn Curve.inputs_for(self, chance: F64) -> F64 {
   require 0.0 < chance < 1.0
 
   share = -(-chance).log1p() / @finds
