@@ -12,15 +12,26 @@
 1. A branch that several workers reached is one discovery.
 2. A report that arrives again changes nothing.
 3. Counts from different builds are never mixed.
-4. However long it has been quiet, I'm never told that nothing remains.
+4. However long it has been quiet, and however the workers come and go, I'm never shown a chance of
+   zero, or told that nothing remains.
 5. If I stop every worker that I'm told to stop, each branch that they reached has also been reached
    by a worker that's still running.
 6. No report is dropped without my being told.
+7. While a running worker has a branch that was seen once, starting, stopping or speeding up a worker
+   that reaches only branches which the others have seen three times or more changes neither wait,
+   nor the chance for the next hour, day or week.
 
 ## Other rules
 - A worker is running if its latest batch tried some inputs, and is dated within three times its
   longest batch, plus a minute, of now. Any other is shown as silent, even if you stopped it.
-- If no worker is running, the pace and the advice are those of the moment that the run ended.
+- If no worker is running, the pace, the forecast and the advice are those of the moment that the run
+  ended.
+- If every worker's latest batch tried no inputs, the forecast is for those that worked last, its
+  waits are in inputs, and it gives no chance for the next hour, day or week.
+- The waits and all the chances describe the running workers, each by its own record and at its own
+  pace. One worker's inputs never earn another's finds. The next input is any running worker's, in
+  proportion to their paces.
+- "Seen once" and "seen twice" mean in the whole build, so a silent worker's hits count there.
 - The pace comes from each running worker's latest batch.
 - A worker gets more time if it has branches that were seen once, and has as many for its time as
   the running workers do on average.
@@ -28,7 +39,9 @@
   worker.
 - Of workers that repeat each other, the one that has reached least is stopped first, then the one
   that has taken longest, and then the last by name.
-- If no branch was seen just once, the forecast is made as if one had been, and is called a guess.
+- If no running worker has a branch that was seen once, the forecast is made as if they had one
+  between them, from their inputs and pace alone, and is called a guess. It says that no branch was
+  seen once only if no silent worker has one either.
 - The build that started last is shown, unless the user has gone back to an older one.
 - While a backlog is being read, the figures stay as they were and the build can't be changed.
 - A branch is dated by the end of the earliest batch that reached it. A count of 0 isn't a hit.

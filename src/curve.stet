@@ -1,5 +1,5 @@
-// Estimates when testing will next reach a new branch, from the branches that it has barely
-// reached.
+// Estimates when one stream of inputs will next reach a new branch, from the branches that it has
+// barely reached.
 //
 // If `finds` of the n inputs so far each reached a branch that no other input has, the next one has
 // a chance of about finds / n to do the same (the Good-Turing estimate). That rate falls as testing
@@ -21,21 +21,20 @@ pub type Curve {
   growth: F64,
 }
 
-// There's no forecast until an input has been tried.
-pub fn Curve.of(inputs: i128, finds: Size, once: Size, twice: Size) -> Curve? {
+// There's no curve until an input has been tried.
+pub fn Curve.of(inputs: i128, finds: Size, once: Size, twice: F64) -> Curve? {
   if inputs <= 0 { return none }
-  growth = if 2 * twice >= once { 0.0 } else { 1.0 - 2.0 * F64(twice) / F64(once) }
+  growth = if 2.0 * twice >= F64(once) { 0.0 } else { 1.0 - 2.0 * twice / F64(once) }
   Curve { is_measured: once > 0, inputs: F64(inputs), finds: F64(max(finds, 1)), growth }
 }
 
-// The chance that at least one new branch is reached in this many more inputs.
-pub fn Curve.chance_within(self, more_inputs: F64) -> F64 {
+// How many finds to expect in this many more inputs.
+pub fn Curve.finds_within(self, more_inputs: F64) -> F64 {
   stretch = (more_inputs / @inputs).log1p()
-  expected = @finds * if @growth == 0.0 { stretch } else { (@growth * stretch).expm1() / @growth }
-  -(-expected).expm1()
+  @finds * if @growth == 0.0 { stretch } else { (@growth * stretch).expm1() / @growth }
 }
 
-// How many more inputs it takes to have this chance of a new branch. This undoes `chance_within`.
+// How many more inputs it takes to have this chance of a new branch.
 pub fn Curve.inputs_for(self, chance: F64) -> F64 {
   require 0.0 < chance < 1.0
 

@@ -2,10 +2,12 @@ import random
 
 // Here no input has reached more than one of the branches that were seen once.
 fn curve(inputs: i128, once: Size, twice: Size) -> Curve {
-  Curve.of(inputs, once, once, twice) else panic("some inputs were tried")
+  Curve.of(inputs, once, once, F64(twice)) else panic("some inputs were tried")
 }
 
-expect Curve.of(0, 0, 0, 0) is none
+fn Curve.chance_within(self, more_inputs: F64) -> F64 { -(-@finds_within(more_inputs)).expm1() }
+
+expect Curve.of(0, 0, 0, 0.0) is none
 
 test "the next input's chance is the share of inputs that found something unique" {
   expect curve(1_000_000, 50, each(0, 10, 500)).chance_within(1.0).is_near(50e-6, 1e-8)

@@ -10,7 +10,8 @@ import ./tally { Tally, Total }
 // One worker's branches that were seen once, and the inputs in each batch that has any, by number.
 type Singles { branches: Size = 0, batches: Map<Int, Count> = Map() }
 
-pub fn estimate(tally: Tally) -> Size {
+// The result is indexed by WorkerId.
+pub fn estimate(tally: Tally) -> List<Size> {
   var by_worker = List.filled(tally.workers.size, Singles {})
   for _, branch in tally.branches {
     if branch.hits == 1 and branch.reached_by is [id] {
@@ -20,9 +21,7 @@ pub fn estimate(tally: Tally) -> Size {
   }
 
   // Workers find things at different rates, so each is estimated by itself.
-  var finds = 0
-  for id, singles in by_worker { finds += singles.finds(tally.workers.value_at(id).inputs) }
-  finds
+  List.filled_by(by_worker.size, id => by_worker[id].finds(tally.workers.value_at(id).inputs))
 }
 
 fn Singles.finds(self, all_inputs: Total) -> Size {

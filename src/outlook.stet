@@ -1,7 +1,7 @@
 // The panel that says how likely a new branch is, and what that's based on.
 import extra/term_ui as ui
 import extra/tui { Style }
-import ./curve { Curve }
+import ./forecast { Forecast }
 import ./survey { Survey }
 import ./words
 
@@ -25,37 +25,46 @@ pub fn show(survey: Survey, now: Moment) {
 fn headline(survey: Survey) -> Text {
   forecast = survey.forecast else return "No inputs have been tried yet."
   (even, likely) = (wait(survey, forecast, 0.5), wait(survey, forecast, 0.9))
-  if not forecast.is_measured {
-    return "No branch has been seen just once, so the chance is too small to measure. That doesn't make it zero. At a guess, the next one takes {even} or more."
+  if not forecast.is_measured() {
+    return "{why_a_guess(survey)}, so the chance is too small to measure. That doesn't make it zero. At a guess, the next one takes {even} or more."
   }
 
   opening = if survey.is_live { "Even" } else { "If testing resumes: even" }
   "{opening} odds of a new branch within {even}, and 9 in 10 within {likely}."
 }
 
-fn wait(survey: Survey, forecast: Curve, chance: F64) -> Text {
-  inputs = forecast.inputs_for(chance)
-  if survey.pace > 0.0 {
-    words.span(inputs / survey.pace)
+fn why_a_guess(survey: Survey) -> Str {
+  if survey.once == 0 {
+    "No branch has been seen just once"
+  } else if survey.is_live {
+    "No running worker has a branch that was seen once"
   } else {
-    "{words.amount(inputs.ceil())} inputs"
+    "No worker that ran to the end has a branch that was seen once"
+  }
+}
+
+fn wait(survey: Survey, forecast: Forecast, chance: F64) -> Text {
+  if survey.pace > 0.0 {
+    words.span(forecast.wait_for(chance))
+  } else {
+    "{words.amount(forecast.in_inputs().wait_for(chance).ceil())} inputs"
   }
 }
 
 fn chances(survey: Survey) {
   forecast = survey.forecast else return
-  title = if forecast.is_measured {
+  title = if forecast.is_measured() {
     "Chance of a new branch"
   } else {
     "Chance of a new branch (a guess)"
   }
 
   ui.label(title, style: muted)
-  fact("Next input", "1 in {words.amount(1.0 / forecast.chance_within(1.0))}")
+  fact("Next input", "1 in {words.amount(1.0 / forecast.in_inputs().chance_within(1.0))}")
   if survey.pace == 0.0 { return }
 
   for (name, length) in horizons {
-    chance = forecast.chance_within(survey.pace * length.float_seconds())
+    chance = forecast.chance_within(length.float_seconds())
     ui.row(() => {
       ui.label(name, width: :fixed(11))
       ui.progress_bar((chance * 1000.0).to_int_clamped(0, 1000), 1000, style: Style {

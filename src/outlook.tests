@@ -59,6 +59,13 @@ test "once the only worker that finds anything is silent, the wait is a guess" {
   expect text.contains("That doesn't make it zero. At a guess, the next one takes 17 h or more.")
   expect text.contains("Chance of a new branch (a guess)") and text.contains("Seen once 10")
   expect not text.contains("No branch has been seen just once")
+  expect text.contains("No running worker has a branch that was seen once")
+}
+
+test "a run that went on without the only worker that finds anything ends with a guess" {
+  text = shown(grammar(ago: 25h) + bytes(ago: 24h))
+  expect text.contains("No worker that ran to the end has a branch that was seen once")
+  expect text.contains("At a guess, the next one takes 17 h or more.")
 }
 
 test "two workers' finds add up" {
@@ -76,6 +83,24 @@ test "a run that has ended is forecast from the workers that ran to the end" {
   expect shown(grammar(ago: 24h) + bytes(ago: 25h)).contains(
     "If testing resumes: even odds of a new branch within 72 min, and 9 in 10 within 4.3 h."
   )
+}
+
+// Adds a batch that tried no inputs.
+fn signing_off(reports: List<Report>) -> List<Report> {
+  last = reports[reports.size - 1]
+  reports
+    + [Report { ..last, batch: last.batch + 1, ended: last.ended + 10m, inputs: 0, hits: Map() }]
+}
+
+test "if every worker ends with an empty batch, the wait is in inputs of those that worked last" {
+  (others, inputs) = each(
+    (List<Report>(), "431k"),
+    (signing_off(bytes(ago: 25h)), "431k"),
+    (signing_off(bytes(ago: 24h)), "43M"),
+  )
+  text = shown(signing_off(grammar(ago: 24h)) + others)
+  expect text.contains("If testing resumes: even odds of a new branch within {inputs} inputs")
+  expect not text.contains("Next hour")
 }
 
 // Returns the headline, and the chances for the next hour, day and week.

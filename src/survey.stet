@@ -1,9 +1,9 @@
 // What one build's tally says at one moment. The screen is drawn from this, so that a key doesn't
 // have to wait for a pass over every branch.
 import ./advice { Advice, Standing }
-import ./curve { Curve }
 import ./finds
-import ./tally { Tally, Total, Worker }
+import ./forecast { Forecast, Record }
+import ./tally { Tally, Total, Worker, WorkerId }
 
 pub data Survey {
   build: Text,
@@ -21,7 +21,8 @@ pub data Survey {
   finds: Size,
   // Every branch that has been reached, newest first.
   discoveries: List<Discovery>,
-  forecast: Curve?,
+  // This describes only the running workers, while the counts above are the whole build's.
+  forecast: Forecast?,
   // Those with the most branches of their own come first.
   workers: List<Ranking>,
 }
@@ -50,11 +51,44 @@ pub fn Survey.of(build: Str, tally: Tally, now: Moment) -> Survey {
     inputs,
     once,
     twice,
-    finds: lone_finds,
+    finds: lone_finds.sum(),
     discoveries: list_discoveries(tally),
-    forecast: Curve.of(inputs, lone_finds, once, twice),
+    forecast: Forecast.of(running_records(tally, lone_finds, as_of)),
     workers: rank_workers(tally, as_of),
   }
+}
+
+fn running_records(tally: Tally, lone_finds: [Size], as_of: Moment) -> List<Record> {
+  var workers = tally.workers.values(), at = as_of
+
+  // If every worker's latest batch is empty, the run ended with the work before those.
+  if workers.all(worker => worker.latest.inputs == 0) {
+    for edit worker in workers { worker.latest = worker.latest_work }
+    at = end_of_run(workers, as_of)
+  }
+
+  var records = List.filled_by(workers.size, id => Record {
+    inputs: workers[id].inputs,
+    pace: pace_of(workers[id]),
+    finds: lone_finds[id],
+  })
+
+  for _, branch in tally.branches {
+    if branch.hits > 2 { continue }
+    for id in branch.reached_by {
+      edit record = records[id]
+      if branch.hits == 1 {
+        record.once += 1
+      } else {
+        record.twice += 1.0 / F64(branch.reached_by.size)
+      }
+    }
+  }
+
+  // They go by name, so that sums over them don't depend on the order that reports arrived in.
+  var ids = List.filled_by(workers.size, id => WorkerId(id))
+  ids.sort_by(id => tally.workers.key_at(id)[..])
+  ids.filter(id => is_running(workers[id], at)).map(id => records[id])
 }
 
 fn list_discoveries(tally: Tally) -> List<Discovery> {

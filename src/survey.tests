@@ -159,8 +159,12 @@ fn running_at(reports: [Report], at: Moment) -> List<Report> {
 fn running_now_or_last(reports: [Report], now: Moment) -> List<Report> {
   running = running_at(reports, now)
   if running.size > 0 { return running }
-  end = running_at(reports, minute(0)).map(last => last.ended).max() else now
-  running_at(reports, end)
+  if running_at(reports, minute(0)).map(last => last.ended).max() is some(end) {
+    return running_at(reports, end)
+  }
+
+  work = reports.filter(each => each.inputs > 0)
+  running_at(work, work.map(each => each.ended).max() else now)
 }
 
 // How often this worker reached the branches that the whole build has seen so many times.
@@ -205,20 +209,18 @@ test "the forecast is that of the running workers, each by its own record and pa
 ) {
   (reports, now) = (reports_of(stints), minute(each(60, 200)))
   running = running_now_or_last(reports, now)
-  if running.is_empty() { return }
-
   found = survey_of(reports, now)
-  forecast = found.forecast else panic("a running worker has tried some inputs")
-  expect forecast.is_measured == running.any(last => hits_on_seen(reports, last.worker, 1) > 0.0)
+  expect (found.forecast is none) == running.is_empty()
+  forecast = found.forecast else return
+  expect forecast.is_measured() == running.any(last => hits_on_seen(reports, last.worker, 1) > 0.0)
   next_input = model_chance(reports, running, 1.0 / joint_pace(running))
-  expect (forecast.chance_within(1.0) / next_input).is_near(1.0, 1e-6)
+  expect (forecast.in_inputs().chance_within(1.0) / next_input).is_near(1.0, 1e-6)
   for seconds in [60.0, 3600.0, 604_800.0] {
-    expect forecast.chance_within(found.pace * seconds)
-      .is_near(model_chance(reports, running, seconds), 1e-9)
+    expect forecast.chance_within(seconds).is_near(model_chance(reports, running, seconds), 1e-9)
   }
 
   for chance in [0.5, 0.9] {
-    wait = forecast.inputs_for(chance) / found.pace
+    wait = forecast.wait_for(chance)
     expect model_chance(reports, running, wait).is_near(chance, 1e-9)
   }
 }

@@ -15,6 +15,8 @@ pub data Worker {
   longest_batch: Duration = 0s,
   started: Moment,
   latest: Batch,
+  // The latest batch that tried some inputs, if any did.
+  latest_work: Batch,
 }
 
 pub data Batch { ended: Moment, number: Int, inputs: Count, took: Duration }
@@ -83,7 +85,12 @@ pub spec fn gained_on(
 fn add_work(edit workers: Map<Text, Worker>, report: Report) -> WorkerId {
   started = report.ended - report.took
   batch = Batch.of(report)
-  id = workers.position_or_insert(report.worker, Worker { started, latest: batch })
+  id = workers.position_or_insert(report.worker, Worker {
+    started,
+    latest: batch,
+    latest_work: batch,
+  })
+
   edit worker = workers.value_at(id)
   worker.inputs += report.inputs
   worker.time_spent += report.took
@@ -91,6 +98,11 @@ fn add_work(edit workers: Map<Text, Worker>, report: Report) -> WorkerId {
   worker.started = min(worker.started, started)
   if (batch.ended, batch.number) > (worker.latest.ended, worker.latest.number) {
     worker.latest = batch
+  }
+
+  work = worker.latest_work
+  if (batch.inputs > 0, batch.ended, batch.number) > (work.inputs > 0, work.ended, work.number) {
+    worker.latest_work = batch
   }
 
   id

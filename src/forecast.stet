@@ -1,0 +1,83 @@
+// Forecasts the next new branch from the workers that are running.
+//
+// Each worker that has a branch which was seen once follows its own curve at its own pace, and the
+// finds that are expected of them add up. The others have no part in that. It's all worked out in
+// seconds and not in inputs, so that their pace can't even change how a figure is rounded.
+import ./curve { Curve }
+import ./tally { Total }
+
+// What one worker has done. Its branches count as seen once or twice by the whole build's hits.
+pub data Record {
+  inputs: Total,
+  // Inputs a second.
+  pace: F64,
+  finds: Size = 0,
+  once: Size = 0,
+  // A branch that two workers each reached once counts as a half for each.
+  twice: F64 = 0.0,
+}
+
+type Source { curve: Curve, pace: F64 }
+
+pub type Forecast {
+  // That of all the running workers, whether they find anything or not.
+  pace: F64,
+  sources: List<Source>,
+}
+
+// There's no forecast without a worker.
+pub fn Forecast.of(running: [Record]) -> Forecast? {
+  if running.is_empty() { return none }
+  pace = running.sum(record => record.pace)
+  var records = running.filter(record => record.once > 0)
+
+  // With nothing to measure, one guess covers them all.
+  if records.is_empty() {
+    records.push(Record { inputs: running.sum(record => record.inputs), pace })
+  }
+
+  Forecast { pace, sources: records.map(source_of) }
+}
+
+fn source_of(record: Record) -> Source {
+  Record { inputs, pace, finds, once, twice } = record
+  Source {
+    curve: Curve.of(inputs, finds, once, twice) else panic("a running worker has tried inputs"),
+    pace,
+  }
+}
+
+// False if it's a guess.
+pub fn Forecast.is_measured(self) -> Bool { @sources.all(source => source.curve.is_measured) }
+
+// Slows the workers to one input a second between them, so that each second stands for an input.
+pub fn Forecast.in_inputs(self) -> Forecast {
+  Forecast {
+    pace: 1.0,
+    sources: @sources.map(source => Source { ..source, pace: source.pace / @pace }),
+  }
+}
+
+// The chance that at least one new branch is reached in this many more seconds.
+pub fn Forecast.chance_within(self, seconds: F64) -> F64 {
+  expected = @sources.sum(source => source.curve.finds_within(source.pace * seconds))
+  -(-expected).expm1()
+}
+
+// How many more seconds it takes to have this chance of a new branch. This undoes `chance_within`.
+pub fn Forecast.wait_for(self, chance: F64) -> F64 {
+  require 0.0 < chance < 1.0
+
+  waits = @sources.map(source => source.curve.inputs_for(chance) / source.pace)
+  if waits is [only] { return only }
+
+  // A sum of curves has no formula to undo it, but they take no longer than the quickest would
+  // alone.
+  var low = 0.0, high = waits.min() else panic("a forecast has a source")
+  for _ in 0..64 {
+    middle = (low + high) / 2.0
+    if @chance_within(middle) < chance { low = middle } else { high = middle }
+  }
+
+  high
+}
