@@ -85,6 +85,12 @@ test "a run that has ended is forecast from the workers that ran to the end" {
   )
 }
 
+test "branches that one input reached together are one find, for the worker that reached them" {
+  var burst = bytes()
+  for name in ["x", "y", "z"] { burst[50].hits[name] = 1 }
+  expect shown(grammar(ago: 1h) + burst).contains("Next input 1 in 600M")
+}
+
 // Adds a batch that tried no inputs.
 fn signing_off(reports: List<Report>) -> List<Report> {
   last = reports[reports.size - 1]
