@@ -1,12 +1,8 @@
 # Notes
 
 ## Open questions
-- **What does a report look like?** SPEC.md gives no format. Here it's a line of JSON in a file.
-  Besides the counts, it has a batch number, to tell a repeat from a new batch that happens to be
-  alike, and says when the batch ended and how long it took, to turn inputs into time.
-- **What if two reports for one batch differ?** The first one read is kept, and the other is listed
-  as a problem. A worker that restarts has to carry on its numbering, or take a new name.
-- **Should the monitor stop workers itself?** It only recommends, and changes no file or process.
+- **Whose is a branch that two workers each reached once?** It has been seen twice, and it counts as
+  half of such a branch in each one's record, even if the other is silent.
 
 ## Rules that must always hold
 1. A branch that several workers reached is one discovery.
@@ -22,6 +18,9 @@
    nor the chance for the next hour, day or week.
 
 ## Other rules
+- Of two different reports for one batch, the first one read is kept, and the other is listed as a
+  problem.
+- The monitor only recommends. It stops no worker, and changes no file.
 - A worker is running if its latest batch tried some inputs, and is dated within three times its
   longest batch, plus a minute, of now. Any other is shown as silent, even if you stopped it.
 - If no worker is running, the pace, the forecast and the advice are those of the moment that the run

@@ -8,7 +8,8 @@ import ./tally { Tally, Total, Worker, WorkerId }
 pub data Survey {
   build: Text,
   taken: Moment,
-  // False if no worker is running. The pace and the advice are then as of the end of the run.
+  // False if no worker is running. The pace, the forecast and the advice are then as of the end of
+  // the run.
   is_live: Bool,
   started: Moment,
   as_of: Moment,
