@@ -1,4 +1,5 @@
 // What the workers have reached in one build.
+import ./history { has_reached, hits_in, times_seen }
 import ./report { Count, Report }
 
 // A report's counts are Ints, so more reports than memory can hold would still add up in an i128.
@@ -33,6 +34,23 @@ pub type Tally {
   pub readonly workers: Map<Text, Worker> = Map(),
   // The fingerprint of each report that was counted, by its worker and batch.
   pub readonly batches: Map<(Text, Int), u64> = Map(),
+  // The reports that were counted. Only claims read them, so they take no memory.
+  pub readonly reports: ProofOnly<List<Report>> = proof_only([]),
+}
+  // There's one entry for each branch that was reached, with the hits of all the reports.
+  claim every name: Text { @branches.has(name) == (times_seen(@reports, name) > 0) }
+  claim every name, branch in @branches { branch.hits == times_seen(@reports, name) }
+  // It lists the workers that reached it, once each, and no others.
+  claim every report in @reports { @workers.has(report.worker) }
+  claim every name, branch in @branches {
+    every id, worker in @workers.keys() {
+      branch.reached_by.has(id) == has_reached(@reports, worker, name)
+    }
+  }
+  claim every _, branch in @branches { are_distinct_ids(branch.reached_by, @workers.size) }
+
+pub spec fn are_distinct_ids(ids: [WorkerId], workers: Int) -> Bool {
+  every at, id in ids { id < workers and not ids[..at].has(id) }
 }
 
 pub fn Tally.new() -> Tally { Tally {} }
@@ -54,6 +72,7 @@ pub fn Tally.add(edit self, report: Report) -> Receipt {
 
   // Whoever reports it, a branch has one entry, from its first hit on, and its hits add up there.
   claim if result is :counted { gained(old @branches, @branches, report) }
+  claim identical(@reports, if result is :counted { old @reports + [report] } else { old @reports })
 
   batch = (report.worker, report.batch)
   fingerprint = report.fingerprint()
@@ -64,6 +83,18 @@ pub fn Tally.add(edit self, report: Report) -> Receipt {
   @batches[batch] = fingerprint
   worker = add_work(edit @workers, report)
   add_branches(edit @branches, report, worker)
+  @reports = proof_only(@reports + [report])
+  prove every name, branch in @branches {
+    every id, each in @workers.keys() {
+      branch.reached_by.has(id) == has_reached(@reports, each, name)
+    }
+  } by {
+    prove reached_by(old @branches, name).has(id) == has_reached(old @reports, each, name)
+    prove (id == worker) == (each == report.worker)
+    prove has_reached(@reports, each, name)
+      == (has_reached(old @reports, each, name) or (id == worker and hits_in(report, name) > 0))
+  }
+
   :counted
 }
 
@@ -83,6 +114,10 @@ pub spec fn gained_on(
 
 // Reports may arrive in any order, so these two keep the earliest and latest times that they see.
 fn add_work(edit workers: Map<Text, Worker>, report: Report) -> WorkerId {
+  claim result < workers.size and workers.keys()[result] == report.worker
+  claim workers.keys()
+    == (old workers).keys() + if (old workers).has(report.worker) { [] } else { [report.worker] }
+
   started = report.ended - report.took
   batch = Batch.of(report)
   id = workers.position_or_insert(report.worker, Worker {
@@ -110,6 +145,9 @@ fn add_work(edit workers: Map<Text, Worker>, report: Report) -> WorkerId {
 
 fn add_branches(edit branches: Map<Text, Branch>, report: Report, worker: WorkerId) {
   claim gained(old branches, branches, report)
+  claim every name: Text {
+    joined(old branches, branches, name, worker, hits_in(report, name) > 0)
+  }
 
   batch = Batch.of(report)
   for name, count in report.hits {
@@ -122,10 +160,37 @@ fn add_branches(edit branches: Map<Text, Branch>, report: Report, worker: Worker
       )
     }
 
+    invariant every other: Text {
+      joined(
+        old branches,
+        branches,
+        other,
+        worker,
+        not _rest.has(other) and hits_in(report, other) > 0,
+      )
+    }
+
     if count == 0 { continue }
     edit branch = branches.get_or_insert(name, Branch { first_batch: batch })
     branch.hits += count
     if batch.ended < branch.first_batch.ended { branch.first_batch = batch }
     branch.reached_by.push_unique(worker)
   }
+}
+
+// If the branch was hit, the worker is now among those that reached it. No other comes or goes.
+spec fn joined(
+  before: Map<Text, Branch>,
+  after: Map<Text, Branch>,
+  name: Text,
+  worker: WorkerId,
+  is_hit: Bool,
+) -> Bool {
+  earlier = reached_by(before, name)
+  reached_by(after, name)
+    == if is_hit and not earlier.has(worker) { earlier + [worker] } else { earlier }
+}
+
+spec fn reached_by(branches: Map<Text, Branch>, name: Text) -> [WorkerId] {
+  if branches.get(name) is some(branch) { branch.reached_by } else { [] }
 }
