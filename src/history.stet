@@ -11,3 +11,23 @@ pub spec fn times_seen(reports: [Report], branch: Text) -> Int {
 pub spec fn has_reached(reports: [Report], worker: Text, branch: Text) -> Bool {
   any report in reports { report.worker == worker and hits_in(report, branch) > 0 }
 }
+
+pub spec fn inputs_by(reports: [Report], worker: Text) -> Int {
+  reports.sum(report => if report.worker == worker { report.inputs } else { 0 })
+}
+
+// Of two batches that ended together, the later is the one with the higher number.
+pub spec fn is_latest(reports: [Report], last: Report) -> Bool {
+  every report in reports {
+    report.worker != last.worker or (report.ended, report.batch) <= (last.ended, last.batch)
+  }
+}
+
+// Its latest batch tried some inputs, and is dated within three times its longest, plus a minute.
+pub spec fn is_running(reports: [Report], worker: Text, at: Moment) -> Bool {
+  any last in reports {
+    last.worker == worker and is_latest(reports, last) and last.inputs > 0 and any long in reports {
+      long.worker == worker and (at - last.ended).abs() <= long.took * 3 + 1m
+    }
+  }
+}

@@ -34,7 +34,7 @@ pub data Ranking { standing: Standing, advice: Advice, pace: F64, last_report: M
 
 pub fn Survey.of(build: Str, tally: Tally, now: Moment) -> Survey {
   workers = tally.workers.values()
-  is_live = workers.any(worker => is_running(worker, now))
+  is_live = workers.any(worker => worker.is_running(now))
   as_of = if is_live { now } else { end_of_run(workers, now) }
 
   var inputs: Total = 0
@@ -48,7 +48,7 @@ pub fn Survey.of(build: Str, tally: Tally, now: Moment) -> Survey {
     is_live,
     started: tally.started(),
     as_of,
-    pace: workers.filter(worker => is_running(worker, as_of)).sum(pace_of),
+    pace: workers.filter(worker => worker.is_running(as_of)).sum(pace_of),
     inputs,
     once,
     twice,
@@ -89,7 +89,7 @@ fn running_records(tally: Tally, lone_finds: [Size], as_of: Moment) -> List<Reco
   // They go by name, so that sums over them don't depend on the order that reports arrived in.
   var ids = List.filled_by(workers.size, id => WorkerId(id))
   ids.sort_by(id => tally.workers.key_at(id)[..])
-  ids.filter(id => is_running(workers[id], at)).map(id => records[id])
+  ids.filter(id => workers[id].is_running(at)).map(id => records[id])
 }
 
 fn list_discoveries(tally: Tally) -> List<Discovery> {
@@ -108,7 +108,7 @@ fn list_discoveries(tally: Tally) -> List<Discovery> {
 fn rank_workers(tally: Tally, as_of: Moment) -> List<Ranking> {
   var standings = tally.workers.map((name, worker) => Standing {
     name,
-    is_running: is_running(worker, as_of),
+    is_running: worker.is_running(as_of),
     time_spent: worker.time_spent,
   })
 
@@ -134,11 +134,6 @@ fn rank_workers(tally: Tally, as_of: Moment) -> List<Ranking> {
 
   rankings.sort_by(ranking => (-ranking.standing.alone, ranking.standing.name[..]))
   rankings
-}
-
-// A report that's dated far ahead is no better a sign of life than one from long ago.
-fn is_running(worker: Worker, at: Moment) -> Bool {
-  worker.latest.inputs > 0 and (at - worker.latest.ended).abs() <= worker.longest_batch * 3 + 1m
 }
 
 // Returns when work was last reported. Times in the future only count if there are no others.

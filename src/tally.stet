@@ -1,5 +1,5 @@
 // What the workers have reached in one build.
-import ./history { has_reached, hits_in, times_seen }
+import ./history { has_reached, hits_in, inputs_by, times_seen }
 import ./report { Count, Report }
 
 // A report's counts are Ints, so more reports than memory can hold would still add up in an i128.
@@ -48,6 +48,33 @@ pub type Tally {
     }
   }
   claim every _, branch in @branches { are_distinct_ids(branch.reached_by, @workers.size) }
+  // No batch is counted twice, and each worker's record comes from its own reports.
+  claim every report in @reports { @batches.has((report.worker, report.batch)) }
+  claim every at, report in @reports {
+    every earlier in @reports[..at] {
+      earlier.worker != report.worker or earlier.batch != report.batch
+    }
+  }
+  claim every name, worker in @workers { worker.sums_up(@reports, name) }
+
+pub spec fn Worker.sums_up(self, reports: [Report], name: Text) -> Bool {
+  @inputs == inputs_by(reports, name)
+    and (any report in reports { report.worker == name and @latest.is_from(report) })
+    and (any report in reports { report.worker == name and report.took == @longest_batch })
+    and every report in reports {
+      if report.worker == name {
+        (report.ended, report.batch) <= (@latest.ended, @latest.number)
+          and report.took <= @longest_batch
+      }
+    }
+}
+
+pub spec fn Batch.is_from(self, report: Report) -> Bool {
+  @ended == report.ended
+    and @number == report.batch
+    and @inputs == report.inputs
+    and @took == report.took
+}
 
 pub spec fn are_distinct_ids(ids: [WorkerId], workers: Int) -> Bool {
   every at, id in ids { id < workers and not ids[..at].has(id) }
@@ -57,6 +84,18 @@ pub fn Tally.new() -> Tally { Tally {} }
 
 pub fn Tally.started(self) -> Moment {
   @workers.map((_, worker) => worker.started).min() else panic("a build begins with a report")
+}
+
+// A report that's dated far ahead is no better a sign of life than one from long ago.
+pub fn Worker.is_running(self, at: Moment) -> Bool {
+  @latest.inputs > 0 and (at - @latest.ended).abs() <= @longest_batch * 3 + 1m
+}
+
+// Going by a worker's record is the same as going through its reports.
+pub proof fn running_is_as_reported(tally: Tally, at: Moment) {
+  claim every name, worker in tally.workers {
+    worker.is_running(at) == history.is_running(tally.reports, name, at)
+  }
 }
 
 pub fn Tally.has_counted(self, report: Report) -> Bool {
