@@ -3,6 +3,10 @@ import ./report { Report }
 import ./tally { Receipt, Tally }
 
 pub type Campaign { pub readonly builds: Map<Text, Tally> = Map() }
+  // Each build's tally is made from that build's reports alone.
+  claim every build, tally in @builds {
+    tally.reports.size > 0 and every report in tally.reports { report.build == build }
+  }
 
 pub fn Campaign.new() -> Campaign { Campaign {} }
 

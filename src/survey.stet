@@ -3,6 +3,7 @@
 import ./advice { Advice, Standing }
 import ./finds
 import ./forecast { Forecast, Record }
+import ./history { times_seen }
 import ./tally { Tally, Total, Worker, WorkerId }
 
 pub data Survey {
@@ -33,12 +34,14 @@ pub data Discovery { branch: Text, at: Moment, hits: Total, workers: Size, only_
 pub data Ranking { standing: Standing, advice: Advice, pace: F64, last_report: Moment }
 
 pub fn Survey.of(build: Str, tally: Tally, now: Moment) -> Survey {
+  claim result.build == build and result.taken == now
+  claim result.has_totals_of(tally)
+  claim lists_each_branch(result.discoveries, tally)
+
   workers = tally.workers.values()
   is_live = workers.any(worker => worker.is_running(now))
   as_of = if is_live { now } else { end_of_run(workers, now) }
 
-  var inputs: Total = 0
-  for worker in workers { inputs += worker.inputs }
   once = tally.branches.count((_, branch) => branch.hits == 1)
   twice = tally.branches.count((_, branch) => branch.hits == 2)
   lone_finds = finds.estimate(tally)
@@ -49,7 +52,7 @@ pub fn Survey.of(build: Str, tally: Tally, now: Moment) -> Survey {
     started: tally.started(),
     as_of,
     pace: workers.filter(worker => worker.is_running(as_of)).sum(pace_of),
-    inputs,
+    inputs: workers.sum(worker => worker.inputs),
     once,
     twice,
     finds: lone_finds.sum(),
@@ -57,6 +60,23 @@ pub fn Survey.of(build: Str, tally: Tally, now: Moment) -> Survey {
     forecast: Forecast.of(running_records(tally, lone_finds, as_of)),
     workers: rank_workers(tally, as_of),
   }
+}
+
+// A Tally claims that its branches are just those that its reports reached.
+pub spec fn Survey.has_totals_of(self, tally: Tally) -> Bool {
+  branches = tally.branches.keys()
+  @inputs == tally.reports.sum(report => report.inputs)
+    and @discoveries.size == branches.size
+    and @once == branches.count(branch => times_seen(tally.reports, branch) == 1)
+    and @twice == branches.count(branch => times_seen(tally.reports, branch) == 2)
+}
+
+// Each branch is listed once, with the hits of all the workers.
+pub spec fn lists_each_branch(discoveries: [Discovery], tally: Tally) -> Bool {
+  is_permutation(discoveries.map(discovery => discovery.branch), tally.branches.keys())
+    and every discovery in discoveries {
+      discovery.hits == times_seen(tally.reports, discovery.branch)
+    }
 }
 
 fn running_records(tally: Tally, lone_finds: [Size], as_of: Moment) -> List<Record> {
@@ -93,6 +113,8 @@ fn running_records(tally: Tally, lone_finds: [Size], as_of: Moment) -> List<Reco
 }
 
 fn list_discoveries(tally: Tally) -> List<Discovery> {
+  claim lists_each_branch(result, tally)
+
   var found = tally.branches.map((name, branch) => Discovery {
     branch: name,
     at: branch.first_batch.ended,
@@ -101,7 +123,10 @@ fn list_discoveries(tally: Tally) -> List<Discovery> {
     only_worker: if branch.reached_by is [id] { tally.workers.key_at(id) } else { none },
   })
 
+  spec unsorted = found
+  prove unsorted.map(discovery => discovery.branch) == tally.branches.keys()
   found.sort_by(discovery => (Moment.epoch() - discovery.at, discovery.branch[..]))
+  proof permutation_map(found, unsorted, discovery => discovery.branch)
   found
 }
 

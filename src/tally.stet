@@ -56,6 +56,7 @@ pub type Tally {
     }
   }
   claim every name, worker in @workers { worker.sums_up(@reports, name) }
+  claim @workers.values().sum(worker => worker.inputs) == @reports.sum(report => report.inputs)
 
 pub spec fn Worker.sums_up(self, reports: [Report], name: Text) -> Bool {
   @inputs == inputs_by(reports, name)
