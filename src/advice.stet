@@ -1,21 +1,11 @@
 // Compares workers by what they alone have reached, and recommends what to do with each.
+import ./standings { Standing }
 import ./tally { Branch, WorkerId }
 
 // A worker isn't judged until it has had this long, and this share of the longest-serving one's
 // time.
 const shortest_trial = 5m
 const trial_divisor = 10
-
-pub data Standing {
-  name: Text,
-  is_running: Bool,
-  time_spent: Duration,
-  // How many branches it has reached, how many of those nobody else has, and how many of those it
-  // has only reached once.
-  reached: Size = 0,
-  alone: Size = 0,
-  once: Size = 0,
-}
 
 pub type Advice =
   // Give it more time, since it turns up rare branches at least as fast as the average.

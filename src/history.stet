@@ -12,6 +12,11 @@ pub spec fn has_reached(reports: [Report], worker: Text, branch: Text) -> Bool {
   any report in reports { report.worker == worker and hits_in(report, branch) > 0 }
 }
 
+pub spec fn alone_has_reached(reports: [Report], worker: Text, branch: Text) -> Bool {
+  has_reached(reports, worker, branch)
+    and every report in reports { report.worker == worker or hits_in(report, branch) == 0 }
+}
+
 pub spec fn inputs_by(reports: [Report], worker: Text) -> Int {
   reports.sum(report => if report.worker == worker { report.inputs } else { 0 })
 }

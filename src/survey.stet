@@ -1,9 +1,10 @@
 // What one build's tally says at one moment. The screen is drawn from this, so that a key doesn't
 // have to wait for a pass over every branch.
-import ./advice { Advice, Standing }
+import ./advice { Advice }
 import ./finds
 import ./forecast { Forecast, Record }
 import ./history { times_seen }
+import ./standings { Standing }
 import ./tally { Tally, Total, Worker, WorkerId }
 
 pub data Survey {
@@ -37,6 +38,7 @@ pub fn Survey.of(build: Str, tally: Tally, now: Moment) -> Survey {
   claim result.build == build and result.taken == now
   claim result.has_totals_of(tally)
   claim lists_each_branch(result.discoveries, tally)
+  claim lists_each_worker(result.workers, tally, result.as_of)
 
   workers = tally.workers.values()
   is_live = workers.any(worker => worker.is_running(now))
@@ -77,6 +79,11 @@ pub spec fn lists_each_branch(discoveries: [Discovery], tally: Tally) -> Bool {
     and every discovery in discoveries {
       discovery.hits == times_seen(tally.reports, discovery.branch)
     }
+}
+
+pub spec fn lists_each_worker(workers: [Ranking], tally: Tally, as_of: Moment) -> Bool {
+  is_permutation(workers.map(worker => worker.standing.name), tally.workers.keys())
+    and every worker in workers { worker.standing.is_from(tally, as_of) }
 }
 
 fn running_records(tally: Tally, lone_finds: [Size], as_of: Moment) -> List<Record> {
@@ -126,37 +133,23 @@ fn list_discoveries(tally: Tally) -> List<Discovery> {
   spec unsorted = found
   prove unsorted.map(discovery => discovery.branch) == tally.branches.keys()
   found.sort_by(discovery => (Moment.epoch() - discovery.at, discovery.branch[..]))
-  proof permutation_map(found, unsorted, discovery => discovery.branch)
   found
 }
 
 fn rank_workers(tally: Tally, as_of: Moment) -> List<Ranking> {
-  var standings = tally.workers.map((name, worker) => Standing {
-    name,
-    is_running: worker.is_running(as_of),
-    time_spent: worker.time_spent,
+  claim lists_each_worker(result, tally, as_of)
+
+  by_id = standings.of_each_worker(tally, as_of)
+  verdicts = advice.advise(tally.branches, by_id)
+  var rankings = List.filled_by(by_id.size, id => Ranking {
+    standing: by_id[id],
+    advice: verdicts[id],
+    pace: pace_of(tally.workers.value_at(id)),
+    last_report: tally.workers.value_at(id).latest.ended,
   })
 
-  for _, branch in tally.branches {
-    for id in branch.reached_by {
-      edit standing = standings[id]
-      standing.reached += 1
-      if branch.reached_by.size == 1 { standing.alone += 1 }
-      if branch.hits == 1 { standing.once += 1 }
-    }
-  }
-
-  var rankings = List<Ranking>()
-  for id, verdict in advice.advise(tally.branches, standings) {
-    worker = tally.workers.value_at(id)
-    rankings.push(Ranking {
-      standing: standings[id],
-      advice: verdict,
-      pace: pace_of(worker),
-      last_report: worker.latest.ended,
-    })
-  }
-
+  spec unsorted = rankings
+  prove unsorted.map(ranking => ranking.standing.name) == tally.workers.keys()
   rankings.sort_by(ranking => (-ranking.standing.alone, ranking.standing.name[..]))
   rankings
 }
