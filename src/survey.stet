@@ -1,11 +1,10 @@
 // What one build's tally says at one moment. The screen is drawn from this, so that a key doesn't
 // have to wait for a pass over every branch.
-import ./advice { Advice }
 import ./finds
 import ./forecast { Forecast, Record }
-import ./history { times_seen }
-import ./standings { Standing }
-import ./tally { Tally, Total, Worker, WorkerId }
+import ./history { is_running, times_seen }
+import ./ranking { Ranking }
+import ./tally { Tally, Total, Worker, WorkerId, running_is_as_reported }
 
 pub data Survey {
   build: Text,
@@ -32,14 +31,18 @@ pub data Survey {
 
 pub data Discovery { branch: Text, at: Moment, hits: Total, workers: Size, only_worker: Text? }
 
-pub data Ranking { standing: Standing, advice: Advice, pace: F64, last_report: Moment }
-
 pub fn Survey.of(build: Str, tally: Tally, now: Moment) -> Survey {
   claim result.build == build and result.taken == now
   claim result.has_totals_of(tally)
   claim lists_each_branch(result.discoveries, tally)
-  claim lists_each_worker(result.workers, tally, result.as_of)
+  claim ranking.lists_each_worker(result.workers, tally, result.as_of)
 
+  // While anybody is running, it's all as of now.
+  claim result.is_live == any name, _ in tally.workers { is_running(tally.reports, name, now) }
+  claim if result.is_live { result.as_of == now }
+  claim ranking.is_safe_to_follow(result.workers, tally.reports, result.as_of)
+
+  proof running_is_as_reported(tally, now)
   workers = tally.workers.values()
   is_live = workers.any(worker => worker.is_running(now))
   as_of = if is_live { now } else { end_of_run(workers, now) }
@@ -53,14 +56,14 @@ pub fn Survey.of(build: Str, tally: Tally, now: Moment) -> Survey {
     is_live,
     started: tally.started(),
     as_of,
-    pace: workers.filter(worker => worker.is_running(as_of)).sum(pace_of),
+    pace: workers.filter(worker => worker.is_running(as_of)).sum(worker => worker.pace()),
     inputs: workers.sum(worker => worker.inputs),
     once,
     twice,
     finds: lone_finds.sum(),
     discoveries: list_discoveries(tally),
     forecast: Forecast.of(running_records(tally, lone_finds, as_of)),
-    workers: rank_workers(tally, as_of),
+    workers: ranking.rank_workers(tally, as_of),
   }
 }
 
@@ -81,11 +84,6 @@ pub spec fn lists_each_branch(discoveries: [Discovery], tally: Tally) -> Bool {
     }
 }
 
-pub spec fn lists_each_worker(workers: [Ranking], tally: Tally, as_of: Moment) -> Bool {
-  is_permutation(workers.map(worker => worker.standing.name), tally.workers.keys())
-    and every worker in workers { worker.standing.is_from(tally, as_of) }
-}
-
 fn running_records(tally: Tally, lone_finds: [Size], as_of: Moment) -> List<Record> {
   var workers = tally.workers.values(), at = as_of
 
@@ -97,7 +95,7 @@ fn running_records(tally: Tally, lone_finds: [Size], as_of: Moment) -> List<Reco
 
   var records = List.filled_by(workers.size, id => Record {
     inputs: workers[id].inputs,
-    pace: pace_of(workers[id]),
+    pace: workers[id].pace(),
     finds: lone_finds[id],
   })
 
@@ -136,31 +134,8 @@ fn list_discoveries(tally: Tally) -> List<Discovery> {
   found
 }
 
-fn rank_workers(tally: Tally, as_of: Moment) -> List<Ranking> {
-  claim lists_each_worker(result, tally, as_of)
-
-  by_id = standings.of_each_worker(tally, as_of)
-  verdicts = advice.advise(tally.branches, by_id)
-  var rankings = List.filled_by(by_id.size, id => Ranking {
-    standing: by_id[id],
-    advice: verdicts[id],
-    pace: pace_of(tally.workers.value_at(id)),
-    last_report: tally.workers.value_at(id).latest.ended,
-  })
-
-  spec unsorted = rankings
-  prove unsorted.map(ranking => ranking.standing.name) == tally.workers.keys()
-  rankings.sort_by(ranking => (-ranking.standing.alone, ranking.standing.name[..]))
-  rankings
-}
-
 // Returns when work was last reported. Times in the future only count if there are no others.
 fn end_of_run(workers: [Worker], now: Moment) -> Moment {
   ends = workers.filter(worker => worker.latest.inputs > 0).map(worker => worker.latest.ended)
   ends.filter(end => end <= now).max() else ends.max() else now
-}
-
-// Workers slow down as their inputs grow, so this goes by the latest batch.
-fn pace_of(worker: Worker) -> F64 {
-  F64(worker.latest.inputs) / worker.latest.took.float_seconds()
 }

@@ -1,5 +1,7 @@
+import ./advice { Advice }
 import ./report { Count, Report }
 import ./samples { Sketch, Stints, batch, minute, reports_of }
+import ./standings { Standing }
 
 fn survey_of(reports: [Report], now: Moment) -> Survey {
   var counted = Tally.new()

@@ -92,6 +92,9 @@ pub fn Worker.is_running(self, at: Moment) -> Bool {
   @latest.inputs > 0 and (at - @latest.ended).abs() <= @longest_batch * 3 + 1m
 }
 
+// Inputs a second. Workers slow down as their inputs grow, so this goes by the latest batch.
+pub fn Worker.pace(self) -> F64 { F64(@latest.inputs) / @latest.took.float_seconds() }
+
 // Going by a worker's record is the same as going through its reports.
 pub proof fn running_is_as_reported(tally: Tally, at: Moment) {
   claim every name, worker in tally.workers {

@@ -2,7 +2,7 @@
 import extra/term_ui as ui
 import extra/tui { Style }
 import ./advice { Advice }
-import ./survey { Ranking }
+import ./ranking { Ranking }
 import ./words
 
 table Column | title: Str | width: ui.Length | align: ui.Align {

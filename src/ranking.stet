@@ -1,0 +1,87 @@
+// The list of workers, each with its counts and its advice.
+import ./advice { Advice }
+import ./history { has_reached, is_running }
+import ./report { Report }
+import ./standings { Standing }
+import ./tally { Tally }
+
+pub data Ranking { standing: Standing, advice: Advice, pace: F64, last_report: Moment }
+
+// Those with the most branches of their own come first.
+pub fn rank_workers(tally: Tally, as_of: Moment) -> List<Ranking> {
+  claim lists_each_worker(result, tally, as_of)
+  claim is_safe_to_follow(result, tally.reports, as_of)
+
+  by_id = standings.of_each_worker(tally, as_of)
+  verdicts = advice.advise(tally.branches, by_id)
+  var rankings = List.filled_by(by_id.size, id => Ranking {
+    standing: by_id[id],
+    advice: verdicts[id],
+    pace: tally.workers.value_at(id).pace(),
+    last_report: tally.workers.value_at(id).latest.ended,
+  })
+
+  prove rankings.map(ranking => ranking.standing.name) == tally.workers.keys()
+  proof advice_is_safe(tally, as_of, verdicts, rankings)
+  rankings.sort_by(ranking => (-ranking.standing.alone, ranking.standing.name[..]))
+  rankings
+}
+
+pub spec fn lists_each_worker(workers: [Ranking], tally: Tally, as_of: Moment) -> Bool {
+  is_permutation(workers.map(worker => worker.standing.name), tally.workers.keys())
+    and every worker in workers { worker.standing.is_from(tally, as_of) }
+}
+
+// Whatever a worker that's told to stop has reported, so has a running worker that isn't told to.
+pub spec fn is_safe_to_follow(workers: [Ranking], reports: [Report], at: Moment) -> Bool {
+  every worker in workers {
+    if worker.advice is :repeating {
+      (any other in workers { other.carries_on(reports, at) }) and every branch: Text {
+        if has_reached(reports, worker.standing.name, branch) {
+          any other in workers { other.stands_in(reports, at, branch) }
+        }
+      }
+    }
+  }
+}
+
+pub spec fn Ranking.carries_on(self, reports: [Report], at: Moment) -> Bool {
+  @advice is not :repeating and is_running(reports, @standing.name, at)
+}
+
+pub spec fn Ranking.stands_in(self, reports: [Report], at: Moment, branch: Text) -> Bool {
+  @carries_on(reports, at) and has_reached(reports, @standing.name, branch)
+}
+
+// The advice goes by the tally's lists of who reached each branch, which agree with the reports.
+proof fn advice_is_safe(tally: Tally, at: Moment, verdicts: [Advice], workers: [Ranking]) {
+  require advice.abandons_nothing(tally.branches, verdicts)
+  require not verdicts.has(:repeating) or verdicts.any(each => each is not :repeating | :silent)
+  require workers.map(worker => worker.standing.name) == tally.workers.keys()
+  require workers.map(worker => worker.advice) == verdicts
+  require every worker in workers {
+    (worker.advice is not :silent) == is_running(tally.reports, worker.standing.name, at)
+  }
+
+  claim is_safe_to_follow(workers, tally.reports, at)
+
+  spec reports = tally.reports
+  if verdicts.find_where(each => each is not :repeating | :silent) is some(id) {
+    prove workers[id].carries_on(reports, at)
+  }
+
+  prove every id, worker in workers {
+    every branch: Text {
+      if worker.advice is :repeating and has_reached(reports, worker.standing.name, branch) {
+        any other in workers { other.stands_in(reports, at, branch) }
+      }
+    }
+  } by {
+    prove tally.branches.has(branch)
+    spec ids = tally.branches[branch].reached_by
+    prove ids.has(id)
+    if ids.first_where(other => verdicts[other] is not :repeating | :silent) is some(other) {
+      prove workers[other].stands_in(reports, at, branch)
+    }
+  }
+}
