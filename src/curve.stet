@@ -20,9 +20,15 @@ pub type Curve {
   finds: F64,
   growth: F64,
 }
+  // It starts from at least one find, and never levels off.
+  claim @finds >= 1.0 and @growth >= 0.0
 
 // There's no curve until an input has been tried.
 pub fn Curve.of(inputs: i128, finds: Size, once: Size, twice: F64) -> Curve? {
+  require twice >= 0.0
+  claim (result is none) == (inputs <= 0)
+  claim if result is some(curve) { curve.is_measured == (once > 0) }
+
   if inputs <= 0 { return none }
   growth = if 2.0 * twice >= F64(once) { 0.0 } else { 1.0 - 2.0 * twice / F64(once) }
   Curve { is_measured: once > 0, inputs: F64(inputs), finds: F64(max(finds, 1)), growth }

@@ -24,9 +24,21 @@ pub type Forecast {
   pace: F64,
   sources: List<Source>,
 }
+  claim @sources.size > 0
 
 // There's no forecast without a worker.
 pub fn Forecast.of(running: [Record]) -> Forecast? {
+  claim (result is none) == running.is_empty()
+
+  // It's a guess only if none has a branch that was seen once. If any has, it adds up just those.
+  claim if result is some(forecast) {
+    forecast.is_measured() == running.any(record => record.once > 0)
+  }
+
+  claim if result is some(forecast) and running.any(record => record.once > 0) {
+    forecast.adds_up(running.filter(record => record.once > 0))
+  }
+
   if running.is_empty() { return none }
   pace = running.sum(record => record.pace)
   var records = running.filter(record => record.once > 0)
@@ -37,6 +49,27 @@ pub fn Forecast.of(running: [Record]) -> Forecast? {
   }
 
   Forecast { pace, sources: records.map(source_of) }
+}
+
+// Each of these workers follows its own curve at its own pace, and nobody else has a part.
+pub spec fn Forecast.adds_up(self, records: [Record]) -> Bool {
+  @sources.size == records.size and every at, record in records {
+    identical(@sources[at].pace, record.pace)
+      and Curve.of(record.inputs, record.finds, record.once, record.twice) is some(curve)
+      and identical(@sources[at].curve, curve)
+  }
+}
+
+// While a worker has a branch that was seen once, those that have none may start, stop or change
+// pace, and no wait or chance moves by so much as a rounding.
+pub proof fn only_finders_matter(one: [Record], other: [Record], seconds: F64, chance: F64) {
+  require one.any(record => record.once > 0), 0.0 < chance < 1.0
+  require identical(one.filter(record => record.once > 0), other.filter(record => record.once > 0))
+
+  claim if Forecast.of(one) returns some(first) and Forecast.of(other) returns some(second) {
+    identical(first.chance_within(seconds), second.chance_within(seconds))
+      and identical(first.wait_for(chance), second.wait_for(chance))
+  }
 }
 
 fn source_of(record: Record) -> Source {
