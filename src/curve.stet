@@ -12,6 +12,10 @@
 // With a growth below 0, the curve would level off, and say that only so many branches remain. No
 // count can show that, so growth stops at 0, where the curve is finds * ln(1 + m / n).
 
+// A number of branches that were seen twice. One that two workers each reached once is a half for
+// each.
+pub type Twice = F64 where it >= 0.0
+
 pub type Curve {
   // False if no branch was reached just once. The rate is then too low to measure, which doesn't
   // make it zero, so the forecast is made as if one had been.
@@ -24,8 +28,7 @@ pub type Curve {
   claim @finds >= 1.0 and @growth >= 0.0
 
 // There's no curve until an input has been tried.
-pub fn Curve.of(inputs: i128, finds: Size, once: Size, twice: F64) -> Curve? {
-  require twice >= 0.0
+pub fn Curve.of(inputs: i128, finds: Size, once: Size, twice: Twice) -> Curve? {
   claim (result is none) == (inputs <= 0)
   claim if result is some(curve) { curve.is_measured == (once > 0) }
 

@@ -3,18 +3,18 @@
 // Each worker that has a branch which was seen once follows its own curve at its own pace, and the
 // finds that are expected of them add up. The others have no part in that. It's all worked out in
 // seconds and not in inputs, so that their pace can't even change how a figure is rounded.
-import ./curve { Curve }
+import ./curve { Curve, Twice }
 import ./tally { Total }
 
 // What one worker has done. Its branches count as seen once or twice by the whole build's hits.
 pub data Record {
+  worker: Text,
   inputs: Total,
   // Inputs a second.
   pace: F64,
   finds: Size = 0,
   once: Size = 0,
-  // A branch that two workers each reached once counts as a half for each.
-  twice: F64 = 0.0,
+  twice: Twice = 0.0,
 }
 
 type Source { curve: Curve, pace: F64 }
@@ -29,26 +29,38 @@ pub type Forecast {
 // There's no forecast without a worker.
 pub fn Forecast.of(running: [Record]) -> Forecast? {
   claim (result is none) == running.is_empty()
-
-  // It's a guess only if none has a branch that was seen once. If any has, it adds up just those.
-  claim if result is some(forecast) {
-    forecast.is_measured() == running.any(record => record.once > 0)
-  }
-
-  claim if result is some(forecast) and running.any(record => record.once > 0) {
-    forecast.adds_up(running.filter(record => record.once > 0))
-  }
+  claim if result is some(forecast) { forecast.is_made_from(running) }
 
   if running.is_empty() { return none }
   pace = running.sum(record => record.pace)
-  var records = running.filter(record => record.once > 0)
+  finders = running.filter(record => record.once > 0)
+  if finders.size > 0 { return Forecast { pace, sources: finders.map(source_of) } }
 
   // With nothing to measure, one guess covers them all.
-  if records.is_empty() {
-    records.push(Record { inputs: running.sum(record => record.inputs), pace })
+  team = Record {
+    worker: "the running workers",
+    inputs: running.sum(record => record.inputs),
+    pace,
   }
 
-  Forecast { pace, sources: records.map(source_of) }
+  Forecast { pace, sources: [source_of(team)] }
+}
+
+// If any has a branch that was seen once, it adds up just those. Otherwise it's a guess, from the
+// inputs and the pace of them all.
+pub spec fn Forecast.is_made_from(self, running: [Record]) -> Bool {
+  finders = running.filter(record => record.once > 0)
+  @is_measured() == (finders.size > 0)
+    and if finders.size > 0 {
+      @adds_up(finders)
+    } else {
+      any team: Record {
+        team.inputs == running.sum(record => record.inputs)
+          and identical(team.pace, running.sum(record => record.pace))
+          and team.finds == 0
+          and @adds_up([team])
+      }
+    }
 }
 
 // Each of these workers follows its own curve at its own pace, and nobody else has a part.
@@ -73,7 +85,7 @@ pub proof fn only_finders_matter(one: [Record], other: [Record], seconds: F64, c
 }
 
 fn source_of(record: Record) -> Source {
-  Record { inputs, pace, finds, once, twice } = record
+  Record { inputs, pace, finds, once, twice, .. } = record
   Source {
     curve: Curve.of(inputs, finds, once, twice) else panic("a running worker has tried inputs"),
     pace,

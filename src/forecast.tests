@@ -22,6 +22,7 @@ test "however unlike the workers are, the chance is never zero and the wait is n
 ) {
   scale = each(1, 1 << 50)
   outlook = forecast(team.map(worker => Record {
+    worker: "drawn",
     inputs: i128(worker.inputs) * scale + 1,
     pace: worker.pace.inputs_a_second,
     finds: worker.once,
@@ -48,7 +49,12 @@ table Tester | inputs: Int | pace: F64 | steepness: F64 {
 
 // Returns the true chance of a new branch within the wait that's forecast to give `chance`.
 fn true_chance(edit rng: random.Rng, running: [Tester], chance: F64) -> F64 {
-  var records = Tester.all.map(tester => Record { inputs: tester.inputs, pace: tester.pace })
+  var records = Tester.all.map(tester => Record {
+    worker: tester.name,
+    inputs: tester.inputs,
+    pace: tester.pace,
+  })
+
   var missed = List<F64>()  // How often each branch that wasn't reached is due, in hits a second.
   for number in 1..=5000 {
     rates = Tester.all.map(tester => F64(number).pow(-tester.steepness))

@@ -17,6 +17,10 @@ pub spec fn alone_has_reached(reports: [Report], worker: Text, branch: Text) -> 
     and every report in reports { report.worker == worker or hits_in(report, branch) == 0 }
 }
 
+pub spec fn seen_once_by(reports: [Report], worker: Text, branch: Text) -> Bool {
+  has_reached(reports, worker, branch) and times_seen(reports, branch) == 1
+}
+
 pub spec fn inputs_by(reports: [Report], worker: Text) -> Int {
   reports.sum(report => if report.worker == worker { report.inputs } else { 0 })
 }

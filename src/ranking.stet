@@ -8,11 +8,11 @@ import ./tally { Tally }
 pub data Ranking { standing: Standing, advice: Advice, pace: F64, last_report: Moment }
 
 // Those with the most branches of their own come first.
-pub fn rank_workers(tally: Tally, as_of: Moment) -> List<Ranking> {
+pub fn rank_workers(tally: Tally, by_id: [Standing], as_of: Moment) -> List<Ranking> {
+  proved require standings.are_from(by_id, tally, as_of)
   claim lists_each_worker(result, tally, as_of)
   claim is_safe_to_follow(result, tally.reports, as_of)
 
-  by_id = standings.of_each_worker(tally, as_of)
   verdicts = advice.advise(tally.branches, by_id)
   var rankings = List.filled_by(by_id.size, id => Ranking {
     standing: by_id[id],

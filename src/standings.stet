@@ -1,5 +1,5 @@
 // Counts what each worker has reached.
-import ./history { alone_has_reached, has_reached, times_seen }
+import ./history { alone_has_reached, has_reached, seen_once_by }
 import ./report { Report }
 import ./tally { Branch, Tally, WorkerId, are_distinct_ids, running_is_as_reported }
 
@@ -16,8 +16,7 @@ pub data Standing {
 
 // The result is indexed by WorkerId.
 pub fn of_each_worker(tally: Tally, as_of: Moment) -> List<Standing> {
-  claim result.map(standing => standing.name) == tally.workers.keys()
-  claim every standing in result { standing.is_from(tally, as_of) }
+  claim are_from(result, tally, as_of)
 
   var standings = tally.workers.map((name, worker) => Standing {
     name,
@@ -54,6 +53,11 @@ pub fn of_each_worker(tally: Tally, as_of: Moment) -> List<Standing> {
   standings
 }
 
+pub spec fn are_from(standings: [Standing], tally: Tally, as_of: Moment) -> Bool {
+  standings.map(standing => standing.name) == tally.workers.keys()
+    and every standing in standings { standing.is_from(tally, as_of) }
+}
+
 pub spec fn Standing.is_from(self, tally: Tally, as_of: Moment) -> Bool {
   @is_running == history.is_running(tally.reports, @name, as_of)
     and @has_counts_of(tally.reports, tally.branches.keys())
@@ -62,9 +66,7 @@ pub spec fn Standing.is_from(self, tally: Tally, as_of: Moment) -> Bool {
 pub spec fn Standing.has_counts_of(self, reports: [Report], branches: [Text]) -> Bool {
   @reached == branches.count(branch => has_reached(reports, @name, branch))
     and @alone == branches.count(branch => alone_has_reached(reports, @name, branch))
-    and @once == branches.count(
-      branch => has_reached(reports, @name, branch) and times_seen(reports, branch) == 1
-    )
+    and @once == branches.count(branch => seen_once_by(reports, @name, branch))
 }
 
 fn count_branch(edit standings: List<Standing>, branch: Branch) {

@@ -4,7 +4,9 @@ import ./finds
 import ./forecast { Forecast, Record }
 import ./history { is_running, times_seen }
 import ./ranking { Ranking }
-import ./tally { Tally, Total, Worker, WorkerId, running_is_as_reported }
+import ./running
+import ./standings
+import ./tally { Tally, Total, running_is_as_reported }
 
 pub data Survey {
   build: Text,
@@ -42,14 +44,20 @@ pub fn Survey.of(build: Str, tally: Tally, now: Moment) -> Survey {
   claim if result.is_live { result.as_of == now }
   claim ranking.is_safe_to_follow(result.workers, tally.reports, result.as_of)
 
+  // Once an input has been tried there's always a forecast, and no silent worker has a part in it.
+  claim (result.forecast is none) == (result.inputs == 0)
+  claim if result.is_live { result.forecasts_those_running(tally) }
+
   proof running_is_as_reported(tally, now)
   workers = tally.workers.values()
   is_live = workers.any(worker => worker.is_running(now))
-  as_of = if is_live { now } else { end_of_run(workers, now) }
+  as_of = if is_live { now } else { running.end_of_run(workers, now) }
 
   once = tally.branches.count((_, branch) => branch.hits == 1)
   twice = tally.branches.count((_, branch) => branch.hits == 2)
   lone_finds = finds.estimate(tally)
+  by_id = standings.of_each_worker(tally, as_of)
+  records = running.records(tally, by_id, lone_finds, as_of)
   Survey {
     build,
     taken: now,
@@ -62,8 +70,8 @@ pub fn Survey.of(build: Str, tally: Tally, now: Moment) -> Survey {
     twice,
     finds: lone_finds.sum(),
     discoveries: list_discoveries(tally),
-    forecast: Forecast.of(running_records(tally, lone_finds, as_of)),
-    workers: ranking.rank_workers(tally, as_of),
+    forecast: Forecast.of(records),
+    workers: ranking.rank_workers(tally, by_id, as_of),
   }
 }
 
@@ -84,37 +92,10 @@ pub spec fn lists_each_branch(discoveries: [Discovery], tally: Tally) -> Bool {
     }
 }
 
-fn running_records(tally: Tally, lone_finds: [Size], as_of: Moment) -> List<Record> {
-  var workers = tally.workers.values(), at = as_of
-
-  // If every worker's latest batch is empty, the run ended with the work before those.
-  if workers.all(worker => worker.latest.inputs == 0) {
-    for edit worker in workers { worker.latest = worker.latest_work }
-    at = end_of_run(workers, as_of)
+pub spec fn Survey.forecasts_those_running(self, tally: Tally) -> Bool {
+  @forecast is some(forecast) and any records: List<Record> {
+    running.are_of_those_running(records, tally, @as_of) and forecast.is_made_from(records)
   }
-
-  var records = List.filled_by(workers.size, id => Record {
-    inputs: workers[id].inputs,
-    pace: workers[id].pace(),
-    finds: lone_finds[id],
-  })
-
-  for _, branch in tally.branches {
-    if branch.hits > 2 { continue }
-    for id in branch.reached_by {
-      edit record = records[id]
-      if branch.hits == 1 {
-        record.once += 1
-      } else {
-        record.twice += 1.0 / F64(branch.reached_by.size)
-      }
-    }
-  }
-
-  // They go by name, so that sums over them don't depend on the order that reports arrived in.
-  var ids = List.filled_by(workers.size, id => WorkerId(id))
-  ids.sort_by(id => tally.workers.key_at(id)[..])
-  ids.filter(id => workers[id].is_running(at)).map(id => records[id])
 }
 
 fn list_discoveries(tally: Tally) -> List<Discovery> {
@@ -132,10 +113,4 @@ fn list_discoveries(tally: Tally) -> List<Discovery> {
   prove unsorted.map(discovery => discovery.branch) == tally.branches.keys()
   found.sort_by(discovery => (Moment.epoch() - discovery.at, discovery.branch[..]))
   found
-}
-
-// Returns when work was last reported. Times in the future only count if there are no others.
-fn end_of_run(workers: [Worker], now: Moment) -> Moment {
-  ends = workers.filter(worker => worker.latest.inputs > 0).map(worker => worker.latest.ended)
-  ends.filter(end => end <= now).max() else ends.max() else now
 }

@@ -60,6 +60,8 @@ pub type Tally {
 
 pub spec fn Worker.sums_up(self, reports: [Report], name: Text) -> Bool {
   @inputs == inputs_by(reports, name)
+    and @latest.inputs <= @inputs
+    and (@latest_work.inputs > 0) == (@inputs > 0)
     and (any report in reports { report.worker == name and @latest.is_from(report) })
     and (any report in reports { report.worker == name and report.took == @longest_batch })
     and every report in reports {
