@@ -12,7 +12,7 @@ pub type Page = overview | discoveries(worker: Text?) | problems | help
 
 pub type App {
   pub readonly page: Page = :overview,
-  pub discovery_row: Size = 0,
+  pub readonly discovery_row: Size = 0,
   pub readonly campaign: Campaign = Campaign.new(),
   pub readonly status: follow.Status = follow.Status { is_caught_up: false },
   // Why each line that wasn't counted was left out. Reading a line again adds nothing to this set.
@@ -25,6 +25,18 @@ pub type App {
   has_news: Bool = false,
   // This is a name, so that the selection stays on its worker when the ranking changes.
   chosen_worker: Text? = none,
+}
+  // The survey is of a build that the header can name, and never holds another build's figures. It
+  // may fall behind its own, but whatever replaces it is up to date.
+  claim if @survey is some(shown) { @builds.has(shown.build) }
+  claim @has_news or @is_up_to_date()
+  claim every method { identical(@survey, old @survey) or @is_up_to_date() }
+  claim if @chosen_build is some(build) { @campaign.builds.has(build) }
+  claim every build in @builds { @campaign.builds.has(build) }
+
+pub spec fn App.is_up_to_date(self) -> Bool {
+  shown = @survey else return @campaign.builds.is_empty()
+  @campaign.builds.get(shown.build) is some(tally) and shown.is_true_to(tally)
 }
 
 pub fn App.new() -> App { App {} }
@@ -48,6 +60,10 @@ pub fn App.receive(edit self, place: Str, line: [u8]) {
 // Half of a backlog would make the workers that haven't been read look idle, so a survey waits
 // until every file has been read to its end.
 pub fn App.finish_poll(edit self, take status: follow.Status, now: Moment) {
+  claim @status == old status
+  claim if @status.is_caught_up { @is_up_to_date() } else { identical(@survey, old @survey) }
+  claim if @status.is_caught_up and @survey is some(shown) { (now - shown.taken).abs() < 10s }
+
   @status = status
   is_old = @survey is some(last) and (now - last.taken).abs() >= survey_lifetime
   if @status.is_caught_up and (@has_news or is_old) { @take_survey(now) }
@@ -75,6 +91,8 @@ pub fn App.open(edit self, take page: Page) {
   @page = page
   @discovery_row = 0
 }
+
+pub fn App.select_discovery(edit self, row: Size) { @discovery_row = row }
 
 pub fn App.worker_row(self) -> Size {
   shown = @survey else return 0

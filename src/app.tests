@@ -56,3 +56,19 @@ test "it notices when the reports stop" {
   app.finish_poll(follow.Status {}, minute(10))
   expect app.survey?.is_live == false
 }
+
+test "while a backlog is read, the figures and the build stay as they were" {
+  var app = App.new()
+  app.report_on("red", 1)
+  app.report_on("green", 2)
+  before = copy app.survey
+  build = each("red", "green", "blue")
+  app.receive("log", json.encode(report.Report { ..batch("bob", 3, [("a", 1)]), build }))
+  app.finish_poll(follow.Status { is_caught_up: false }, minute(9))
+  app.change_build(-1, minute(9))
+  expect app.survey == before and app.builds == ["red", "green"]
+
+  app.finish_poll(follow.Status {}, minute(9))
+  expect app.survey?.build == if build == "blue" { "blue" } else { "green" }
+  expect app.survey?.once == Int(build != "red")
+}

@@ -41,5 +41,7 @@ pub spec fn Campaign.hits_on(self, build: Text, branch: Text) -> Int {
 }
 
 pub fn Campaign.builds_by_age(self) -> List<Text> {
+  claim every build: Text { result.has(build) == @builds.has(build) }
+
   @builds.map((name, tally) => (tally.started(), copy name)).sorted().map(((_, name)) => name)
 }

@@ -35,18 +35,7 @@ pub data Discovery { branch: Text, at: Moment, hits: Total, workers: Size, only_
 
 pub fn Survey.of(build: Str, tally: Tally, now: Moment) -> Survey {
   claim result.build == build and result.taken == now
-  claim result.has_totals_of(tally)
-  claim lists_each_branch(result.discoveries, tally)
-  claim ranking.lists_each_worker(result.workers, tally, result.as_of)
-
-  // While anybody is running, it's all as of now.
-  claim result.is_live == any name, _ in tally.workers { is_running(tally.reports, name, now) }
-  claim if result.is_live { result.as_of == now }
-  claim ranking.is_safe_to_follow(result.workers, tally.reports, result.as_of)
-
-  // Once an input has been tried there's always a forecast, and no silent worker has a part in it.
-  claim (result.forecast is none) == (result.inputs == 0)
-  claim if result.is_live { result.forecasts_those_running(tally) }
+  claim result.is_true_to(tally)
 
   proof running_is_as_reported(tally, now)
   workers = tally.workers.values()
@@ -73,6 +62,21 @@ pub fn Survey.of(build: Str, tally: Tally, now: Moment) -> Survey {
     forecast: Forecast.of(records),
     workers: ranking.rank_workers(tally, by_id, as_of),
   }
+}
+
+pub spec fn Survey.is_true_to(self, tally: Tally) -> Bool {
+  // The counts are those of the reports.
+  @has_totals_of(tally)
+    and lists_each_branch(@discoveries, tally)
+    and ranking.lists_each_worker(@workers, tally, @as_of)
+    // While anybody is running, it's all as of the moment that the survey was taken.
+    and @is_live == (any name, _ in tally.workers { is_running(tally.reports, name, @taken) })
+    and (not @is_live or @as_of == @taken)
+    and ranking.is_safe_to_follow(@workers, tally.reports, @as_of)
+    // Once an input has been tried there's always a forecast, and no silent worker has a part in
+    // it.
+    and (@forecast is none) == (@inputs == 0)
+    and (not @is_live or @forecasts_those_running(tally))
 }
 
 // A Tally claims that its branches are just those that its reports reached.

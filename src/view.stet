@@ -14,7 +14,8 @@ pub fn show(edit app: App, now: Moment) {
   match app.page {
     :overview => overview(edit app, now)
     :discoveries(worker) => if app.survey is some(survey) {
-      app.discovery_row = discoveries.show(survey, worker, app.discovery_row, now)
+      row = discoveries.show(survey, worker, app.discovery_row, now)
+      app.select_discovery(row)
     } else {
       waiting(app)
     }
@@ -74,6 +75,10 @@ fn header(app: App) {
 
 // The position comes first, so that a long name can't push it off the screen.
 fn build_title(app: App) -> Text {
+  claim if app.survey is some(survey) {
+    result == "Build {survey.build}" or result.ends_with(": {survey.build}")
+  }
+
   position = app.build_position() else return ""
   name = app.builds[position]
   if app.builds.size == 1 {
