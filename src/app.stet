@@ -33,6 +33,13 @@ pub type App {
   claim every method { identical(@survey, old @survey) or @is_up_to_date() }
   claim if @chosen_build is some(build) { @campaign.builds.has(build) }
   claim every build in @builds { @campaign.builds.has(build) }
+  // What's been counted stays counted, and what's been refused stays listed.
+  claim every method { @refusals.has_all(old @refusals) }
+  claim every method {
+    every build: Text {
+      (old @campaign).reports_for(build).is_prefix_of(@campaign.reports_for(build))
+    }
+  }
 
 pub spec fn App.is_up_to_date(self) -> Bool {
   shown = @survey else return @campaign.builds.is_empty()
@@ -42,6 +49,23 @@ pub spec fn App.is_up_to_date(self) -> Bool {
 pub fn App.new() -> App { App {} }
 
 pub fn App.receive(edit self, place: Str, line: [u8]) {
+  // Every line is either counted or listed as a problem, and a good one is never listed.
+  claim if report.parse(line) fails e {
+    @refusals.has("{place}: {e}") and identical(@campaign, old @campaign)
+  }
+
+  claim if report.parse(line) returns batch {
+    if @campaign.has_report(batch) {
+      identical(@refusals, old @refusals)
+    } else {
+      @refusals.has(conflict_note(batch))
+    }
+  }
+
+  claim if report.parse(line) returns batch and not (old @campaign).has_counted(batch) {
+    @campaign.has_report(batch)
+  }
+
   batch = report.parse(line) catch e {
     @refusals.add("{place}: {e}")
     return
@@ -50,11 +74,13 @@ pub fn App.receive(edit self, place: Str, line: [u8]) {
   match @campaign.add(batch) {
     :counted => @has_news = true
     :repeated => {}
-    :conflicting => {
-      subject = "{batch.worker} sent different reports for batch {batch.batch} of {batch.build}"
-      @refusals.add("{subject}. Only the first is counted.")
-    }
+    :conflicting => @refusals.add(conflict_note(batch))
   }
+}
+
+fn conflict_note(batch: report.Report) -> Text {
+  subject = "{batch.worker} sent different reports for batch {batch.batch} of {batch.build}"
+  "{subject}. Only the first is counted."
 }
 
 // Half of a backlog would make the workers that haven't been read look idle, so a survey waits
@@ -110,4 +136,17 @@ pub fn App.problem(self, index: Size) -> Str {
   require index < @problem_count()
 
   @status.troubles.get(index) else @refusals.key_at(@problem_count() - 1 - index)
+}
+
+// The page of problems leaves none out.
+pub proof fn every_problem_is_listed(app: App, problem: Text) {
+  require app.status.troubles.has(problem) or app.refusals.has(problem)
+
+  claim any index in 0..app.problem_count() { app.problem(index) == problem }
+
+  if app.status.troubles.find(problem) is some(index) {
+    prove app.problem(index) == problem
+  } else if app.refusals.keys().find(problem) is some(index) {
+    prove app.problem(app.problem_count() - 1 - index) == problem
+  }
 }

@@ -28,12 +28,21 @@ pub fn Campaign.add(edit self, report: Report) -> Receipt {
   claim (result is :counted) == not (old self).has_counted(report)
   claim result is :counted or identical(self, old self)
   claim @has_counted(report)
+  claim (result is :conflicting) == not @has_report(report)
 
   @builds.get_or_insert(report.build, Tally.new()).add(report)
 }
 
 pub spec fn Campaign.has_counted(self, report: Report) -> Bool {
   @builds.get(report.build) is some(tally) and tally.has_counted(report)
+}
+
+pub spec fn Campaign.has_report(self, report: Report) -> Bool {
+  @builds.get(report.build) is some(tally) and tally.has_report(report)
+}
+
+pub spec fn Campaign.reports_for(self, build: Text) -> [Report] {
+  if @builds.get(build) is some(tally) { tally.reports } else { [] }
 }
 
 pub spec fn Campaign.hits_on(self, build: Text, branch: Text) -> Int {

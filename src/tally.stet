@@ -49,7 +49,13 @@ pub type Tally {
   }
   claim every _, branch in @branches { are_distinct_ids(branch.reached_by, @workers.size) }
   // No batch is counted twice, and each worker's record comes from its own reports.
-  claim every report in @reports { @batches.has((report.worker, report.batch)) }
+  claim every report in @reports {
+    report.fingerprint() returns _
+      and @batches.get((report.worker, report.batch)) == report.fingerprint()
+  }
+  claim every batch, _ in @batches {
+    any report in @reports { (report.worker, report.batch) == batch }
+  }
   claim every at, report in @reports {
     every earlier in @reports[..at] {
       earlier.worker != report.worker or earlier.batch != report.batch
@@ -108,12 +114,21 @@ pub fn Tally.has_counted(self, report: Report) -> Bool {
   @batches.has((report.worker, report.batch))
 }
 
+// This report has been counted, or one for the same batch that has the same fingerprint.
+pub spec fn Tally.has_report(self, report: Report) -> Bool {
+  any counted in @reports {
+    (counted.worker, counted.batch) == (report.worker, report.batch)
+      and counted.fingerprint() == report.fingerprint()
+  }
+}
+
 pub fn Tally.add(edit self, report: Report) -> Receipt {
   // A batch is counted the first time that it arrives, and after that it changes nothing.
   claim (result is :counted) == not (old self).has_counted(report)
   claim result is :counted or identical(self, old self)
   claim @has_counted(report)
   claim every batch, _ in old @batches { @batches.has(batch) }
+  claim (result is :conflicting) == not @has_report(report)
 
   // Whoever reports it, a branch has one entry, from its first hit on, and its hits add up there.
   claim if result is :counted { gained(old @branches, @branches, report) }
