@@ -47,6 +47,7 @@
 - Hits are taken as given, even if they outnumber the inputs. Unknown fields are skipped.
 - A folder's rotated logs, such as ann.jsonl.1, are read too, but not its subfolders. A file that's
   named by itself isn't followed to a new name, so name the folder if its logs are rotated.
-- A file that's replaced or rewritten is read again. Reports stay counted, and bad lines stay
-  listed, until the monitor is restarted. It saves nothing.
+- A file that's replaced or rewritten is read again. The one exception is a file that's rewritten in
+  place and grows, both between two polls, and still has the last line that was read in the same place.
+- Reports stay counted, and bad lines stay listed, until the monitor is restarted. It saves nothing.
 - A path that's missing at the start is an error. One that goes missing later is listed as a problem.

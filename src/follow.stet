@@ -90,7 +90,7 @@ fn Cursor.read_new_lines(
   if budget <= 0 { return :behind }
 
   file = io.open(path)
-  is_replaced = @read_as is some(before) and not before.is_same_file(stat)
+  is_replaced = @read_as is some(before) and not may_have_only_grown(before, stat)
   if is_replaced or file.read_exact(@offset - @last_line.size, @last_line.size) != @last_line {
     self = Cursor {}
   }
@@ -116,6 +116,11 @@ fn Cursor.read_new_lines(
 
   @progress = if has_half_line { :stuck } else { :caught_up }
   :caught_up
+}
+
+// A file that changed without growing has been rewritten, even if it still ends the same way.
+fn may_have_only_grown(before: io.Stat, now: io.Stat) -> Bool {
+  now == before or (now.is_same_file(before) and now.size > before.size)
 }
 
 fn is_json(line: [u8]) -> Bool {

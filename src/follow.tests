@@ -1,4 +1,5 @@
 import system { FakeDisk }
+import tasks
 
 with Fs, Disk, FileInfo, FileControl = FakeDisk.new()
 
@@ -56,6 +57,16 @@ test "a file that's replaced by a corrected copy is read from its start" {
   _ = follower.news()
   io.save("log", "[1]\n[2]\n")
   expect follower.news() == ["log:1 [1]", "log:2 [2]"]
+}
+
+test "a line that's corrected in place is read again, though its file ends as it did" {
+  var follower = Follower.new(["log"])
+  append("log", "[1}\n[2]\n")
+  _ = follower.news()
+  _ = tasks.sleep(1s)
+  io.open_to_write("log").write_at(2, "]")
+  expect follower.news() == ["log:1 [1]", "log:2 [2]"]
+  expect follower.news().is_empty()
 }
 
 test "a folder's new logs and rotated logs are found, and its other files are left" {
