@@ -28,15 +28,34 @@ pub fn Follower.new(take paths: List<Path>) -> Follower { Follower { paths } }
 // Passes each new line to `receive`, after its place, such as "run.jsonl:12". It begins no more
 // lines once it has read `max_bytes`, so that the keys still work during a long backlog.
 pub fn Follower.poll(edit self, max_bytes: Size, receive: fn(Str, [u8])) -> Status {
+  // Each path and each file is tried. Any that fails or is stuck is a trouble.
+  claim every path in @paths { files_at(path) called }
+  claim after files_at(_) returned found {
+    every file in found { Cursor.read_new_lines(path: file) called }
+  }
+
+  claim result.troubles.size
+    == files_at.calls.count(call => call.result is none)
+      + Cursor.read_new_lines.calls.count(call => call.result is none | some(:stuck))
+  claim result.is_caught_up == not Cursor.read_new_lines returned :behind
+
   var status = Status {}, files = List<Path>(), budget: Int = max_bytes
   for path in @paths {
+    invariant every files_at(_) returned found {
+      every file in found {
+        any each in files { identical(each, file) }
+      }
+    }
+
     files += files_at(path) catch e {
       status.troubles.push(e.unquoted())
       continue
     }
   }
 
-  for path in files {
+  for at, path in files {
+    invariant every file in files[..at] { Cursor.read_new_lines(path: file) called }
+
     name = path.display()
     edit cursor = @cursors.get_or_insert(name, Cursor {})
     progress = cursor.read_new_lines(path, edit budget, receive) catch e {
@@ -85,6 +104,13 @@ fn Cursor.read_new_lines(
   edit budget: Int,
   receive: fn(Str, [u8]),
 ) -> Progress {
+  // A line that's read is passed on, unless it's blank, or is half written and will be read again.
+  claim after io.Reader.read_until(_, _, _) returned some(bytes) {
+    bytes.trim().is_empty() or pass_on(line: bytes) called or is_json(bytes) returned false
+  }
+
+  claim if io.Reader.read_until failed _ { fails }
+
   stat = stat_of(path)
   if stat == @read_as and @progress is not :behind { return @progress }
   if budget <= 0 { return :behind }
@@ -102,11 +128,16 @@ fn Cursor.read_new_lines(
     place = "{path.display()}:{@lines_read + 1}"
     if reader.position() == @offset + line.size {
       // With no newline, the writer may be partway through, so this is read again next time.
-      if is_json(line) { receive(place, line) } else { has_half_line = not line.trim().is_empty() }
+      if is_json(line) {
+        pass_on(place, line, receive)
+      } else {
+        has_half_line = not line.trim().is_empty()
+      }
+
       break
     }
 
-    if not line.trim().is_empty() { receive(place, line) }
+    if not line.trim().is_empty() { pass_on(place, line, receive) }
     @offset = reader.position()
     @lines_read += 1
     @last_line = concat([line, "\n"])
@@ -117,6 +148,9 @@ fn Cursor.read_new_lines(
   @progress = if has_half_line { :stuck } else { :caught_up }
   :caught_up
 }
+
+// A claim can name a call of this function, but not one of `receive`.
+fn pass_on(place: Str, line: [u8], receive: fn(Str, [u8])) { receive(place, line) }
 
 // A file that changed without growing has been rewritten, even if it still ends the same way.
 fn may_have_only_grown(before: io.Stat, now: io.Stat) -> Bool {

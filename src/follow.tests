@@ -126,3 +126,21 @@ test "no line is lost or garbled when the disk fails for a while" {
   lines.extend(follower.news())
   expect lines.keys() == ["log:1 [1]", "log:2 [2]", "log:3 [3]"]
 }
+
+test "whatever the disk does, a poll that leaves a line unread says so" {
+  io.make_folders("run")
+  append("run/ann.jsonl", "[1]\n[2]\n")
+  append("run/bob.jsonl", "[3]\n")
+  append("log", "[4]")
+  max_bytes = each(1, 1000)
+  var follower = Follower.new(["run", "log"]), lines = Set<Text>()
+  simulate(() => {
+    for _ in 0..4 {
+      status = follower.poll(max_bytes, (_, line) => lines.add(line.utf8_lossy()))
+      expect lines.size == 4 or not status.is_caught_up or status.troubles.size > 0
+    }
+  })
+
+  lines.extend(follower.news().map(line => "{line.last_bytes(3)}"))
+  expect lines.keys().sorted() == ["[1]", "[2]", "[3]", "[4]"]
+}

@@ -27,6 +27,10 @@ const poll_interval = 1s
 const max_poll_bytes = 4 << 20
 
 fn keep_reading(edit app: App, edit follower: Follower) {
+  // The app gets every line that's passed on, and every trouble.
+  claim not any follow.pass_on(_, passed, _) returned _ { App.receive(line: passed) never called }
+  claim after Follower.poll(_, _, _) returned polled { App.finish_poll(status: polled) called }
+
   if ui.every("poll", if app.status.is_caught_up { poll_interval } else { 1ms }) {
     status = follower.poll(max_poll_bytes, (place, line) => app.receive(place, line))
     app.finish_poll(status, Clock.now())
