@@ -10,6 +10,19 @@ const horizons: [(Str, Duration)] = [("Next hour", 1h), ("Next day", 24h), ("Nex
 const muted = Style { dim: true }
 
 pub fn show(survey: Survey, now: Moment) {
+  claim ui.text(
+    content: "These are estimates. However long it stays quiet, more may remain."
+  ) called
+
+  // Each count stands beside its own name.
+  claim fact("Branches reached", survey.discoveries.size.with_commas()) called
+  claim fact("Seen twice", survey.twice.with_commas()) called
+  claim any fact(name, value) returned _ {
+    name == "Seen once"
+      and (value == survey.once.with_commas()
+        or value.starts_with("{survey.once.with_commas()} in "))
+  }
+
   ui.panel("Is testing still finding anything?", height: :fit, padding: (1, 0), () => {
     ui.text(headline(survey), style: Style { bold: true })
     ui.label("")

@@ -10,6 +10,14 @@ import ./workers
 
 // This runs again after every key or timer, so it changes the app only in a key's handler.
 pub fn show(edit app: App, now: Moment) {
+  // The figures are those of the survey whose build the header names.
+  claim header(app: old app) called
+  claim before outlook.show(survey, _) { identical(old app.survey, survey) }
+  claim before discoveries.show(survey, _, _, _) { identical(old app.survey, survey) }
+  claim before workers.show(ranked, _, _) {
+    old app.survey is some(survey) and identical(survey.workers, ranked)
+  }
+
   header(app)
   match app.page {
     :overview => overview(edit app, now)
@@ -52,6 +60,11 @@ fn page_key(edit app: App, key: Char, page: Page, title: Str) {
 }
 
 fn header(app: App) {
+  claim ui.label(content: build_title(app)) called
+  claim if app.problem_count() > 0 {
+    ui.label(content: app.problem_count().with_noun("problem", "problems")) called
+  }
+
   ui.row(gap: 2, padding: (1, 0), () => {
     ui.label(build_title(app), style: Style { bold: true }, width: :fill)
     if app.problem_count() > 0 {

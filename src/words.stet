@@ -50,16 +50,20 @@ expect [1, 1200].map(count => branches(count)) == ["1 branch", "1,200 branches"]
 
 // A chance is never rounded to a certainty.
 pub fn percent(chance: F64) -> Text {
+  claim result == "<1%" or result == ">99%" or any whole in 1..=99 { result == "{whole}%" }
+
   if chance < 0.01 {
     "<1%"
   } else if chance > 0.99 {
     ">99%"
   } else {
-    "{(chance * 100.0).to_fixed(0)}%"
+    whole = (chance * 100.0).round().to_int(1, 99) else panic("a chance is a number")
+    "{whole}%"
   }
 }
 
 expect [0.0, 0.004, 0.5, 0.996, 1.0].map(percent) == ["<1%", "<1%", "50%", ">99%", ">99%"]
+expect [0.01, 0.125, 0.99].map(percent) == ["1%", "13%", "99%"]
 
 fn few_digits(value: F64) -> Text {
   value.to_fixed(if value < 9.95 { 1 } else { 0 }).trim_suffix(".0")

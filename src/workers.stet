@@ -68,6 +68,18 @@ fn title(workers: [Ranking]) -> Text {
 }
 
 fn cell(worker: Ranking, column: Column) {
+  claim ui.label.calls.size == 1
+  claim before ui.label(text, _, _, _, _) {
+    match column {
+      :worker => text == worker.standing.name
+      :reached => text == worker.standing.reached.with_commas()
+      :alone => text == worker.standing.alone.with_commas()
+      :once => text == worker.standing.once.with_commas()
+      :advice => text.starts_with("Stop") == (worker.advice is :repeating)
+      :time | :pace => true
+    }
+  }
+
   standing = worker.standing
   (verdict, color) = badge(worker.advice)
   text: Text = match column {
