@@ -35,6 +35,20 @@ test "a different report for the same batch conflicts" {
   ) == :conflicting
 }
 
+test "the smallest difference makes a conflict, and not a repeat" {
+  first = Report { ..batch("ann", 1, [("a", 1 << 40)]), took: 1.000001s, inputs: 23 }
+  var campaign = campaign_of([first])
+  expect campaign.add(
+    each(
+      Report { ..first, ended: first.ended + 1us },
+      Report { ..first, took: first.took + 1us },
+      Report { ..first, took: 10.000012s, inputs: 3 },  // the same digits, divided differently
+      Report { ..first, hits: Map.of_pairs([("a", (1 << 40) + 1)]) },
+      Report { ..first, hits: Map.of_pairs([("a", 1 << 40), ("", 1)]) },
+    )
+  ) == :conflicting
+}
+
 test "the largest counts add up exactly" {
   most = Int.max_value()
   reports = [1, 2].map(number => Report { ..batch("ann", number, [("a", most)]), inputs: most })

@@ -59,6 +59,14 @@ test "a file that's replaced by a corrected copy is read from its start" {
   expect follower.news() == ["log:1 [1]", "log:2 [2]"]
 }
 
+test "a corrected copy is read from its start even if it has grown" {
+  var follower = Follower.new(["log"])
+  append("log", "[1}\n[2]\n")
+  _ = follower.news()
+  io.save("log", "[1]\n[2]\n[3]\n")
+  expect follower.news() == ["log:1 [1]", "log:2 [2]", "log:3 [3]"]
+}
+
 test "a line that's corrected in place is read again, though its file ends as it did" {
   var follower = Follower.new(["log"])
   append("log", "[1}\n[2]\n")

@@ -77,6 +77,18 @@ test "a problem is flagged on the overview, and p lists it" {
   expect screen(an_hour(), minute(60), "p").contains("There are no problems.")
 }
 
+test "p lists every problem" {
+  var app = app_with(an_hour() + [batch("ann", 60, [])], minute(60))
+  var session = ui.Session.new((80, 24))
+  for place in ["log:7", "log:8"] { app.receive(place, "oops") }
+  app.finish_poll(follow.Status { troubles: ["one: denied", "two: denied"] }, minute(60))
+  session.send_keys("p")
+  text = render(edit session, edit app, minute(60)).text()
+  for part in ["5 problems", "one: denied", "two: denied", "log:7: ", "log:8: ", "ann sent"] {
+    expect text.contains(part)
+  }
+}
+
 test "? opens the help, and either it or Esc closes it" {
   expect screen(an_hour(), minute(60), "?").contains("never proof that nothing remains")
   expect screen(an_hour(), minute(60), each("??", "?{escape}")) == screen(an_hour(), minute(60))
