@@ -41,6 +41,17 @@ test "a report from the far future doesn't keep a run alive, or hide the other w
   expect not found.is_live and found.pace == 200.0
 }
 
+test "if every report is from the future, the run is as of the last" {
+  found = survey_of([batch("ann", 900, []), batch("bob", 500, [])], minute(1))
+  expect not found.is_live and found.as_of == minute(900)
+}
+
+test "a worker may be quiet for three times its longest batch, plus a minute" {
+  reports = [Report { ..batch("ann", 60, []), took: 1h }, batch("ann", 61, [])]
+  expect survey_of(reports, minute(61 + 181)).is_live
+  expect not survey_of(reports, minute(61 + 181) + 1us).is_live
+}
+
 test "a worker that tries no inputs isn't running" {
   found = survey_of([batch("ann", 1, []), Report { ..batch("ann", 2, []), inputs: 0 }], minute(2))
   expect not found.is_live and found.pace == 0.0
@@ -101,6 +112,12 @@ test "a new worker gets five minutes, and a tenth of the longest time" {
   ann = shift("ann", veteran, [("a", 9)])
   expect advice_for([ann, shift("bob", trial - 1s, [])])[1] == ("bob", :untried)
   expect advice_for([ann, shift("bob", trial, [])])[1] == ("bob", :repeating)
+}
+
+test "a silent worker sets neither the length of a trial nor the average to beat" {
+  gone = Report { ..batch("ann", 1, [("a", 1), ("b", 1)]), took: each(1m, 30h) }
+  expect advice_for([gone, shift("bob", 1h, [("c", 1)]), shift("cy", 1h, [])])
+    == [("ann", :silent), ("bob", :promising), ("cy", :repeating)]
 }
 
 // A build only exists once it has a report.

@@ -58,6 +58,26 @@ test "each worker has its advice, and the selected one has the reason" {
     .contains("bob has only repeated workers that carry on")
 }
 
+test "every kind of advice has its own badge and reason, and only one of them says to stop" {
+  reports = two_workers() + [
+    Report { ..batch("cy", 60, [("d", 9)]), took: 1h },
+    Report { ..batch("di", 60, [("e", 9)]), took: 1h },
+    batch("ed", 1, [("e", 9)]),
+    batch("flo", 60, []),
+  ]
+  (row, badge, reason) = each(
+    (0, "3 2 1 More time cy", "ann has 2 branches that no other worker has reached. For the time"),
+    (1, "1 1 0 Keep bob", "cy has 1 branch that no other worker has reached, but"),
+    (2, "1 0 0 Stop: repeats di", "bob has only repeated"),
+    (3, "1 0 0 Keep: needed ed", "di has nothing of its own"),
+    (4, "1 0 0 Check: silent flo", "ed shows no sign of work. Its last report is dated 59 min ago"),
+    (5, "0 0 0 More time: new", "flo hasn't run long enough"),
+  )
+  text = screen(reports, minute(60), down.repeat(row))
+  expect text.contains("6 workers: 2 to give more time, 1 to stop, 1 to check")
+  expect text.contains(badge) and text.contains(reason)
+}
+
 test "the selection stays on its worker when the ranking changes" {
   var app = app_with(two_workers(), minute(60)), session = ui.Session.new((80, 24))
   session.send_keys(down)
