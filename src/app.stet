@@ -143,10 +143,4 @@ pub proof fn every_problem_is_listed(app: App, problem: Text) {
   require app.status.troubles.has(problem) or app.refusals.has(problem)
 
   claim any index in 0..app.problem_count() { app.problem(index) == problem }
-
-  if app.status.troubles.find(problem) is some(index) {
-    prove app.problem(index) == problem
-  } else if app.refusals.keys().find(problem) is some(index) {
-    prove app.problem(app.problem_count() - 1 - index) == problem
-  }
 }

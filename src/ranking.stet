@@ -21,7 +21,6 @@ pub fn rank_workers(tally: Tally, by_id: [Standing], as_of: Moment) -> List<Rank
     last_report: tally.workers.value_at(id).latest.ended,
   })
 
-  prove rankings.map(ranking => ranking.standing.name) == tally.workers.keys()
   proof advice_is_safe(tally, as_of, verdicts, rankings)
   rankings.sort_by(ranking => (-ranking.standing.alone, ranking.standing.name[..]))
   rankings
@@ -66,9 +65,6 @@ proof fn advice_is_safe(tally: Tally, at: Moment, verdicts: [Advice], workers: [
   claim is_safe_to_follow(workers, tally.reports, at)
 
   spec reports = tally.reports
-  if verdicts.find_where(each => each is not :repeating | :silent) is some(id) {
-    prove workers[id].carries_on(reports, at)
-  }
 
   prove every id, worker in workers {
     every branch: Text {

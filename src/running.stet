@@ -111,7 +111,6 @@ proof fn names_are_of_those_running(tally: Tally, at: Moment, ids: [WorkerId], n
   running_is_as_reported(tally, at)
   prove every name: Text { names.has(name) == is_running(tally.reports, name, at) } by {
     if tally.workers.keys().find(name) is some(id) {
-      prove names.has(name) == ids.has(id)
       prove ids.has(id) == is_running(tally.reports, name, at)
     } else {
       prove not tally.workers.has(name) and not names.has(name)
