@@ -49,7 +49,7 @@ pub spec fn App.is_up_to_date(self) -> Bool {
 pub fn App.new() -> App { App {} }
 
 pub fn App.receive(edit self, place: Str, line: [u8]) {
-  // Every line is either counted or listed as a problem, and a good one is never listed.
+  // Every line is either counted or listed as a problem, and one that's counted isn't listed.
   claim if report.parse(line) fails e {
     @refusals.has("{place}: {e}") and identical(@campaign, old @campaign)
   }
@@ -62,8 +62,15 @@ pub fn App.receive(edit self, place: Str, line: [u8]) {
     }
   }
 
-  claim if report.parse(line) returns batch and not (old @campaign).has_counted(batch) {
-    @campaign.has_report(batch)
+  // A report for a new batch is counted, in its own build, and nothing else is.
+  claim if report.parse(line) returns batch {
+    every build: Text {
+      is_new = build == batch.build and not (old @campaign).has_counted(batch)
+      identical(
+        @campaign.reports_for(build),
+        (old @campaign).reports_for(build) + if is_new { [batch] } else { [] },
+      )
+    }
   }
 
   batch = report.parse(line) catch e {
