@@ -75,6 +75,8 @@ pub fn Follower.poll(edit self, max_bytes: Size, receive: fn(Str, [u8])) -> Stat
 
 // Fails if there's neither a file nor a folder at the path.
 pub fn files_at(path: Path) -> List<Path> {
+  claim if stat_of failed _ or io.list_names failed _ { fails }
+
   if stat_of(path).kind is :file { return [path] }
   var files = List<Path>()
   for name in io.list_names(path) {
@@ -109,7 +111,7 @@ fn Cursor.read_new_lines(
     bytes.trim().is_empty() or pass_on(line: bytes) called or is_json(bytes) returned false
   }
 
-  claim if io.Reader.read_until failed _ { fails }
+  claim if stat_of failed _ or io.open failed _ or io.Reader.read_until failed _ { fails }
 
   stat = stat_of(path)
   if stat == @read_as and @progress is not :behind { return @progress }
