@@ -3,6 +3,9 @@
 ## Open questions
 - **Whose is a branch that two workers each reached once?** It has been seen twice, and it counts as
   half of such a branch in each one's record, even if the other is silent.
+- **Does rule 6 cover a report that's deleted before it's read?** If a log is emptied, or is removed
+  from a folder, its unread reports are lost and nothing is listed. Batch numbers may have gaps, so
+  they can't show the loss. Rule 6 is taken to be about the reports that are still there to be read.
 
 ## Rules that must always hold
 1. A branch that several workers reached is one discovery.
@@ -47,7 +50,7 @@
 - Hits are taken as given, even if they outnumber the inputs. Unknown fields are skipped.
 - A folder's rotated logs, such as ann.jsonl.1, are read too, but not its subfolders. A file that's
   named by itself isn't followed to a new name, so name the folder if its logs are rotated.
-- A file that's replaced or rewritten is read again. The one exception is a file that's rewritten in
-  place and grows, both between two polls, and still has the last line that was read in the same place.
+- A file that's replaced or rewritten is read again. That's missed if it's rewritten in place and
+  also grows between two polls, and the last line that was read is still where it was.
 - Reports stay counted, and bad lines stay listed, until the monitor is restarted. It saves nothing.
 - A path that's missing at the start is an error. One that goes missing later is listed as a problem.
