@@ -4,7 +4,7 @@ import json
 import ./app { App }
 import ./follow
 import ./report { Report }
-import ./samples { batch, minute }
+import ./samples { BranchName, WorkerName, batch, minute }
 import ./screens { app_with }
 
 // Ten minutes' work that reaches each of these branches often.
@@ -42,4 +42,42 @@ test "a worker that was told to stop doesn't stand in for one that loses its onl
   // With Bob stopped, only Ann can reach b.
   deliver(edit app, work("cy", 20, ["a"]))
   expect told_to_stop(app) == ["bob"]
+}
+
+// One worker ends a batch, and then I may stop all those that I'm told to.
+data Turn { worker: WorkerName, reaches: BranchName?, is_obeyed: Bool }
+
+// A turn takes a minute, so none of these workers has the time to fall silent.
+type Turns = List<Turn> where it.size <= 25
+
+fn reached_by(reports: [Report], workers: [Text]) -> Set<Text> {
+  Set.of(reports.filter(each => workers.has(each.worker)).flat_map(each => each.hits.keys()))
+}
+
+test "whenever I stop those that I'm told to, workers that I haven't stopped have their branches" (
+  at_first: List<(WorkerName, BranchName)>,
+  turns: Turns,
+) {
+  var reports = WorkerName.all.map(worker => {
+    own = at_first.first_items(10).filter(((by, _)) => by == worker)
+    work(worker.name, 10, own.map(((_, branch)) => branch.name))
+  })
+
+  var app = app_with(reports, minute(10)), left = reports.map(each => each.worker)
+  var gone = Set<Text>()
+  for at, turn in turns {
+    // A worker that has been stopped may still report the batch that it was in.
+    name = turn.worker.name
+    if left.has(name) or gone.add(name) {
+      last = reports.last_where(each => each.worker == name) else panic("each began with a batch")
+      next = work(name, 11 + at, if turn.reaches is some(branch) { [branch.name] } else { [] })
+      reports.push(Report { ..next, took: next.ended - last.ended })
+      deliver(edit app, reports[reports.size - 1])
+    }
+
+    if not turn.is_obeyed { continue }
+    stopping = told_to_stop(app).filter(worker => left.has(worker))
+    left.retain(worker => not stopping.has(worker))
+    expect left.size > 0 and reached_by(reports, left).has_all(reached_by(reports, stopping))
+  }
 }
