@@ -14,7 +14,7 @@
 4. However long it has been quiet, and however the workers come and go, I'm never shown a chance of
    zero, or told that nothing remains.
 5. If I stop every worker that I'm told to stop, each branch that they reached has also been reached
-   by a worker that's still running.
+   by a worker that's still running. That includes following the advice again as it changes.
 6. No report is dropped without my being told.
 7. While a running worker has a branch that was seen once, starting, stopping or speeding up a worker
    that reaches only branches which the others have seen three times or more changes neither wait,
@@ -40,7 +40,9 @@
 - It also gets more time until it has run for five minutes, and for a tenth as long as any running
   worker.
 - Of workers that repeat each other, the one that has reached least is stopped first, then the one
-  that has taken longest, and then the last by name.
+  that started first, and then the last by name.
+- A worker that has been marked "Stop" stands in for no other until it reports a batch that began
+  after the mark was gone, since it may have been stopped.
 - If no running worker has a branch that was seen once, the forecast is made as if they had one
   between them, from their inputs and pace alone, and is called a guess. It says that no branch was
   seen once only if no silent worker has one either.

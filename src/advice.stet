@@ -16,8 +16,9 @@ pub type Advice =
   | repeating  // Stop it.
   | silent     // Check on it.
 
-fn carries_on(advice: Advice?) -> Bool {
-  advice is some(:promising | :untried | :distinct | :needed)
+// Whether this worker can be counted on in place of one that stops.
+fn can_stand_in(standings: [Standing], advice: [Advice], id: WorkerId) -> Bool {
+  advice[id] is :promising | :untried | :distinct | :needed and not standings[id].may_be_stopped
 }
 
 // `standings` and the result are indexed by WorkerId.
@@ -26,25 +27,38 @@ pub fn advise(branches: Map<Text, Branch>, standings: [Standing]) -> List<Advice
   claim every id, standing in standings { (result[id] is :silent) == not standing.is_running }
 
   // Following all of the advice at once abandons no branch, and leaves somebody testing.
-  claim abandons_nothing(branches, result)
-  claim if result.has(:repeating) { result.any(each => each is not :repeating | :silent) }
+  claim abandons_nothing(branches, standings, result)
+  claim if result.has(:repeating) {
+    any id in 0..result.size { carries_on(standings, result, id) }
+  }
 
   var advice = standings.map(standing => on_its_own_merits(standing, standings))
 
   // Two workers that only repeat each other can't both stop, so they're decided one at a time.
   for id in weakest_first(standings) {
-    if advice[id] is :needed and others_stand_in(branches, advice, id) { advice[id] = :repeating }
+    if advice[id] is :needed and others_stand_in(branches, standings, advice, id) {
+      advice[id] = :repeating
+    }
   }
 
   advice
 }
 
-pub spec fn abandons_nothing(branches: Map<Text, Branch>, advice: [Advice]) -> Bool {
+pub spec fn carries_on(standings: [Standing], advice: [Advice], id: WorkerId) -> Bool {
+  advice.get(id) is some(given)
+    and given is not :repeating | :silent
+    and standings.get(id) is some(standing)
+    and not standing.may_be_stopped
+}
+
+pub spec fn abandons_nothing(
+  branches: Map<Text, Branch>,
+  standings: [Standing],
+  advice: [Advice],
+) -> Bool {
   every _, branch in branches {
     if branch.reached_by.any(id => advice.get(id) == :repeating) {
-      branch.reached_by.any(
-        id => advice.get(id) is some(other) and other is not :repeating | :silent
-      )
+      branch.reached_by.any(id => carries_on(standings, advice, id))
     }
   }
 }
@@ -72,19 +86,27 @@ fn fair_trial_beside(other: Standing) -> Duration {
   max(shortest_trial, other.time_spent / trial_divisor)
 }
 
-// Of two that reached as much, the weaker is the one that took longer. Names settle a tie, so that
-// the advice doesn't depend on the order that reports arrived in.
+// Of two that reached as much, the weaker is the one that started first. Unlike the time that each
+// has spent, that doesn't change when one is stopped. Names settle a tie, so that the advice
+// doesn't depend on the order that reports arrived in.
 fn weakest_first(standings: [Standing]) -> List<WorkerId> {
   var ids = List.filled_by(standings.size, id => WorkerId(id))
   ids.sort_by(id => standings[id].name[..])
   ids.reverse()
-  ids.sort_by(id => (standings[id].reached, -standings[id].time_spent))
+  ids.sort_by(id => (standings[id].reached, standings[id].started))
   ids
 }
 
-fn others_stand_in(branches: Map<Text, Branch>, advice: [Advice], id: WorkerId) -> Bool {
-  advice.count(each => carries_on(each)) > 1 and branches.all((_, branch) => {
-    branch.reached_by.any(other => other != id and carries_on(advice.get(other)))
-      or not branch.reached_by.has(id)
-  })
+fn others_stand_in(
+  branches: Map<Text, Branch>,
+  standings: [Standing],
+  advice: [Advice],
+  id: WorkerId,
+) -> Bool {
+  everyone = List.filled_by(advice.size, other => WorkerId(other))
+  everyone.any(other => other != id and can_stand_in(standings, advice, other))
+    and branches.all((_, branch) => {
+      branch.reached_by.any(other => other != id and can_stand_in(standings, advice, other))
+        or not branch.reached_by.has(id)
+    })
 }

@@ -44,6 +44,27 @@ test "a worker that was told to stop doesn't stand in for one that loses its onl
   expect told_to_stop(app) == ["bob"]
 }
 
+test "a worker that was told to stop stands in again once it has shown that it carries on" {
+  var app = app_with([work("ann", 10, ["a"]), work("bob", 10, ["a"])], minute(10))
+
+  // This may be the batch that Bob was stopped in.
+  deliver(edit app, work("bob", 20, ["b"]))
+  expect told_to_stop(app).is_empty()
+  deliver(edit app, work("bob", 31, []))
+  expect told_to_stop(app) == ["ann"]
+}
+
+test "a Stop is remembered while another build is shown, and only in its own build" {
+  var app = app_with([work("ann", 10, ["a"]), work("bob", 10, ["a"])], minute(10))
+  deliver(edit app, Report { ..work("ann", 11, ["a"]), build: "b2" })
+  deliver(edit app, Report { ..work("bob", 11, ["a", "b"]), build: "b2" })
+  expect told_to_stop(app) == ["ann"]
+
+  deliver(edit app, work("bob", 12, ["b"]))
+  app.change_build(-1, minute(12))
+  expect app.survey?.build == "b1" and told_to_stop(app).is_empty()
+}
+
 // One worker ends a batch, and then I may stop all those that I'm told to.
 data Turn { worker: WorkerName, reaches: BranchName?, is_obeyed: Bool }
 

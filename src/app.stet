@@ -2,6 +2,7 @@
 import ./campaign { Campaign }
 import ./follow
 import ./report
+import ./standings { LastStops }
 import ./survey { Survey }
 
 // Workers fall silent without any report to say so, so a survey is also redone when it's this old.
@@ -23,6 +24,8 @@ pub type App {
   chosen_build: Text? = none,
   pub readonly survey: Survey? = none,
   has_news: Bool = false,
+  // By build.
+  last_stops: Map<Text, LastStops> = Map(),
   // This is a name, so that the selection stays on its worker when the ranking changes.
   chosen_worker: Text? = none,
 }
@@ -103,10 +106,19 @@ pub fn App.finish_poll(edit self, take status: follow.Status, now: Moment) {
 }
 
 fn App.take_survey(edit self, now: Moment) {
+  // The user could follow the last survey's advice until now.
+  if @survey is some(last) { note_stops(edit @last_stops, last, now) }
   @has_news = false
   @builds = @campaign.builds_by_age()
   build = @chosen_build else @builds.last() else return
-  @survey = Survey.of(build, @campaign.builds[build], now)
+  @survey = Survey.of(build, @campaign.builds[build], @last_stops.get(build) else Map(), now)
+}
+
+fn note_stops(edit by_build: Map<Text, LastStops>, shown: Survey, until: Moment) {
+  edit last_stops = by_build.get_or_insert(shown.build, Map())
+  for worker in shown.workers {
+    if worker.advice is :repeating { last_stops[worker.standing.name] = until }
+  }
 }
 
 pub fn App.build_position(self) -> Size? { @builds.find(try @survey?.build) }

@@ -21,7 +21,7 @@ pub fn rank_workers(tally: Tally, by_id: [Standing], as_of: Moment) -> List<Rank
     last_report: tally.workers.value_at(id).latest.ended,
   })
 
-  proof advice_is_safe(tally, as_of, verdicts, rankings)
+  proof advice_is_safe(tally, as_of, by_id, verdicts, rankings)
   rankings.sort_by(ranking => (-ranking.standing.alone, ranking.standing.name[..]))
   rankings
 }
@@ -31,7 +31,8 @@ pub spec fn lists_each_worker(workers: [Ranking], tally: Tally, as_of: Moment) -
     and every worker in workers { worker.standing.is_from(tally, as_of) }
 }
 
-// Whatever a worker that's told to stop has reported, so has a running worker that isn't told to.
+// Whatever a worker that's told to stop has reported, so has a running worker that isn't told to,
+// and that can't have been stopped on earlier advice.
 pub spec fn is_safe_to_follow(workers: [Ranking], reports: [Report], at: Moment) -> Bool {
   every worker in workers {
     if worker.advice is :repeating {
@@ -45,7 +46,9 @@ pub spec fn is_safe_to_follow(workers: [Ranking], reports: [Report], at: Moment)
 }
 
 pub spec fn Ranking.carries_on(self, reports: [Report], at: Moment) -> Bool {
-  @advice is not :repeating and is_running(reports, @standing.name, at)
+  @advice is not :repeating
+    and not @standing.may_be_stopped
+    and is_running(reports, @standing.name, at)
 }
 
 pub spec fn Ranking.stands_in(self, reports: [Report], at: Moment, branch: Text) -> Bool {
@@ -53,9 +56,17 @@ pub spec fn Ranking.stands_in(self, reports: [Report], at: Moment, branch: Text)
 }
 
 // The advice goes by the tally's lists of who reached each branch, which agree with the reports.
-proof fn advice_is_safe(tally: Tally, at: Moment, verdicts: [Advice], workers: [Ranking]) {
-  require advice.abandons_nothing(tally.branches, verdicts)
-  require not verdicts.has(:repeating) or verdicts.any(each => each is not :repeating | :silent)
+proof fn advice_is_safe(
+  tally: Tally,
+  at: Moment,
+  by_id: [Standing],
+  verdicts: [Advice],
+  workers: [Ranking],
+) {
+  require advice.abandons_nothing(tally.branches, by_id, verdicts)
+  require not verdicts.has(:repeating)
+    or any id in 0..verdicts.size { advice.carries_on(by_id, verdicts, id) }
+  require workers.map(worker => worker.standing) == by_id
   require workers.map(worker => worker.standing.name) == tally.workers.keys()
   require workers.map(worker => worker.advice) == verdicts
   require every worker in workers {
@@ -76,7 +87,7 @@ proof fn advice_is_safe(tally: Tally, at: Moment, verdicts: [Advice], workers: [
     prove tally.branches.has(branch)
     spec ids = tally.branches[branch].reached_by
     prove ids.has(id)
-    if ids.first_where(other => verdicts[other] is not :repeating | :silent) is some(other) {
+    if ids.first_where(other => advice.carries_on(by_id, verdicts, other)) is some(other) {
       prove workers[other].stands_in(reports, at, branch)
     }
   }

@@ -6,6 +6,10 @@ import ./tally { Branch, Tally, WorkerId, are_distinct_ids, running_is_as_report
 pub data Standing {
   name: Text,
   is_running: Bool,
+  // It was marked "Stop", and hasn't reported a batch that began after that. A worker that has just
+  // been stopped still looks as if it's running.
+  may_be_stopped: Bool,
+  started: Moment,
   time_spent: Duration,
   // How many branches it has reached, how many of those nobody else has, and how many of those it
   // has only reached once.
@@ -14,13 +18,19 @@ pub data Standing {
   once: Size = 0,
 }
 
+// The last moment at which each worker was marked "Stop", by its name.
+pub type LastStops = Map<Text, Moment>
+
 // The result is indexed by WorkerId.
-pub fn of_each_worker(tally: Tally, as_of: Moment) -> List<Standing> {
+pub fn of_each_worker(tally: Tally, last_stops: LastStops, as_of: Moment) -> List<Standing> {
   claim are_from(result, tally, as_of)
 
   var standings = tally.workers.map((name, worker) => Standing {
     name,
     is_running: worker.is_running(as_of),
+    may_be_stopped: last_stops.get(name) is some(marked)
+      and worker.latest.ended - worker.latest.took <= marked,
+    started: worker.started,
     time_spent: worker.time_spent,
   })
 

@@ -5,7 +5,7 @@ import ./forecast { Forecast, Record }
 import ./history { is_running, times_seen }
 import ./ranking { Ranking }
 import ./running
-import ./standings
+import ./standings { LastStops }
 import ./tally { Tally, Total, running_is_as_reported }
 
 pub data Survey {
@@ -33,7 +33,7 @@ pub data Survey {
 
 pub data Discovery { branch: Text, at: Moment, hits: Total, workers: Size, only_worker: Text? }
 
-pub fn Survey.of(build: Str, tally: Tally, now: Moment) -> Survey {
+pub fn Survey.of(build: Str, tally: Tally, last_stops: LastStops, now: Moment) -> Survey {
   claim result.build == build and result.taken == now
   claim result.is_true_to(tally)
 
@@ -45,7 +45,7 @@ pub fn Survey.of(build: Str, tally: Tally, now: Moment) -> Survey {
   once = tally.branches.count((_, branch) => branch.hits == 1)
   twice = tally.branches.count((_, branch) => branch.hits == 2)
   lone_finds = finds.estimate(tally)
-  by_id = standings.of_each_worker(tally, as_of)
+  by_id = standings.of_each_worker(tally, last_stops, as_of)
   records = running.records(tally, by_id, lone_finds, as_of)
   Survey {
     build,

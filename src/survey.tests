@@ -6,7 +6,7 @@ import ./standings { Standing }
 fn survey_of(reports: [Report], now: Moment) -> Survey {
   var counted = Tally.new()
   for each in reports { _ = counted.add(each) }
-  Survey.of("b1", counted, now)
+  Survey.of("b1", counted, Map(), now)
 }
 
 test "a branch that two workers each reached once has been seen twice" {
