@@ -109,6 +109,16 @@ test "if every worker ends with an empty batch, the wait is in inputs of those t
   expect not text.contains("Next hour")
 }
 
+test "a worker that died days ago doesn't take the place of one that signed off at the end" {
+  reports = signing_off(grammar(ago: 1h)) + bytes(ago: 72h)
+  text = shown(reports)
+  expect text.contains("If testing resumes: even odds of a new branch within 431k inputs")
+  expect text.contains("2 to check")
+
+  // The chart of discoveries goes on to the end of the run.
+  expect screen(reports, noon(), "b").contains("3.7 days ago 60 min ago")
+}
+
 // Returns the headline, and the chances for the next hour, day and week.
 fn waits_and_chances(reports: [Report]) -> List<Text> {
   text = screen(reports, minute(60))
