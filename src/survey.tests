@@ -243,3 +243,13 @@ test "the forecast is that of the running workers, each by its own record and pa
     expect model_chance(reports, running, wait).is_near(chance, 1e-9)
   }
 }
+
+test "a run ends with its last work, and empty batches change nothing that's forecast from it" (
+  stints: Stints,
+) {
+  reports = reports_of(stints)
+  work = reports.filter(each => each.inputs > 0)
+  last_work = work.map(each => each.ended).max() else return
+  (found, plain) = (survey_of(reports, minute(200)), survey_of(work, minute(200)))
+  expect found.as_of == last_work and found.forecast == plain.forecast
+}
