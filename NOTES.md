@@ -27,9 +27,9 @@
 - A worker is running if its latest batch tried some inputs, and is dated within three times its
   longest batch, plus a minute, of now. Any other is shown as silent, even if you stopped it.
 - If no worker is running, the pace, the forecast and the advice are those of the moment that the run
-  ended.
-- If every worker's latest batch tried no inputs, the forecast is for those that worked last, its
-  waits are in inputs, and it gives no chance for the next hour, day or week.
+  ended, which is when work was last reported. The forecast is for the workers that worked until
+  then, even those that have since sent a batch with no inputs. If they all have, its waits are in
+  inputs, and it gives no chance for the next hour, day or week.
 - The waits and all the chances describe the running workers, each by its own record and at its own
   pace. One worker's inputs never earn another's finds. The next input is any running worker's, in
   proportion to their paces.

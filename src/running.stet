@@ -5,26 +5,33 @@ import ./standings { Standing }
 import ./tally { Tally, Worker, WorkerId, are_distinct_ids, running_is_as_reported }
 
 // `by_id` and `lone_finds` are indexed by WorkerId.
-pub fn records(tally: Tally, by_id: [Standing], lone_finds: [Size], as_of: Moment) -> List<Record> {
+pub fn records(
+  tally: Tally,
+  by_id: [Standing],
+  lone_finds: [Size],
+  as_of: Moment,
+  is_live: Bool,
+) -> List<Record> {
   proved require standings.are_from(by_id, tally, as_of)
-  proved require every _, worker in tally.workers { worker.latest.inputs == 0 }
-    or any _, worker in tally.workers { worker.is_running(as_of) }
+  proved require if is_live {
+    any _, worker in tally.workers { worker.is_running(as_of) }
+  } else {
+    is_an_end_of_work(tally.workers.values(), as_of)
+  }
+
   claim result.is_empty() == every _, worker in tally.workers { worker.inputs == 0 }
-  claim if any _, worker in tally.workers { worker.is_running(as_of) } {
-    are_of_those_running(result, tally, as_of)
-  }
+  claim if is_live { are_of_those_running(result, tally, as_of) }
 
-  var workers = tally.workers.values(), at = as_of
+  var workers = tally.workers.values()
 
-  // If every worker's latest batch is empty, the run ended with the work before those.
-  if workers.all(worker => worker.latest.inputs == 0) {
+  // A worker that signed off with an empty batch may still have run to the end.
+  if not is_live {
     workers = workers.map(worker => Worker { ..worker, latest: worker.latest_work })
-    at = end_of_run(workers, as_of)
   }
 
-  prove workers.any(worker => worker.is_running(at))
+  prove workers.any(worker => worker.is_running(as_of))
     == any _, worker in tally.workers { worker.inputs > 0 }
-  ids = running_ids(workers, by_id, at)
+  ids = running_ids(workers, by_id, as_of)
   twice = seen_twice(tally)
   found = ids.map(id => Record {
     worker: by_id[id].name,
@@ -35,10 +42,8 @@ pub fn records(tally: Tally, by_id: [Standing], lone_finds: [Size], as_of: Momen
     twice: twice[id],
   })
 
-  prove if any _, worker in tally.workers { worker.is_running(as_of) } {
-    are_of_those_running(found, tally, as_of)
-  } by {
-    prove at == as_of and identical(workers, tally.workers.values())
+  prove if is_live { are_of_those_running(found, tally, as_of) } by {
+    prove identical(workers, tally.workers.values())
     prove every record in found { is_its_own(record, tally) }
     names_are_of_those_running(tally, as_of, ids, found.map(record => record.worker))
   }
@@ -93,12 +98,17 @@ fn seen_twice(tally: Tally) -> List<F64> {
 
 // Returns when work was last reported. Times in the future only count if there are no others.
 pub fn end_of_run(workers: [Worker], now: Moment) -> Moment {
-  claim if workers.any(worker => worker.latest.inputs > 0) {
-    workers.any(worker => worker.latest.inputs > 0 and worker.latest.ended == result)
-  }
+  claim is_an_end_of_work(workers, result)
 
-  ends = workers.filter(worker => worker.latest.inputs > 0).map(worker => worker.latest.ended)
+  ends =
+    workers.filter(worker => worker.latest_work.inputs > 0).map(worker => worker.latest_work.ended)
   ends.filter(end => end <= now).max() else ends.max() else now
+}
+
+pub spec fn is_an_end_of_work(workers: [Worker], at: Moment) -> Bool {
+  if workers.any(worker => worker.latest_work.inputs > 0) {
+    workers.any(worker => worker.latest_work.inputs > 0 and worker.latest_work.ended == at)
+  }
 }
 
 proof fn names_are_of_those_running(tally: Tally, at: Moment, ids: [WorkerId], names: [Text]) {

@@ -46,7 +46,7 @@ pub fn Survey.of(build: Str, tally: Tally, last_stops: LastStops, now: Moment) -
   twice = tally.branches.count((_, branch) => branch.hits == 2)
   lone_finds = finds.estimate(tally)
   by_id = standings.of_each_worker(tally, last_stops, as_of)
-  records = running.records(tally, by_id, lone_finds, as_of)
+  records = running.records(tally, by_id, lone_finds, as_of, is_live)
   Survey {
     build,
     taken: now,

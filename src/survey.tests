@@ -178,10 +178,6 @@ fn running_at(reports: [Report], at: Moment) -> List<Report> {
 fn running_now_or_last(reports: [Report], now: Moment) -> List<Report> {
   running = running_at(reports, now)
   if running.size > 0 { return running }
-  if running_at(reports, minute(0)).map(last => last.ended).max() is some(end) {
-    return running_at(reports, end)
-  }
-
   work = reports.filter(each => each.inputs > 0)
   running_at(work, work.map(each => each.ended).max() else now)
 }
