@@ -90,6 +90,26 @@ test "a folder's new logs and rotated logs are found, and its other files are le
   expect follower.news() == ["run/ann.jsonl.1:1 [1]", "run/ann.jsonl.1:2 [4]"]
 }
 
+test "a log that's rotated to a name with a date is read to its end" {
+  io.make_folders("run")
+  var follower = Follower.new(["run"])
+  append("run/ann.jsonl", "[1]\n")
+  _ = follower.news()
+  append("run/ann.jsonl", "[2]\n")
+  name = each("ann.jsonl-20270108", "ann.jsonl.2027-01-08_12-00", "ann.jsonl.2027-01-08T12:00:00Z")
+  io.rename("run/ann.jsonl", "run/{name}")
+  expect follower.news() == ["run/{name}:1 [1]", "run/{name}:2 [2]"]
+}
+
+test "a compressed log is a trouble" {
+  io.make_folders("run")
+  append("run/ann.jsonl.2.gz", "[1]\n")
+  var follower = Follower.new(["run"])
+  for _ in 0..2 {
+    expect follower.news() == ["run/ann.jsonl.2.gz: a compressed log can't be read"]
+  }
+}
+
 test "a file that can't be read is a trouble until it can, and holds up no other" {
   var follower = Follower.new(["gone", "locked", "log"])
   append("locked", "[1]\n")
