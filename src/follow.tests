@@ -110,6 +110,29 @@ test "a compressed log is a trouble" {
   }
 }
 
+table Separator | text: Str {
+  dot           | "."
+  dash          | "-"
+  underscore    | "_"
+}
+
+type Compression = gz | bz2 | xz | zst | lz4 | zip
+type Stamp = List<(Separator, u32)> where it.size <= 6
+
+test "however a log is numbered, dated or compressed, it's read or it's a trouble" (
+  stamp: Stamp,
+  compression: Compression?,
+) {
+  var name = "ann.jsonl"
+  for (separator, number) in stamp { name.add("{separator.text}{number}") }
+  if compression is some(kind) { name.add(".{kind.name}") }
+  io.make_folders("run")
+  append("run/{name}", "[1]\n")
+  var follower = Follower.new(["run"])
+  outcome = if compression is none { "1 [1]" } else { " a compressed log can't be read" }
+  expect follower.news() == ["run/{name}:{outcome}"]
+}
+
 test "a file that can't be read is a trouble until it can, and holds up no other" {
   var follower = Follower.new(["gone", "locked", "log"])
   append("locked", "[1]\n")
