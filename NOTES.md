@@ -50,8 +50,10 @@
 - While a backlog is being read, the figures stay as they were and the build can't be changed.
 - A branch is dated by the end of the earliest batch that reached it. A count of 0 isn't a hit.
 - Hits are taken as given, even if they outnumber the inputs. Unknown fields are skipped.
-- A folder's rotated logs, such as ann.jsonl.1, are read too, but not its subfolders. A file that's
-  named by itself isn't followed to a new name, so name the folder if its logs are rotated.
+- A folder's rotated logs are read too, if just a number or a date follows `.jsonl`, as in
+  ann.jsonl.1 or ann.jsonl-20270108. Its subfolders aren't.
+- A compressed log, such as ann.jsonl.2.gz, is listed as a problem, even if its reports were counted
+  before it was compressed.
 - A file that's replaced or rewritten is read again. That's missed if it's rewritten in place and
   also grows between two polls, and the last line that was read is still where it was.
 - Reports stay counted, and bad lines stay listed, until the monitor is restarted. It saves nothing.

@@ -18,7 +18,12 @@ type Cursor {
 }
 
 // A file is stuck if it ends in half a line, and hasn't changed since the last poll.
-type Progress = caught_up | behind | stuck
+type Progress = caught_up | behind | stuck | compressed
+
+const compressed_endings: [Str] = ["gz", "bz2", "xz", "zst", "lz4", "zip"]
+
+// What a number or a date in a rotated log's name is made of.
+const stamp_characters = ascii_set("0123456789.-_:+TZ")
 
 pub type Follower { paths: List<Path>, cursors: Map<Text, Cursor> = Map() }
 
@@ -28,7 +33,7 @@ pub fn Follower.new(take paths: List<Path>) -> Follower { Follower { paths } }
 // Passes each new line to `receive`, after its place, such as "run.jsonl:12". It begins no more
 // lines once it has read `max_bytes`, so that the keys still work during a long backlog.
 pub fn Follower.poll(edit self, max_bytes: Size, receive: fn(Str, [u8])) -> Status {
-  // Each path and each file is tried. Any that fails or is stuck is a trouble.
+  // Each path and each file is tried. Any that fails, is stuck or is compressed is a trouble.
   claim every path in @paths { files_at(path) called }
   claim after files_at(_) returned found {
     every file in found { Cursor.read_new_lines(path: file) called }
@@ -36,7 +41,7 @@ pub fn Follower.poll(edit self, max_bytes: Size, receive: fn(Str, [u8])) -> Stat
 
   claim result.troubles.size
     == files_at.calls.count(call => call.result is none)
-      + Cursor.read_new_lines.calls.count(call => call.result is none | some(:stuck))
+      + Cursor.read_new_lines.calls.count(call => call.result is none | some(:stuck | :compressed))
   claim result.is_caught_up == not Cursor.read_new_lines returned :behind
 
   var status = Status {}, files = List<Path>(), budget: Int = max_bytes
@@ -67,6 +72,7 @@ pub fn Follower.poll(edit self, max_bytes: Size, receive: fn(Str, [u8])) -> Stat
       :caught_up => {}
       :behind => status.is_caught_up = false
       :stuck => status.troubles.push("{name}:{cursor.lines_read + 1}: the line isn't finished")
+      :compressed => status.troubles.push("{name}: a compressed log can't be read")
     }
   }
 
@@ -86,10 +92,16 @@ pub fn files_at(path: Path) -> List<Path> {
   files
 }
 
-// A log that has been rotated, such as ann.jsonl.1, may end with lines that haven't been read.
+// A log that has been rotated, such as ann.jsonl.1 or ann.jsonl-20270108.gz, may hold lines that
+// haven't been read.
 fn is_log_name(name: Str) -> Bool {
-  (stem, suffix) = name.cut_last('.')
-  name.ends_with(".jsonl") or (stem.ends_with(".jsonl") and suffix?.to_u64() is not none)
+  plain = if is_compressed(name) { name.cut_last('.').0 } else { name }
+  [_, .., stamp] = plain.split_text(".jsonl").list() else return false
+  stamp.bytes.all(byte => stamp_characters.has(byte))
+}
+
+fn is_compressed(name: Str) -> Bool {
+  name.cut_last('.').1 is some(ending) and compressed_endings.has(ending)
 }
 
 fn stat_of(path: Path) -> io.Stat {
@@ -114,6 +126,7 @@ fn Cursor.read_new_lines(
   claim if stat_of failed _ or io.open failed _ or io.Reader.read_until failed _ { fails }
 
   stat = stat_of(path)
+  if is_compressed(path.display()) { return :compressed }
   if stat == @read_as and @progress is not :behind { return @progress }
   if budget <= 0 { return :behind }
 

@@ -82,7 +82,7 @@ test "a folder's new logs and rotated logs are found, and its other files are le
   var follower = Follower.new(["run"])
   expect follower.news().is_empty()
   append("run/ann.jsonl", "[1]\n")
-  append("run/ann.jsonl.2.gz", "[2]\n")
+  for name in ["ann.jsonl.2.tmp", ".ann.jsonl.swp", "corpus.2.gz"] { append("run/{name}", "[2]\n") }
   append("run/notes.txt", "[3]\n")
   expect follower.news() == ["run/ann.jsonl:1 [1]"]
   append("run/ann.jsonl", "[4]\n")
