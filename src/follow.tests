@@ -195,3 +195,11 @@ test "whatever the disk does, a poll that leaves a line unread says so" {
   lines.extend(follower.news().map(line => "{line.last_bytes(3)}"))
   expect lines.keys().sorted() == ["[1]", "[2]", "[3]", "[4]"]
 }
+
+test "reports that keep coming with no newline between them are a trouble" {
+  var follower = Follower.new(["log"])
+  append("log", "[1][2]")
+  expect follower.news().is_empty()
+  append("log", "[3]")
+  expect follower.news() == ["log:1: the line isn't finished"]
+}
