@@ -203,3 +203,33 @@ test "reports that keep coming with no newline between them are a trouble" {
   append("log", "[3]")
   expect follower.news() == ["log:1: the line isn't finished"]
 }
+
+table Piece | text: Str {
+  nothing   | ""
+  opening   | "[1"
+  closing   | "]"
+  newline   | "\n"
+}
+
+test "a line that has been waiting for two polls is passed on or is a trouble" (
+  writes: List<List<Piece>>,
+) {
+  var follower = Follower.new(["log"]), text = "", waiting: Int? = none
+  for pieces in writes.first_items(12) {
+    more = pieces.first_items(4).map(piece => piece.text).join("")
+    append("log", more)
+    text.add(more)
+
+    // This is the number of the last line, if it has begun and isn't a whole value.
+    last = text.cut_last('\n').1 else text
+    unfinished = if last is "" | "[1]" { none } else { text.count("\n") + 1 }
+    expect follower.poll(1000, (_, _) => {}).troubles
+      == if unfinished is some(number) and waiting == number {
+        ["log:{number}: the line isn't finished"]
+      } else {
+        []
+      }
+
+    waiting = unfinished
+  }
+}
