@@ -54,6 +54,7 @@
   ann.jsonl.1 or ann.jsonl-20270108. Its subfolders aren't.
 - A compressed log, such as ann.jsonl.2.gz, is listed as a problem, even if its reports were counted
   before it was compressed.
+- A last line that's still unfinished at the next poll is listed as a problem until it's finished.
 - A file that's replaced or rewritten is read again. That's missed if it's rewritten in place and
   also grows between two polls, and the last line that was read is still where it was.
 - Reports stay counted, and bad lines stay listed, until the monitor is restarted. It saves nothing.

@@ -17,7 +17,7 @@ type Cursor {
   progress: Progress = :behind,
 }
 
-// A file is stuck if it ends in half a line, and hasn't changed since the last poll.
+// A file is stuck if it ends in the same unfinished line at two polls, even if that line has grown.
 type Progress = caught_up | behind | stuck | compressed
 
 const compressed_endings: [Str] = ["gz", "bz2", "xz", "zst", "lz4", "zip"]
@@ -130,6 +130,7 @@ fn Cursor.read_new_lines(
   if stat == @read_as and @progress is not :behind { return @progress }
   if budget <= 0 { return :behind }
 
+  stuck_at = if @progress is :stuck { some(@offset) } else { none }
   file = io.open(path)
   is_replaced = @read_as is some(before) and not may_have_only_grown(before, stat)
   if is_replaced or file.read_exact(@offset - @last_line.size, @last_line.size) != @last_line {
@@ -161,7 +162,7 @@ fn Cursor.read_new_lines(
   }
 
   @progress = if has_half_line { :stuck } else { :caught_up }
-  :caught_up
+  if has_half_line and stuck_at == @offset { :stuck } else { :caught_up }
 }
 
 // A claim can name a call of this function, but not one of `receive`.
