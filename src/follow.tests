@@ -233,3 +233,9 @@ test "a line that has been waiting for two polls is passed on or is a trouble" (
     waiting = unfinished
   }
 }
+
+test "a backlog of files with no last newline is read a part at a time" {
+  for name in ["one", "two"] { append("./{name}", "[1]") }
+  var follower = Follower.new(["one", "two"]), lines = 0
+  expect not follower.poll(1, (_, _) => lines += 1).is_caught_up and lines == 1
+}
