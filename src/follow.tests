@@ -239,3 +239,31 @@ test "a backlog of files with no last newline is read a part at a time" {
   var follower = Follower.new(["one", "two"]), lines = 0
   expect not follower.poll(1, (_, _) => lines += 1).is_caught_up and lines == 1
 }
+
+data Log { lines: Few, has_last_newline: Bool }
+type Few = Int where 1 <= it <= 4
+
+test "a poll begins no line once it has read its bytes, and the polls read every line" (
+  logs: List<Log>,
+  max_bytes: Few,
+) {
+  io.make_folders("run")
+  for number, log in logs.first_items(6) {
+    text = "[1]\n".repeat(log.lines)
+    append("run/{number}.jsonl", if log.has_last_newline { text } else { text.trim() })
+  }
+
+  var follower = Follower.new(["run"]), places = Set<Text>()
+  loop {
+    var bytes_read = 0
+    status = follower.poll(3 * max_bytes, (place, line) => {
+      expect bytes_read < 3 * max_bytes
+      bytes_read += line.size
+      places.add(place)
+    })
+
+    if status.is_caught_up { break }
+  }
+
+  expect places.size == logs.first_items(6).sum(log => log.lines)
+}
