@@ -146,6 +146,7 @@ fn Cursor.read_new_lines(
       // With no newline, the writer may be partway through, so this is read again next time.
       if is_json(line) {
         pass_on(place, line, receive)
+        budget -= line.size
       } else {
         has_half_line = not line.trim().is_empty()
       }
