@@ -267,3 +267,8 @@ test "a poll begins no line once it has read its bytes, and the polls read every
 
   expect places.size == logs.first_items(6).sum(log => log.lines)
 }
+
+fn owns_no_memory<T: Plain>(_value: T) -> Bool { true }
+
+// A cursor is kept for every file that has ever been seen, and a folder may have one for each batch.
+expect owns_no_memory(Cursor {})
