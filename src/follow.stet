@@ -2,6 +2,7 @@
 // file is replaced, which is safe because a repeated report changes nothing.
 import io
 import json
+import xxh
 
 // `troubles` lists what couldn't be read this time. It's all tried again at the next poll.
 pub data Status { is_caught_up: Bool = true, troubles: List<Text> = [] }
@@ -11,11 +12,16 @@ type Cursor {
   offset: Size = 0,
   lines_read: Size = 0,
   // The line that ends at `offset`. If it's no longer there, the file has been rewritten.
-  last_line: List<u8> = [],
+  last_line: Digest = Digest.of([]),
   // The file as it was when it was last opened, and what another poll would find if it's the same.
   read_as: io.Stat? = none,
   progress: Progress = :behind,
 }
+
+// Stands for some bytes, which may be too many to keep.
+type Digest { size: Size, hash: u64 }
+
+fn Digest.of(bytes: [u8]) -> Digest { Digest { size: bytes.size, hash: xxh.xxh64(bytes) } }
 
 // A file is stuck if it ends in the same unfinished line at two polls, even if that line has grown.
 type Progress = caught_up | behind | stuck | compressed
@@ -133,9 +139,7 @@ fn Cursor.read_new_lines(
   stuck_at = if @progress is :stuck { some(@offset) } else { none }
   file = io.open(path)
   is_replaced = @read_as is some(before) and not may_have_only_grown(before, stat)
-  if is_replaced or file.read_exact(@offset - @last_line.size, @last_line.size) != @last_line {
-    self = Cursor {}
-  }
+  if is_replaced or not @still_follows_last_line(file) { self = Cursor {} }
 
   @read_as = stat
   @progress = :behind
@@ -157,13 +161,18 @@ fn Cursor.read_new_lines(
     if not line.trim().is_empty() { pass_on(place, line, receive) }
     @offset = reader.position()
     @lines_read += 1
-    @last_line = concat([line, "\n"])
+    @last_line = Digest.of(concat([line, "\n"]))
     budget -= @last_line.size
     if budget <= 0 { return :behind }
   }
 
   @progress = if has_half_line { :stuck } else { :caught_up }
   if has_half_line and stuck_at == @offset { :stuck } else { :caught_up }
+}
+
+fn Cursor.still_follows_last_line(self, file: io.File) -> Bool {
+  file.read_exact(@offset - @last_line.size, @last_line.size) is some(bytes)
+    and Digest.of(bytes) == @last_line
 }
 
 // A claim can name a call of this function, but not one of `receive`.

@@ -270,5 +270,6 @@ test "a poll begins no line once it has read its bytes, and the polls read every
 
 fn owns_no_memory<T: Plain>(_value: T) -> Bool { true }
 
-// A cursor is kept for every file that has ever been seen, and a folder may have one for each batch.
+// A cursor is kept for every file that has ever been seen, and a folder may have one for each
+// batch.
 expect owns_no_memory(Cursor {})
