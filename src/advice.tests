@@ -6,6 +6,7 @@ import ./follow
 import ./report { Report }
 import ./samples { BranchName, WorkerName, batch, minute }
 import ./screens { app_with }
+import ./tally
 
 // Ten minutes' work that reaches each of these branches often.
 fn work(worker: Str, ended: Int, branches: [Str]) -> Report {
@@ -101,4 +102,26 @@ test "whenever I stop those that I'm told to, workers that I haven't stopped hav
     left.retain(worker => not stopping.has(worker))
     expect left.size > 0 and reached_by(reports, left).has_all(reached_by(reports, stopping))
   }
+}
+
+// Each of these workers has reached every branch, and the first ones started first.
+fn crowd(workers: Size, branches: Size) -> (Map<Text, Branch>, List<Standing>) {
+  first_batch = tally.Batch { ended: minute(0), number: 0, inputs: 1, took: 1m }
+  branch = Branch { first_batch, reached_by: List.filled_by(workers, id => WorkerId(id)) }
+  standings = List.filled_by(workers, id => Standing {
+    name: "{id}",
+    is_running: true,
+    may_be_stopped: false,
+    started: minute(id),
+    time_spent: 1h,
+    reached: branches,
+  })
+
+  (Map.of_pairs(List.filled_by(branches, number => ("{number}", branch))), standings)
+}
+
+// This takes minutes if the work grows with the square of the number of workers.
+test "thousands of workers that repeat each other are advised in good time" {
+  (branches, standings) = crowd(20_000, 100)
+  expect advise(branches, standings).count(each => each is :repeating) == 19_999
 }
