@@ -125,3 +125,27 @@ test "thousands of workers that repeat each other are advised in good time" {
   (branches, standings) = crowd(20_000, 100)
   expect advise(branches, standings).count(each => each is :repeating) == 19_999
 }
+
+type Difference = silent | untried | promising | may_be_stopped | started_later
+
+test "they're advised in good time whichever half of them is different, and however" {
+  var (branches, standings) = crowd(20_000, 100)
+  (difference, from) = (each(Difference.all), each(0, 10_000))
+  for edit standing in standings[from..from + 10_000] {
+    match difference {
+      :silent => standing.is_running = false
+      :untried => standing.time_spent = 1m
+      :promising => standing.once = 1
+      :may_be_stopped => standing.may_be_stopped = true
+      :started_later => standing.started += 1000h
+    }
+  }
+
+  expected = match difference {
+    :silent => 9999
+    :untried | :promising => 10_000
+    :may_be_stopped | :started_later => 19_999
+  }
+
+  expect advise(branches, standings).count(each => each is :repeating) == expected
+}
