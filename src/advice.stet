@@ -1,6 +1,6 @@
 // Compares workers by what they alone have reached, and recommends what to do with each.
 import ./standings { Standing }
-import ./tally { Branch, WorkerId }
+import ./tally { Branch, WorkerId, are_distinct_ids }
 
 // A worker isn't judged until it has had this long, and this share of the longest-serving one's
 // time.
@@ -23,6 +23,7 @@ fn can_stand_in(standings: [Standing], advice: [Advice], id: WorkerId) -> Bool {
 
 // `standings` and the result are indexed by WorkerId.
 pub fn advise(branches: Map<Text, Branch>, standings: [Standing]) -> List<Advice> {
+  proved require every _, branch in branches { are_distinct_ids(branch.reached_by, standings.size) }
   claim result.size == standings.size
   claim every id, standing in standings { (result[id] is :silent) == not standing.is_running }
 
@@ -32,16 +33,89 @@ pub fn advise(branches: Map<Text, Branch>, standings: [Standing]) -> List<Advice
     any id in 0..result.size { carries_on(standings, result, id) }
   }
 
-  var advice = standings.map(standing => on_its_own_merits(standing, standings))
+  field = Field.of(standings.filter(standing => standing.is_running))
+  var advice = standings.map(standing => on_its_own_merits(standing, field))
+
+  // How many workers can be counted on, in all and for each branch.
+  everyone = List.filled_by(standings.size, id => WorkerId(id))
+  var in_all: Int = everyone.count(id => can_stand_in(standings, advice, id))
+  var by_branch: List<Int> = branches.map((_, branch) => {
+    branch.reached_by.count(id => can_stand_in(standings, advice, id))
+  })
 
   // Two workers that only repeat each other can't both stop, so they're decided one at a time.
+  reached = branches_of_each(branches, standings.size)
   for id in weakest_first(standings) {
-    if advice[id] is :needed and others_stand_in(branches, standings, advice, id) {
+    invariant advice.size == standings.size and by_branch.size == branches.size
+    invariant in_all == stand_ins(everyone, standings, advice)
+    invariant every at, branch in branches.values() {
+      by_branch[at] == stand_ins(branch.reached_by, standings, advice)
+        and (by_branch[at] > 0 or not branch.reached_by.any(other => advice[other] is :repeating))
+    }
+
+    invariant in_all > 0 or not advice.has(:repeating)
+
+    itself = Int(can_stand_in(standings, advice, id))
+    if advice[id] is :needed and in_all > itself and reached[id].all(at => by_branch[at] > itself) {
+      spec before = advice
+      spec counts = by_branch
       advice[id] = :repeating
+      in_all -= itself
+      subtract(edit by_branch, reached[id], itself)
+      proof one_leaves(everyone, standings, before, id)
+      prove every at, branch in branches.values() {
+        by_branch[at] == stand_ins(branch.reached_by, standings, advice)
+      } by {
+        one_leaves(branch.reached_by, standings, before, id)
+      }
     }
   }
 
   advice
+}
+
+fn subtract(edit counts: List<Int>, positions: [Size], amount: Int) {
+  proved require are_distinct_ids(positions, counts.size)
+  claim counts.size == old counts.size
+  claim every at, count in counts {
+    count == (old counts)[at] - if positions.has(at) { amount } else { 0 }
+  }
+
+  for done, position in positions {
+    invariant counts.size == old counts.size
+    invariant every at, count in counts {
+      count == (old counts)[at] - if positions[..done].has(at) { amount } else { 0 }
+    }
+
+    counts[position] -= amount
+  }
+}
+
+spec fn stand_ins(ids: [WorkerId], standings: [Standing], advice: [Advice]) -> Int {
+  ids.count(id => carries_on(standings, advice, id))
+}
+
+proof fn one_leaves(ids: [WorkerId], standings: [Standing], advice: [Advice], id: WorkerId) {
+  require are_distinct_ids(ids, advice.size), id < advice.size
+
+  spec after = advice.with_item_at(id, :repeating)
+  claim stand_ins(ids, standings, after)
+    == stand_ins(ids, standings, advice) - Int(ids.has(id) and carries_on(standings, advice, id))
+
+  if ids.find(id) is some(at) {
+    count_differs_at(
+      ids,
+      at,
+      each => carries_on(standings, advice, each),
+      each => carries_on(standings, after, each),
+    )
+  } else {
+    count_same(
+      ids,
+      each => carries_on(standings, advice, each),
+      each => carries_on(standings, after, each),
+    )
+  }
 }
 
 pub spec fn carries_on(standings: [Standing], advice: [Advice], id: WorkerId) -> Bool {
@@ -63,27 +137,32 @@ pub spec fn abandons_nothing(
   }
 }
 
-fn on_its_own_merits(standing: Standing, all: [Standing]) -> Advice {
+// What a worker is measured against: the running workers' totals, and the length of a fair trial.
+type Field { once: F64, micros: F64, trial: Duration }
+
+fn Field.of(running: [Standing]) -> Field {
+  longest = running.map(standing => standing.time_spent).max() else 0s
+  Field {
+    once: running.sum(standing => F64(standing.once)),
+    micros: running.sum(standing => F64(standing.time_spent.micros())),
+    trial: max(shortest_trial, longest / trial_divisor),
+  }
+}
+
+fn on_its_own_merits(standing: Standing, field: Field) -> Advice {
   claim (result is :silent) == not standing.is_running
   claim result is not :repeating
 
   if not standing.is_running { return :silent }
-  running = all.filter(other => other.is_running)
-  if is_promising(standing, running) { return :promising }
-  if running.any(other => standing.time_spent < fair_trial_beside(other)) { return :untried }
+  if is_promising(standing, field) { return :promising }
+  if standing.time_spent < field.trial { return :untried }
   if standing.alone > 0 { :distinct } else { :needed }
 }
 
 // The branches that a worker saw once, in the time that it spent, estimate its rate of discovery.
-fn is_promising(standing: Standing, running: [Standing]) -> Bool {
-  all_once = running.sum(other => F64(other.once))
-  all_time = running.sum(other => F64(other.time_spent.micros()))
+fn is_promising(standing: Standing, field: Field) -> Bool {
   standing.once > 0
-    and F64(standing.once) * all_time >= all_once * F64(standing.time_spent.micros())
-}
-
-fn fair_trial_beside(other: Standing) -> Duration {
-  max(shortest_trial, other.time_spent / trial_divisor)
+    and F64(standing.once) * field.micros >= field.once * F64(standing.time_spent.micros())
 }
 
 // Of two that reached as much, the weaker is the one that started first. Unlike the time that each
@@ -97,16 +176,41 @@ fn weakest_first(standings: [Standing]) -> List<WorkerId> {
   ids
 }
 
-fn others_stand_in(
+// The positions of the branches that each worker has reached. The result is indexed by WorkerId.
+fn branches_of_each(branches: Map<Text, Branch>, workers: Size) -> List<List<Size>> {
+  proved require every _, branch in branches { are_distinct_ids(branch.reached_by, workers) }
+  claim result.size == workers
+  claim every id, own in result { lists_those_reached(own, branches, id, branches.size) }
+
+  var lists = List.filled(workers, List<Size>())
+  for at in 0..branches.size {
+    invariant lists.size == workers
+    invariant every id, own in lists { lists_those_reached(own, branches, id, at) }
+
+    ids = branches.value_at(at).reached_by
+    spec before = lists
+    for done, id in ids {
+      invariant lists.size == workers
+      invariant every other, own in lists {
+        own == if ids[..done].has(other) { before[other] + [at] } else { before[other] }
+      }
+
+      lists[id].push(at)
+    }
+  }
+
+  lists
+}
+
+// Of the first `end` branches, it lists those that this worker has reached, once each.
+spec fn lists_those_reached(
+  own: [Size],
   branches: Map<Text, Branch>,
-  standings: [Standing],
-  advice: [Advice],
   id: WorkerId,
+  end: Int,
 ) -> Bool {
-  everyone = List.filled_by(advice.size, other => WorkerId(other))
-  everyone.any(other => other != id and can_stand_in(standings, advice, other))
-    and branches.all((_, branch) => {
-      branch.reached_by.any(other => other != id and can_stand_in(standings, advice, other))
-        or not branch.reached_by.has(id)
-    })
+  (every n, at in own { at < end and not own[..n].has(at) })
+    and every at, branch in branches.values() {
+      at >= end or own.has(at) == branch.reached_by.has(id)
+    }
 }
