@@ -46,14 +46,11 @@ pub fn advise(branches: Map<Text, Branch>, standings: [Standing]) -> List<Advice
   // Two workers that only repeat each other can't both stop, so they're decided one at a time.
   reached = branches_of_each(branches, standings.size)
   for id in weakest_first(standings) {
-    invariant advice.size == standings.size and by_branch.size == branches.size
     invariant in_all == stand_ins(everyone, standings, advice)
     invariant every at, branch in branches.values() {
       by_branch[at] == stand_ins(branch.reached_by, standings, advice)
         and (by_branch[at] > 0 or not branch.reached_by.any(other => advice[other] is :repeating))
     }
-
-    invariant in_all > 0 or not advice.has(:repeating)
 
     itself = Int(can_stand_in(standings, advice, id))
     if advice[id] is :needed and in_all > itself and reached[id].all(at => by_branch[at] > itself) {
@@ -81,14 +78,7 @@ fn subtract(edit counts: List<Int>, positions: [Size], amount: Int) {
     count == (old counts)[at] - if positions.has(at) { amount } else { 0 }
   }
 
-  for done, position in positions {
-    invariant counts.size == old counts.size
-    invariant every at, count in counts {
-      count == (old counts)[at] - if positions[..done].has(at) { amount } else { 0 }
-    }
-
-    counts[position] -= amount
-  }
+  for position in positions { counts[position] -= amount }
 }
 
 spec fn stand_ins(ids: [WorkerId], standings: [Standing], advice: [Advice]) -> Int {
@@ -101,21 +91,6 @@ proof fn one_leaves(ids: [WorkerId], standings: [Standing], advice: [Advice], id
   spec after = advice.with_item_at(id, :repeating)
   claim stand_ins(ids, standings, after)
     == stand_ins(ids, standings, advice) - Int(ids.has(id) and carries_on(standings, advice, id))
-
-  if ids.find(id) is some(at) {
-    count_differs_at(
-      ids,
-      at,
-      each => carries_on(standings, advice, each),
-      each => carries_on(standings, after, each),
-    )
-  } else {
-    count_same(
-      ids,
-      each => carries_on(standings, advice, each),
-      each => carries_on(standings, after, each),
-    )
-  }
 }
 
 pub spec fn carries_on(standings: [Standing], advice: [Advice], id: WorkerId) -> Bool {
@@ -184,13 +159,11 @@ fn branches_of_each(branches: Map<Text, Branch>, workers: Size) -> List<List<Siz
 
   var lists = List.filled(workers, List<Size>())
   for at in 0..branches.size {
-    invariant lists.size == workers
     invariant every id, own in lists { lists_those_reached(own, branches, id, at) }
 
     ids = branches.value_at(at).reached_by
     spec before = lists
     for done, id in ids {
-      invariant lists.size == workers
       invariant every other, own in lists {
         own == if ids[..done].has(other) { before[other] + [at] } else { before[other] }
       }

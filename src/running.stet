@@ -43,7 +43,6 @@ pub fn records(
   })
 
   prove if is_live { are_of_those_running(found, tally, as_of) } by {
-    prove identical(workers, tally.workers.values())
     prove every record in found { is_its_own(record, tally) }
     names_are_of_those_running(tally, as_of, ids, found.map(record => record.worker))
   }
