@@ -170,3 +170,8 @@ test "branches that one input most likely reached together count as one find" {
 test "a narrow screen still names each worker beside its advice" {
   expect screen(two_workers(), minute(60), columns: 50).contains("bob 1 0 Stop: repeats")
 }
+
+test "a slow worker isn't shown as trying nothing" {
+  text = screen([Report { ..batch("ann", 1, []), inputs: 2 }], minute(1))
+  expect text.contains("Build b1 <0.1 inputs/s") and text.contains("ann 60 s <0.1 0 0 0")
+}
