@@ -14,6 +14,10 @@ pub fn amount(value: F64) -> Text {
 expect [0.0, 7.0, 950.0, 999.7, 12_345.0, 3.44e6].map(amount)
   == ["0", "7", "950", "1k", "12k", "3.4M"]
 
+test "only nothing is written as 0" (count: u32, divisor: u32) {
+  expect (amount(F64(count) / (F64(divisor) + 1.0)) == "0") == (count == 0)
+}
+
 // This takes seconds, since a wait can be longer than any Duration.
 pub fn span(seconds: F64) -> Text {
   days = seconds / 86_400.0
