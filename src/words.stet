@@ -1,7 +1,8 @@
 // Numbers and times, as the screen shows them. Estimates are rough, so they get few digits.
 
-// Writes 950, 12k or 3.4M.
+// Writes <0.1, 950, 12k or 3.4M.
 pub fn amount(value: F64) -> Text {
+  if 0.0 < value < 0.1 { return "<0.1" }
   var scaled = value
   for suffix in ["", "k", "M", "G", "T", "P", "E"] {
     if scaled < 999.5 { return "{few_digits(scaled)}{suffix}" }
