@@ -107,6 +107,8 @@ fn evidence(survey: Survey, now: Moment) {
 }
 
 fn fact(name: Str, value: Str) {
+  claim ui.label(content: name) called and ui.label(content: value) called
+
   ui.row(gap: 1, () => {
     ui.label(name)
     ui.label(value, align: :right, width: :fill)
