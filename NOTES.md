@@ -1,27 +1,10 @@
 # Notes
 
 ## Open questions
-- **Whose is a branch that two workers each reached once?** It has been seen twice, and it counts as
-  half of such a branch in each one's record, even if the other is silent.
-- **Does rule 6 cover a report that's taken away before it's read?** If a log is emptied, is removed
-  from a folder, or is named by itself and rotated, the reports since the last poll are lost and
-  nothing is listed. Rule 6 is taken to be about the reports that are still at the paths given. The
-  monitor could list each such event, but it can't tell whether anything was lost, so routine
-  clearing up would raise problems too.
-- **Should the monitor save who it has told to stop?** It saves nothing, so a new one trusts a worker
-  that you stopped until that one falls silent. If the overlaps change in that time, it can mark the
-  worker that was standing in, against rule 5.
 - **What should one wrong date do?** Dates are taken as given. A report that's dated next year stays
   its worker's latest, so the worker is silent and out of the forecast until then, whatever else it
   sends. One from 1970 makes its build the oldest. Such reports could be listed as problems instead,
   but then a machine with a wrong clock would have none of its hits counted.
-- **Should one very short batch be able to change the wait tenfold?** If each of a worker's batches
-  has branches that were seen once, every such branch is a find. Once any batch has none, most are
-  taken to have come together. After ten half-hour batches with 100 each, a one-second batch with none
-  takes the wait from 12 s to 2 min. The alternative is to assume that they came together only when
-  the batches clearly show it, which would err toward short waits.
-- **Should a link that leads out of a folder be followed?** It's listed as "access is denied", and
-  naming the link itself works. Following it would let whoever writes there choose what's read.
 
 ## Rules that must always hold
 1. A branch that several workers reached is one discovery.
@@ -32,7 +15,8 @@
 5. If I stop every worker that I'm told to stop, each branch that they reached has also been reached
    by a worker that's still running. That includes following the advice again as it changes, while
    the monitor stays open.
-6. No report is dropped without my being told.
+6. No report is dropped without my being told. That covers the reports that are still at the given
+   paths when the monitor looks.
 7. While a running worker has a branch that was seen once, starting, stopping or speeding up a worker
    that reaches only branches which the others have seen three times or more changes neither wait,
    nor the chance for the next hour, day or week.
