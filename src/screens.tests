@@ -9,7 +9,7 @@ import ./view
 
 pub fn app_with(reports: [Report], now: Moment) -> App {
   var app = App.new()
-  for each in reports { app.receive("log", json.encode(each)) }
+  for index, each in reports { app.receive("log:{index + 1}", json.encode(each)) }
   app.finish_poll(follow.Status {}, now)
   app
 }
@@ -20,7 +20,11 @@ pub fn render(edit session: ui.Session, edit app: App, now: Moment) -> tui.Frame
 
 // Returns the text on the screen after these keys, with one space between its words.
 pub fn screen(reports: [Report], now: Moment, keys: Str = "", columns: Int = 80) -> Text {
-  var app = app_with(reports, now), session = ui.Session.new((columns, 24))
+  screen_of(app_with(reports, now), now, keys, columns)
+}
+
+pub fn screen_of(take app: App, now: Moment, keys: Str = "", columns: Int = 80) -> Text {
+  var session = ui.Session.new((columns, 24))
   session.send_keys(keys)
   render(edit session, edit app, now).text().replace("│", " ").words().list().join(" ")
 }

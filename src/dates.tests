@@ -1,0 +1,95 @@
+// Checks what a report with a wrong date does to the screen.
+import json
+import time
+import ./follow
+import ./report { Report }
+import ./samples { batch, minute }
+import ./screens { app_with, screen, screen_of }
+
+fn now() -> Moment { minute(100) }
+
+fn at(text: Str) -> Moment { time.parse(text) else panic("it's a valid time") }
+
+fn usual(worker: Str, number: Int) -> Report {
+  var report = Report {
+    ..batch(worker, number, [("common", 60_000)]),
+    build: "new",
+    inputs: 60_000,
+  }
+
+  if worker == "ann" and number % 10 == 0 { report.hits["rare {number}"] = 1 }
+  report
+}
+
+// Last week's build has one report. In the new one, Ann finds something now and then, and Bob
+// doesn't.
+fn busy_run() -> List<Report> {
+  [Report { ..usual("ann", 1), build: "old", ended: now() - 168h }]
+    + List.filled_by(100, index => usual("ann", index + 1))
+    + List.filled_by(100, index => usual("bob", index + 1))
+}
+
+// Returns the overview and the page of branches.
+fn figures(reports: [Report]) -> List<Text> { ["", "b"].map(keys => screen(reports, now(), keys)) }
+
+fn expect_only_listed(reports: [Report], wrong: Report, reason: Str) {
+  expect figures(reports + [wrong]).map(page => page.replace(" 1 problem", "")) == figures(reports)
+  problems = screen(reports + [wrong], now(), "p")
+  expect problems.contains("1 problem") and problems.contains("log:{reports.size + 1}: ")
+  expect ["too old", "too far ahead"].filter(words => problems.contains(words)) == [reason]
+}
+
+test "the busy run has a measured wait, advice for both workers and no problem" {
+  text = screen(busy_run(), now())
+  for part in [
+    "Build 2 of 2: new",
+    "Even odds of a new branch within 7 min",
+    "Inputs tried 12M",
+    "Branches reached 11",
+    "ann 1.7 h 1k 11 10 10 More time bob 1.7 h 1k 1 0 0 Stop: repeats",
+  ] {
+    expect text.contains(part)
+  }
+
+  expect not text.contains("problem ")
+}
+
+test "a report that's dated next year is only listed, and its batch can be sent again" {
+  var next = usual("ann", 101)
+  next.hits["x"] = 1
+  wrong = Report { ..next, ended: now() + 24h * 365 }
+  expect_only_listed(busy_run(), wrong, "too far ahead")
+
+  var app = app_with(busy_run() + [wrong], now())
+  app.receive("log:203", json.encode(Report { ..next, ended: now() }))
+  app.finish_poll(follow.Status {}, now())
+  expect screen_of(app, now()).contains("Branches reached 12")
+  expect app.problem_count() == 1 and app.problem(0).contains("too far ahead")
+}
+
+test "a batch that began in 1970 is only listed" {
+  wrong = each(
+    Report { ..usual("bob", 101), ended: at("1970-01-01T00:01:30Z") },
+    Report { ..usual("bob", 101), ended: now(), took: Duration.from_seconds(1_800_000_000) },
+  )
+  expect_only_listed(busy_run(), wrong, "too old")
+}
+
+test "a batch may begin as 2000 does, and end 24 hours from now" {
+  ended = each(at("2000-01-01T00:01:00Z"), now() + 23h, now() + 24h)
+  text = screen([Report { ..usual("ann", 1), ended }], now())
+  expect text.contains("Inputs tried 60k") and not text.contains("problem ")
+}
+
+test "a first report that's just outside those bounds makes no build" {
+  (ended, reason) = each(
+    (at("2000-01-01T00:00:59Z"), "too old"),
+    (at("2000-01-01T01:00:59+01:00"), "too old"),
+    (now() + 25h, "too far ahead"),
+    (now() + 24h + 1ms, "too far ahead"),
+  )
+  wrong = Report { ..usual("ann", 1), ended }
+  text = screen([wrong], now())
+  expect text.contains("1 problem") and text.contains("Waiting for the first report.")
+  expect screen([wrong], now(), "p").contains(reason)
+}
