@@ -3,7 +3,7 @@ import json
 import time
 import ./follow
 import ./report { Report }
-import ./samples { batch, minute }
+import ./samples { Sketch, batch, minute }
 import ./screens { app_with, screen, screen_of }
 
 fn now() -> Moment { minute(100) }
@@ -92,4 +92,52 @@ test "a first report that's just outside those bounds makes no build" {
   text = screen([wrong], now())
   expect text.contains("1 problem") and text.contains("Waiting for the first report.")
   expect screen([wrong], now(), "p").contains(reason)
+}
+
+// Dates are drawn around these, by anything from milliseconds to centuries.
+type Landmark = start_of_2000 | present | this_time_tomorrow
+
+table Unit    | length: Duration {
+  millisecond | 1ms
+  minute      | 1m
+  day         | 24h
+  year        | 8766h
+}
+
+type Steps = Int where -999 <= it <= 999
+type Sketches = List<Sketch> where it.size <= 6
+
+test "a report of any date is counted if it can be true, and otherwise is only listed" (
+  earlier: Sketches,
+  sketch: Sketch,
+  landmark: Landmark,
+  offset: (Steps, Unit),
+  length: (u8, Unit),
+) {
+  took = length.1.length * (1 + Int(length.0))
+  ended = offset.1.length * offset.0 + match landmark {
+    :start_of_2000 => at("2000-01-01T00:00:00Z") + took
+    :present => now()
+    :this_time_tomorrow => now() + 24h
+  }
+
+  // It may be for a build, a worker or a batch that's already known, or for a new one.
+  (reports, next) = (earlier.map(each => each.report()), Report { ..sketch.report(), ended, took })
+  (before, after) = (app_with(reports, now()), app_with(reports + [next], now()))
+  (is_old, is_ahead) = (time.date(ended - took).year < 2000, ended - now() > 24h)
+  if not is_old and not is_ahead {
+    expect after.campaign.builds.get(next.build)?.has_counted(next) == true
+    expect after.problem_count() == 0 or not after.problem(0).starts_with("log:")
+    return
+  }
+
+  expect after.problem_count() == before.problem_count() + 1
+  expect after.problem(0).starts_with("log:{reports.size + 1}: ")
+  expect after.problem(0).contains(if is_old { "too old" } else { "too far ahead" })
+  expect after.builds == before.builds and after.survey == before.survey
+
+  // Nor does it get in the way of the right report for its batch.
+  right = [sketch.report()]
+  (plain, mended) = (app_with(reports + right, now()), app_with(reports + [next] + right, now()))
+  expect mended.survey == plain.survey and mended.problem_count() == plain.problem_count() + 1
 }
