@@ -1,10 +1,7 @@
 # Notes
 
 ## Open questions
-- **What should one wrong date do?** Dates are taken as given. A report that's dated next year stays
-  its worker's latest, so the worker is silent and out of the forecast until then, whatever else it
-  sends. One from 1970 makes its build the oldest. Such reports could be listed as problems instead,
-  but then a machine with a wrong clock would have none of its hits counted.
+None.
 
 ## Rules that must always hold
 1. A branch that several workers reached is one discovery.
@@ -20,8 +17,14 @@
 7. While a running worker has a branch that was seen once, starting, stopping or speeding up a worker
    that reaches only branches which the others have seen three times or more changes neither wait,
    nor the chance for the next hour, day or week.
+8. A report that's refused for its date is always listed, and changes nothing else on any page.
 
 ## Other rules
+- A date is judged each time that its line is read. So a report that was too far ahead is counted if
+  it's read again within the bound, and its problem stays listed. A repeat of a counted report is never
+  refused, even if the clock has been put back (rule 2).
+- A report that breaks both bounds on dates is called too old. One with a wrong date for a batch that's
+  already counted is listed for its date, and not as a conflict.
 - Of two different reports for one batch, the first one read is kept, and the other is listed as a
   problem.
 - The monitor only recommends. It stops no worker, and changes no file.

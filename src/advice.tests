@@ -19,7 +19,7 @@ fn told_to_stop(app: App) -> List<Text> {
 }
 
 fn deliver(edit app: App, report: Report) {
-  app.receive("log", json.encode(report))
+  app.receive("log", json.encode(report), report.ended)
   app.finish_poll(follow.Status {}, report.ended)
 }
 

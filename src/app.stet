@@ -1,6 +1,7 @@
 // What the monitor knows, and what the user is looking at. There are no ports here.
 import ./campaign { Campaign }
 import ./follow
+import ./history { has_credible_dates }
 import ./report
 import ./standings { LastStops }
 import ./survey { Survey }
@@ -51,7 +52,7 @@ pub spec fn App.is_up_to_date(self) -> Bool {
 
 pub fn App.new() -> App { App {} }
 
-pub fn App.receive(edit self, place: Str, line: [u8]) {
+pub fn App.receive(edit self, place: Str, line: [u8], now: Moment) {
   // Every line is either counted or listed as a problem, and one that's counted isn't listed.
   claim if report.parse(line) fails e {
     @refusals.has("{place}: {e}") and identical(@campaign, old @campaign)
@@ -60,15 +61,22 @@ pub fn App.receive(edit self, place: Str, line: [u8]) {
   claim if report.parse(line) returns batch {
     if @campaign.has_report(batch) {
       identical(@refusals, old @refusals)
-    } else {
+    } else if has_credible_dates(batch, now) {
       @refusals.has(conflict_note(batch))
+    } else {
+      // A wrong date is listed at its place, and changes nothing else.
+      batch.date_problem(now) is some(reason)
+        and @refusals.has("{place}: {reason}")
+        and identical(self, App { ..old self, refusals: @refusals })
     }
   }
 
-  // A report for a new batch is counted, in its own build, and nothing else is.
+  // A report with credible dates for a new batch is counted, in its own build, and nothing else is.
   claim if report.parse(line) returns batch {
     every build: Text {
-      is_new = build == batch.build and not (old @campaign).has_counted(batch)
+      is_new = build == batch.build
+        and has_credible_dates(batch, now)
+        and not (old @campaign).has_counted(batch)
       identical(
         @campaign.reports_for(build),
         (old @campaign).reports_for(build) + if is_new { [batch] } else { [] },
@@ -78,6 +86,12 @@ pub fn App.receive(edit self, place: Str, line: [u8]) {
 
   batch = report.parse(line) catch e {
     @refusals.add("{place}: {e}")
+    return
+  }
+
+  // A repeat changes nothing, even if the clock has been put back since it was counted.
+  if batch.date_problem(now) is some(reason) and not @campaign.is_repeat(batch) {
+    @refusals.add("{place}: {reason}")
     return
   }
 

@@ -4,9 +4,9 @@ import ./samples { batch, minute }
 test "a bad line and a conflict are each listed once, and a repeat isn't" {
   var app = App.new()
   for _ in 0..2 {
-    app.receive("log:1", "oops")
-    app.receive("log:2", json.encode(batch("ann", 1, [("a", 1)])))
-    app.receive("log:3", json.encode(batch("ann", 1, [("b", 1)])))
+    app.receive("log:1", "oops", minute(1))
+    app.receive("log:2", json.encode(batch("ann", 1, [("a", 1)])), minute(1))
+    app.receive("log:3", json.encode(batch("ann", 1, [("b", 1)])), minute(1))
   }
 
   app.finish_poll(follow.Status { troubles: ["gone: no such file or folder"] }, minute(1))
@@ -19,7 +19,7 @@ test "a bad line and a conflict are each listed once, and a repeat isn't" {
 }
 
 fn App.report_on(edit self, build: Str, number: Int) {
-  @receive("log", json.encode(report.Report { ..batch("ann", number, []), build }))
+  @receive("log", json.encode(report.Report { ..batch("ann", number, []), build }), minute(number))
   @finish_poll(follow.Status {}, minute(number))
 }
 
@@ -42,7 +42,7 @@ test "the newest build is shown, unless the user has gone back to another" {
 
 test "nothing is concluded from half of a backlog" {
   var app = App.new()
-  app.receive("log:1", json.encode(batch("ann", 1, [])))
+  app.receive("log:1", json.encode(batch("ann", 1, [])), minute(1))
   app.finish_poll(follow.Status { is_caught_up: false }, minute(1))
   expect app.survey is none
   app.finish_poll(follow.Status {}, minute(1))
@@ -63,7 +63,7 @@ test "while a backlog is read, the figures and the build stay as they were" {
   app.report_on("green", 2)
   before = copy app.survey
   build = each("red", "green", "blue")
-  app.receive("log", json.encode(report.Report { ..batch("bob", 3, [("a", 1)]), build }))
+  app.receive("log", json.encode(report.Report { ..batch("bob", 3, [("a", 1)]), build }), minute(9))
   app.finish_poll(follow.Status { is_caught_up: false }, minute(9))
   app.change_build(-1, minute(9))
   expect app.survey == before and app.builds == ["red", "green"]

@@ -33,6 +33,13 @@ pub fn Campaign.add(edit self, report: Report) -> Receipt {
   @builds.get_or_insert(report.build, Tally.new()).add(report)
 }
 
+pub fn Campaign.is_repeat(self, report: Report) -> Bool {
+  claim result == @has_report(report)
+
+  tally = @builds.get(report.build) else return false
+  tally.batches.get((report.worker, report.batch)) == report.fingerprint()
+}
+
 pub spec fn Campaign.has_counted(self, report: Report) -> Bool {
   @builds.get(report.build) is some(tally) and tally.has_counted(report)
 }

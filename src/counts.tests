@@ -77,11 +77,11 @@ test "the counts are those of the build in the header, and each line left out is
     var keys = ""
     match step {
       :arrive(sketch) => {
-        app.receive("log:{number}", json.encode(sketch.report()))
+        app.receive("log:{number}", json.encode(sketch.report()), minute(45))
         model.add(sketch.report())
       }
       :garbage => {
-        app.receive("log:{number}", "oops")
+        app.receive("log:{number}", "oops", minute(45))
         model.bad += 1
       }
       :older => keys = "["

@@ -61,7 +61,7 @@ test "a report that's dated next year is only listed, and its batch can be sent 
   expect_only_listed(busy_run(), wrong, "too far ahead")
 
   var app = app_with(busy_run() + [wrong], now())
-  app.receive("log:203", json.encode(Report { ..next, ended: now() }))
+  app.receive("log:203", json.encode(Report { ..next, ended: now() }), now())
   app.finish_poll(follow.Status {}, now())
   expect screen_of(app, now()).contains("Branches reached 12")
   expect app.problem_count() == 1 and app.problem(0).contains("too far ahead")
@@ -92,6 +92,23 @@ test "a first report that's just outside those bounds makes no build" {
   text = screen([wrong], now())
   expect text.contains("1 problem") and text.contains("Waiting for the first report.")
   expect screen([wrong], now(), "p").contains(reason)
+}
+
+test "a refused line that's read again is still one problem, and is judged by the clock then" {
+  early = Report { ..usual("ann", 1), ended: now() + 25h }
+  var app = app_with([early], now())
+  app.receive("log:1", json.encode(early), now() + 59m)
+  expect app.problem_count() == 1 and app.campaign.builds.is_empty()
+  app.receive("log:1", json.encode(early), now() + 1h)
+  expect app.problem_count() == 1 and app.campaign.builds.has("new")
+}
+
+test "once the clock is put back by days, a repeat still changes nothing" {
+  var app = app_with([usual("ann", 100)], now())
+  app.receive("log:2", json.encode(usual("ann", 100)), now() - 48h)
+  expect app.problem_count() == 0
+  app.receive("log:3", json.encode(Report { ..usual("ann", 100), took: 2m }), now() - 48h)
+  expect app.problem_count() == 1 and app.problem(0).starts_with("log:3: too far ahead")
 }
 
 // Dates are drawn around these, by anything from milliseconds to centuries.

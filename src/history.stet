@@ -2,6 +2,14 @@
 // code can't be in its claim too.
 import ./report { Report }
 
+// The batch began in 2000 or later, which is 10,957 days after 1970 began, and ends no more than 24
+// hours after it's read.
+pub spec fn has_credible_dates(report: Report, read_at: Moment) -> Bool {
+  hour = 3_600_000_000
+  report.ended.micros() - report.took.micros() >= 10_957 * 24 * hour
+    and report.ended.micros() <= read_at.micros() + 24 * hour
+}
+
 pub spec fn hits_in(report: Report, branch: Text) -> Int { report.hits.get(branch) else 0 }
 
 pub spec fn times_seen(reports: [Report], branch: Text) -> Int {

@@ -32,7 +32,7 @@ fn keep_reading(edit app: App, edit follower: Follower) {
   claim after Follower.poll(_, _, _) returned polled { App.finish_poll(status: polled) called }
 
   if ui.every("poll", if app.status.is_caught_up { poll_interval } else { 1ms }) {
-    status = follower.poll(max_poll_bytes, (place, line) => app.receive(place, line))
+    status = follower.poll(max_poll_bytes, (place, line) => app.receive(place, line, Clock.now()))
     app.finish_poll(status, Clock.now())
   }
 }

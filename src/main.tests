@@ -68,3 +68,24 @@ test "a report that's written while it runs reaches the screen, and the log is l
   expect code == 0 and Stdout.out.contains("annabel")
   expect Fs.files.keys() == ["run.jsonl"] and Fs.files["run.jsonl"] == concat([line, "\n"])
 }
+
+test "a date is judged by the clock when its line is read, and not when the monitor started" {
+  run_as_written()
+  Stdin.after(5s, "p")
+  Stdin.after(10s, "q")
+  start = Clock.now()
+  (code, _) = tasks.all(
+    () => main(),
+    () => {
+      _ = tasks.sleep(2s)
+      lines = [1s, 1m].map(more => {
+        "{json.encode(Report { ..batch("ann", more.seconds(), []), ended: start + 24h + more })}\n"
+      })
+
+      Fs.files["run.jsonl"] = concat([lines.join("")])
+    },
+  )
+
+  expect code == 0 and Stdout.out.contains("run.jsonl:2: too far ahead")
+  expect not Stdout.out.contains("run.jsonl:1")
+}

@@ -24,6 +24,20 @@ pub Report is Json { took as "seconds" }
 
 pub fn parse(line: [u8]) -> Report { json.decode<Report>(line) }
 
+const start_of_2000 = Moment.from_seconds(946_684_800)
+
+// Says why this report's dates can't be true, if they can't. That doesn't give the time now, so a
+// line that's read again is still one problem.
+pub fn Report.date_problem(self, now: Moment) -> Text? {
+  if @ended - @took < start_of_2000 {
+    "too old: a batch of {@took} that ended at {@ended} began before the year 2000"
+  } else if @ended - now > 24h {
+    "too far ahead: the batch ends at {@ended}, more than 24 hours after it was read"
+  } else {
+    none
+  }
+}
+
 // Tells a repeat from a different report for the same batch. The order of the branches doesn't
 // matter, and nor do those that weren't reached.
 pub fn Report.fingerprint(self) -> u64 {

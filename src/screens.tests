@@ -9,7 +9,7 @@ import ./view
 
 pub fn app_with(reports: [Report], now: Moment) -> App {
   var app = App.new()
-  for index, each in reports { app.receive("log:{index + 1}", json.encode(each)) }
+  for index, each in reports { app.receive("log:{index + 1}", json.encode(each), now) }
   app.finish_poll(follow.Status {}, now)
   app
 }

@@ -82,7 +82,7 @@ test "the selection stays on its worker when the ranking changes" {
   var app = app_with(two_workers(), minute(60)), session = ui.Session.new((80, 24))
   session.send_keys(down)
   _ = render(edit session, edit app, minute(60))
-  app.receive("log", json.encode(batch("bob", 61, [("x", 1), ("y", 1), ("z", 1)])))
+  app.receive("log", json.encode(batch("bob", 61, [("x", 1), ("y", 1), ("z", 1)])), minute(61))
   app.finish_poll(follow.Status {}, minute(61))
   frame = render(edit session, edit app, minute(61))
   expect app.worker_row() == 0 and ui.highlighted_text(frame).contains("bob")
@@ -100,7 +100,7 @@ test "a problem is flagged on the overview, and p lists it" {
 test "p lists every problem" {
   var app = app_with(an_hour() + [batch("ann", 60, [])], minute(60))
   var session = ui.Session.new((80, 24))
-  for place in ["log:7", "log:8"] { app.receive(place, "oops") }
+  for place in ["log:7", "log:8"] { app.receive(place, "oops", minute(60)) }
   app.finish_poll(follow.Status { troubles: ["one: denied", "two: denied"] }, minute(60))
   session.send_keys("p")
   text = render(edit session, edit app, minute(60)).text()
@@ -138,7 +138,7 @@ test "any reports and keys can be drawn at any size" (steps: List<Step>, columns
   for step in steps.first_items(40) {
     match step {
       :arrive(sketch) => {
-        app.receive("log", json.encode(sketch.report()))
+        app.receive("log", json.encode(sketch.report()), minute(45))
         app.finish_poll(follow.Status {}, minute(45))
       }
       :press(choice) => {
@@ -153,12 +153,25 @@ test "any reports and keys can be drawn at any size" (steps: List<Step>, columns
 
 test "the most extreme report can be drawn" {
   most = each(1, Int.max_value())
-  ended = Moment.from_seconds(each(-62_000_000_000, 1_800_000_000, 253_000_000_000))
-  took = each(1us, Duration.from_seconds(1 << 50))
+  (earliest, latest) = (Moment.from_seconds(946_684_800), minute(24 * 60))
+  (ended, took) = each(
+    (earliest + 1ms, 1us),
+    (minute(0), 1us),
+    (minute(0), minute(0) - earliest),
+    (latest, 1us),
+    (latest, latest - earliest),
+  )
   extreme = Report { ..batch("ann", 1, [("a", 1), ("\x1b[2J", most)]), inputs: most, ended, took }
   text = screen([extreme], minute(0), each("", "b"))
   expect text.contains("Build b1") and not text.contains("problem ")
   expect not ["NaN", "inf", "Inf", "\x1b"].any(word => text.contains(word))
+}
+
+test "a report with the most extreme dates is listed" {
+  ended = Moment.from_seconds(each(-62_000_000_000, 1_800_000_000, 253_000_000_000))
+  took = each(1us, Duration.from_seconds(1 << 50))
+  text = screen([Report { ..batch("ann", 1, []), ended, took }], minute(0), "p")
+  expect text.contains("log:1: too ") == (ended != minute(0) or took != 1us)
 }
 
 test "branches that one input most likely reached together count as one find" {
