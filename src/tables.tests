@@ -1,4 +1,5 @@
 // Checks what the two tables do with what doesn't fit in their cells.
+import extra/tui
 import ./report { Report }
 import ./samples { batch, minute }
 import ./screens { screen }
@@ -39,4 +40,48 @@ test "the branches of one source file keep their line numbers, and who reached t
   expect words.count(
     word => word.starts_with("fuzz-") and word.contains("…") and word.ends_with("-02")
   ) == 2
+}
+
+// Each of these is one character to a reader.
+table Glyph | text: Str {
+  letter    | "x"
+  digit     | "7"
+  accented  | "e\u{301}"
+  wide      | "語"
+  flag      | "🇳🇴"
+  family    | "👩\u{200d}👧"
+}
+
+type Place = worker | branch | reached_by
+type Columns = Int where 60 <= it <= 160
+type Run = Int where 1 <= it <= 30
+
+// Returns what a table shows of a name that begins with @.
+fn shown_as(name: Str, place: Place, columns: Columns) -> Text {
+  report = if place is :branch { batch("ann", 1, [(name, 1)]) } else { batch(name, 1, [("a", 1)]) }
+  text = screen([report], minute(1), if place is :worker { "" } else { "b" }, columns)
+  text.words().first_where(word => word.starts_with("@")) else panic("its start is on the screen")
+}
+
+test "in any table, a name is whole if it fits, and else has about as much of its end as its start" (
+  runs: List<(Glyph, Run)>,
+  place: Place,
+  columns: Columns,
+) {
+  glyphs = ["@"] + runs.first_items(6).flat_map(((glyph, run)) => List.filled(run, glyph.text))
+  name = glyphs.join("")
+  room = tui.display_width(shown_as("@".repeat(200), place, columns))
+  shown = shown_as(name, place, columns)
+  if tui.display_width(name) <= room {
+    expect shown == name
+    return
+  }
+
+  (start, some(end)) = shown.cut_text("…") else panic("what's missing is marked")
+  expect (any kept in 1..glyphs.size { start == glyphs.first_items(kept).join("") })
+  expect (any kept in 1..glyphs.size { end == glyphs.last_items(kept).join("") })
+
+  // A wide character can't be split, so a column may be left over.
+  expect room - 1 <= tui.display_width(shown) <= room
+  expect (tui.display_width(start) - tui.display_width(end)).abs() <= 3
 }
