@@ -18,6 +18,7 @@ None.
    that reaches only branches which the others have seen three times or more changes neither wait,
    nor the chance for the next hour, day or week.
 8. A report that's refused for its date is always listed, and changes nothing else on any page.
+9. A name that's shortened in a table shows its own start and its own end.
 
 ## Other rules
 - A date is judged each time that its line is read. So a report that was too far ahead is counted if
@@ -50,6 +51,8 @@ None.
 - If no running worker has a branch that was seen once, the forecast is made as if they had one
   between them, from their inputs and pace alone, and is called a guess. It says that no branch was
   seen once only if no silent worker has one either.
+- A name is shortened between whole characters, so a cell of under five columns may have no room for
+  both of its ends. A build's name in the header, and a worker's in a panel's title, are cut at the end.
 - The build that started last is shown, unless the user has gone back to an older one.
 - While a backlog is being read, the figures stay as they were and the build can't be changed.
 - A branch is dated by the end of the earliest batch that reached it. A count of 0 isn't a hit.

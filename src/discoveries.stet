@@ -1,6 +1,7 @@
 // The page that shows when branches were discovered, and who has reached them.
 import extra/term_ui as ui
 import extra/tui { Style }
+import ./names
 import ./survey { Discovery, Survey }
 import ./words
 
@@ -41,13 +42,17 @@ pub fn show(survey: Survey, worker: Text?, selected: Size, now: Moment) -> Size 
 
 fn cell(discovery: Discovery, column: Size, now: Moment) {
   match column {
-    0 => ui.label(discovery.branch)
+    0 => names.show(discovery.branch)
     1 => ui.label(words.age(discovery.at, now), align: :right)
     2 => {
       style = Style { color: if discovery.hits <= 2 { :green } else { :usual } }
       ui.label(words.amount(F64(discovery.hits)), style: style, align: :right)
     }
-    else => ui.label(discovery.only_worker else "{discovery.workers} workers")
+    else => if discovery.only_worker is some(name) {
+      names.show(name)
+    } else {
+      ui.label("{discovery.workers} workers")
+    }
   }
 }
 

@@ -1,10 +1,12 @@
 // Checks what the two tables do with what doesn't fit in their cells.
+import extra/term_ui as ui
 import extra/tui
 import ./report { Report }
 import ./samples { batch, minute }
-import ./screens { screen }
+import ./screens { app_with, render, screen }
 
 const down = "\x1b[B"
+const end_key = "\x1b[F"
 
 const source_file = "third_party/libjson/src/parser/expression.c"
 
@@ -84,4 +86,18 @@ test "in any table, a name is whole if it fits, and else has about as much of it
   // A wide character can't be split, so a column may be left over.
   expect room - 1 <= tui.display_width(shown) <= room
   expect (tui.display_width(start) - tui.display_width(end)).abs() <= 3
+}
+
+test "rows that scroll into sight are shortened too, and so are all when the screen is resized" {
+  hits = List.filled_by(100, line => "{source_file}:{100 + line}")
+  var app = app_with([batch("ann", 1, hits.map(name => (name[..], 1)))], minute(1))
+  var session = ui.Session.new((120, 24))
+  session.send_keys("b")
+  expect render(edit session, edit app, minute(1)).text().contains("{source_file}:100")
+  session.resize((80, 24))
+  expect render(edit session, edit app, minute(1)).text().contains("…/expression.c:100")
+  session.send_keys(end_key)
+  frame = render(edit session, edit app, minute(1))
+  expect frame.text().contains("…/expression.c:190")
+  expect ui.highlighted_text(frame).contains("…/expression.c:199")
 }

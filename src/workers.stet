@@ -2,6 +2,7 @@
 import extra/term_ui as ui
 import extra/tui { Style }
 import ./advice { Advice }
+import ./names
 import ./ranking { Ranking }
 import ./words
 
@@ -68,10 +69,15 @@ fn title(workers: [Ranking]) -> Text {
 }
 
 fn cell(worker: Ranking, column: Column) {
-  claim ui.label.calls.size == 1
+  claim if column is :worker {
+    names.show(worker.standing.name) called
+  } else {
+    ui.label.calls.size == 1
+  }
+
   claim before ui.label(text, _, _, _, _) {
     match column {
-      :worker => text == worker.standing.name
+      :worker => names.stands_for(text, worker.standing.name)
       :reached => text == worker.standing.reached.with_commas()
       :alone => text == worker.standing.alone.with_commas()
       :once => text == worker.standing.once.with_commas()
@@ -83,7 +89,7 @@ fn cell(worker: Ranking, column: Column) {
   standing = worker.standing
   (verdict, color) = badge(worker.advice)
   text: Text = match column {
-    :worker => standing.name
+    :worker => return names.show(standing.name)
     :time => words.span(standing.time_spent.float_seconds())
     :pace => if standing.is_running { words.amount(worker.pace) } else { "-" }
     :reached => standing.reached.with_commas()
