@@ -1,3 +1,4 @@
+import arrays
 import ./samples { minute }
 import ./standings { Standing }
 
@@ -34,4 +35,42 @@ test "a count that doesn't fit is rounded" {
 test "the largest counts that fit are exact" {
   expect row_of(ann(999_999, 999_999, 99_999)).join(" ")
     == "ann 60 min 100 999,999 999,999 99,999 Keep"
+}
+
+// A number of any length is as likely as one of any other.
+data Magnitude { digits: Digits, power: Power }
+type Digits = Int where 0 <= it <= 99_999
+type Power = Int where 0 <= it <= 11
+type Columns = Int where 80 <= it <= 200
+
+fn Magnitude.value(self) -> Size { @digits * Int(10).pow(@power) }
+
+// Reads a count such as 1.2M.
+fn rounded_value(text: Str) -> F64 {
+  thousands = "kMGTP".find(text[text.size - 1]) else panic("a rounded count has a suffix")
+  digits = text[..text.size - 1].to_float() else panic("it begins with a number")
+  digits * F64(1000).powi(thousands + 1)
+}
+
+test "from 80 columns up nothing in a row is cut, and each count is exact or is near enough" (
+  counts: [Magnitude; 3],
+  seconds: Magnitude,
+  pace: Magnitude,
+  columns: Columns,
+) {
+  [reached, alone, once] = arrays.map(counts, count => count.value())
+  time_spent = Duration.from_seconds(seconds.value())
+  row = row_of(Standing { ..ann(reached, alone, once), time_spent }, columns, F64(pace.value()))
+  expect row.size == 8 and not row.any(word => word.contains("…"))
+  for (text, count, largest_exact) in [
+    (row[4], reached, 999_999),
+    (row[5], alone, 999_999),
+    (row[6], once, 99_999),
+  ] {
+    if count <= largest_exact {
+      expect text == count.with_commas()
+    } else {
+      expect (rounded_value(text) / F64(count)).is_near(1.0, 0.05)
+    }
+  }
 }
