@@ -19,6 +19,7 @@ None.
    nor the chance for the next hour, day or week.
 8. A report that's refused for its date is always listed, and changes nothing else on any page.
 9. A name that's shortened in a table shows its own start and its own end.
+10. At 80 columns or more, no count in the workers' table is cut.
 
 ## Other rules
 - A date is judged each time that its line is read. So a report that was too far ahead is counted if
@@ -51,6 +52,8 @@ None.
 - If no running worker has a branch that was seen once, the forecast is made as if they had one
   between them, from their inputs and pace alone, and is called a guess. It says that no branch was
   seen once only if no silent worker has one either.
+- In the workers' table, Reached and Alone are rounded from 1,000,000 and Once from 100,000, as in 1.2M
+  or 123k, however wide the screen is. A time that doesn't fit there says "yrs" for "years".
 - A name is shortened between whole characters, so a cell of under five columns may have no room for
   both of its ends. A build's name in the header, and a worker's in a panel's title, are cut at the end.
 - The build that started last is shown, unless the user has gone back to an older one.

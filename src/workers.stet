@@ -78,9 +78,9 @@ fn cell(worker: Ranking, column: Column) {
   claim before ui.label(text, _, _, _, _) {
     match column {
       :worker => names.stands_for(text, worker.standing.name)
-      :reached => text == worker.standing.reached.with_commas()
-      :alone => text == worker.standing.alone.with_commas()
-      :once => text == worker.standing.once.with_commas()
+      :reached => gives_count(text, worker.standing.reached, exact_up_to: 999_999)
+      :alone => gives_count(text, worker.standing.alone, exact_up_to: 999_999)
+      :once => gives_count(text, worker.standing.once, exact_up_to: 99_999)
       :advice => text.starts_with("Stop") == (worker.advice is :repeating)
       :time | :pace => true
     }
@@ -90,11 +90,14 @@ fn cell(worker: Ranking, column: Column) {
   (verdict, color) = badge(worker.advice)
   text: Text = match column {
     :worker => return names.show(standing.name)
-    :time => words.span(standing.time_spent.float_seconds())
+    :time => {
+      span = words.span(standing.time_spent.float_seconds())
+      if column.has_room_for(span) { span } else { span.replace("years", "yrs") }
+    }
     :pace => if standing.is_running { words.amount(worker.pace) } else { "-" }
-    :reached => standing.reached.with_commas()
-    :alone => standing.alone.with_commas()
-    :once => standing.once.with_commas()
+    :reached => count_in(column, standing.reached)
+    :alone => count_in(column, standing.alone)
+    :once => count_in(column, standing.once)
     :advice => verdict
   }
 
@@ -104,6 +107,17 @@ fn cell(worker: Ranking, column: Column) {
     align: column.align,
   )
 }
+
+spec fn gives_count(text: Str, count: Size, exact_up_to: Int) -> Bool {
+  text == if count <= exact_up_to { count.with_commas() } else { words.amount(F64(count)) }
+}
+
+fn count_in(column: Column, count: Size) -> Text {
+  exact = count.with_commas()
+  if column.has_room_for(exact) { exact } else { words.amount(F64(count)) }
+}
+
+fn Column.has_room_for(self, figure: Str) -> Bool { @width is :fixed(room) and figure.size <= room }
 
 // This follows the worker's name.
 fn reason(worker: Ranking, now: Moment) -> Text {

@@ -37,6 +37,12 @@ test "the largest counts that fit are exact" {
     == "ann 60 min 100 999,999 999,999 99,999 Keep"
 }
 
+// A worker can get here by giving its seconds in the wrong unit.
+test "thousands of years aren't cut either" {
+  standing = Standing { ..ann(0, 0, 0), time_spent: 8766h * 1200 }
+  expect row_of(standing).join(" ") == "ann 1.2k yrs 100 0 0 0 Keep"
+}
+
 // A number of any length is as likely as one of any other.
 data Magnitude { digits: Digits, power: Power }
 type Digits = Int where 0 <= it <= 99_999

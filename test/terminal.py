@@ -11,9 +11,9 @@ import time
 
 
 class Monitor:
-    def __init__(self, *paths):
+    def __init__(self, *paths, columns=100, rows=30):
         self.keyboard, terminal = pty.openpty()
-        fcntl.ioctl(terminal, termios.TIOCSWINSZ, struct.pack("4H", 30, 100, 0, 0))
+        fcntl.ioctl(terminal, termios.TIOCSWINSZ, struct.pack("4H", rows, columns, 0, 0))
         self.program = subprocess.Popen(
             [os.environ["PROGRAM"], *paths], stdin=terminal, stdout=terminal
         )
