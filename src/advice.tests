@@ -55,6 +55,16 @@ test "a worker that was told to stop stands in again once it has shown that it c
   expect told_to_stop(app) == ["ann"]
 }
 
+test "a batch that began while its worker was still marked Stop doesn't show that it carries on" {
+  var app = app_with([work("ann", 10, ["a"]), work("bob", 10, ["a"])], minute(10))
+  expect told_to_stop(app) == ["bob"]
+
+  // It began after the mark was made, but Bob may have been stopped at any time until it arrived.
+  deliver(edit app, Report { ..work("bob", 11, ["b"]), ended: minute(10) + 5s, took: 2s })
+  expect app.survey?.workers.map(worker => (worker.standing.name, worker.advice))
+    == [("bob", :distinct), ("ann", :needed)]
+}
+
 test "a Stop is remembered while another build is shown, and only in its own build" {
   var app = app_with([work("ann", 10, ["a"]), work("bob", 10, ["a"])], minute(10))
   deliver(edit app, Report { ..work("ann", 11, ["a"]), build: "b2" })
@@ -66,8 +76,9 @@ test "a Stop is remembered while another build is shown, and only in its own bui
   expect app.survey?.build == "b1" and told_to_stop(app).is_empty()
 }
 
-// One worker ends a batch, and then I may stop all those that I'm told to.
-data Turn { worker: WorkerName, reaches: BranchName?, is_obeyed: Bool }
+// One worker ends a batch, which may have begun late, after a pause. Then, a second before the next
+// turn, I may stop all those that I'm told to.
+data Turn { worker: WorkerName, reaches: BranchName?, begins_late: Bool, is_obeyed: Bool }
 
 // A turn takes a minute, so none of these workers has the time to fall silent.
 type Turns = List<Turn> where it.size <= 25
@@ -86,19 +97,26 @@ test "whenever I stop those that I'm told to, workers that I haven't stopped hav
   })
 
   var app = app_with(reports, minute(10)), left = reports.map(each => each.worker)
-  var gone = Set<Text>()
+  var gone = Set<Text>(), stopped_at = Map<Text, Moment>()
   for at, turn in turns {
     // A worker that has been stopped may still report the batch that it was in.
     name = turn.worker.name
     if left.has(name) or gone.add(name) {
       last = reports.last_where(each => each.worker == name) else panic("each began with a batch")
       next = work(name, 11 + at, if turn.reaches is some(branch) { [branch.name] } else { [] })
-      reports.push(Report { ..next, took: next.ended - last.ended })
+      began = if turn.begins_late {
+        (stopped_at.get(name) else next.ended) - 1s
+      } else {
+        last.ended
+      }
+
+      reports.push(Report { ..next, took: next.ended - began })
       deliver(edit app, reports[reports.size - 1])
     }
 
     if not turn.is_obeyed { continue }
     stopping = told_to_stop(app).filter(worker => left.has(worker))
+    for worker in stopping { stopped_at[worker] = minute(12 + at) - 1s }
     left.retain(worker => not stopping.has(worker))
     expect left.size > 0 and reached_by(reports, left).has_all(reached_by(reports, stopping))
   }

@@ -37,6 +37,12 @@ pub type App {
   claim every method { identical(@survey, old @survey) or @is_up_to_date() }
   claim if @chosen_build is some(build) { @campaign.builds.has(build) }
   claim every build in @builds { @campaign.builds.has(build) }
+  // Whoever a survey marks "Stop" is noted as marked until the moment that it's replaced.
+  claim every method {
+    if old @survey is some(last) and @survey is some(shown) and not identical(shown, last) {
+      notes_stops(@last_stops, last, shown.taken)
+    }
+  }
   // What's been counted stays counted, and what's been refused stays listed.
   claim every method { @refusals.has_all(old @refusals) }
   claim every method {
@@ -48,6 +54,12 @@ pub type App {
 pub spec fn App.is_up_to_date(self) -> Bool {
   shown = @survey else return @campaign.builds.is_empty()
   @campaign.builds.get(shown.build) is some(tally) and shown.is_true_to(tally)
+}
+
+pub spec fn notes_stops(by_build: Map<Text, LastStops>, shown: Survey, until: Moment) -> Bool {
+  by_build.get(shown.build) is some(last_stops) and every worker in shown.workers {
+    if worker.advice is :repeating { last_stops.get(worker.standing.name) == until }
+  }
 }
 
 pub fn App.new() -> App { App {} }
