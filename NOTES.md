@@ -20,6 +20,7 @@ None.
 8. A report that's refused for its date is always listed, and changes nothing else on any page.
 9. A name that's shortened in a table shows its own start and its own end.
 10. At 80 columns or more, no count in the workers' table is cut.
+11. Each chance is for the time that its label names.
 
 ## Other rules
 - A date is judged each time that its line is read. So a report that was too far ahead is counted if

@@ -91,6 +91,35 @@ test "branches that one input reached together are one find, for the worker that
   expect shown(grammar(ago: 1h) + burst).contains("Next input 1 in 600M")
 }
 
+// Returns the chance that stands beside each of the three labels.
+fn labeled_chances(reports: [Report]) -> List<Text> {
+  text = shown(reports)
+  ["Next hour ", "Next day ", "Next week "].map(label => {
+    (_, some(rest)) = text.cut_text(label) else panic("each label is on the screen")
+    copy rest.cut(' ').0
+  })
+}
+
+test "after four quiet days, the guess is 1% for an hour, 20% for a day and 64% for a week" {
+  reports = List.filled_by(96, index => Report {
+    ..batch("ann", index + 1, [("common", 1000)]),
+    ended: noon() - 1h * (95 - index),
+    took: 1h,
+    inputs: 1000,
+  })
+
+  expect labeled_chances(reports) == ["1%", "20%", "64%"]
+}
+
+// The guess is that a find is as likely to come at any time, of that spent and that to come.
+test "each chance is for the time that its label names, however long the run has been" {
+  for minutes in 7..20_000 by 53 {
+    quiet = Report { ..batch("ann", 1, [("common", 6000)]), ended: noon(), took: 1m * minutes }
+    expect labeled_chances([quiet])
+      == [60, 24 * 60, 7 * 24 * 60].map(more => words.percent(F64(more) / F64(minutes + more)))
+  }
+}
+
 // Adds a batch that tried no inputs.
 fn signing_off(reports: List<Report>) -> List<Report> {
   last = reports[reports.size - 1]
