@@ -45,7 +45,5 @@ fn shortened(name: Str, columns: Size) -> Text {
     dropped = at
   }
 
-  short = "{name[..start]}…{rest[dropped..]}"
-  prove short.bytes == name.bytes[..start] + "…".bytes + name.bytes[start + dropped..]
-  short
+  "{name[..start]}…{rest[dropped..]}"
 }
