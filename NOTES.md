@@ -1,7 +1,8 @@
 # Notes
 
 ## Open questions
-None.
+- **Should names outside the tables keep their ends too?** Rule 9 is taken to be about the two tables.
+  A build's name in the header, and a worker's in the title of its own branches, are cut at the end.
 
 ## Rules that must always hold
 1. A branch that several workers reached is one discovery.
@@ -56,7 +57,9 @@ None.
 - In the workers' table, Reached and Alone are rounded from 1,000,000 and Once from 100,000, as in 1.2M
   or 123k, however wide the screen is. A time that doesn't fit there says "yrs" for "years".
 - A name is shortened between whole characters, so a cell of under five columns may have no room for
-  both of its ends. A build's name in the header, and a worker's in a panel's title, are cut at the end.
+  both of its ends.
+- The reason under the workers' table has two rows, so at 80 columns it cuts a name that's longer than
+  about 150 characters.
 - The build that started last is shown, unless the user has gone back to an older one.
 - While a backlog is being read, the figures stay as they were and the build can't be changed.
 - A branch is dated by the end of the earliest batch that reached it. A count of 0 isn't a hit.

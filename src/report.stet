@@ -26,7 +26,7 @@ pub fn parse(line: [u8]) -> Report { json.decode<Report>(line) }
 
 const start_of_2000 = Moment.from_seconds(946_684_800)
 
-// Says why this report's dates can't be true, if they can't. That doesn't give the time now, so a
+// Says why this report's dates can't be true, if they can't. The reason leaves out `now`, so that a
 // line that's read again is still one problem.
 pub fn Report.date_problem(self, now: Moment) -> Text? {
   if @ended - @took < start_of_2000 {
