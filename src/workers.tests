@@ -1,4 +1,3 @@
-import arrays
 import ./samples { minute }
 import ./standings { Standing }
 
@@ -64,7 +63,7 @@ test "from 80 columns up nothing in a row is cut, and each count is exact or is 
   pace: Magnitude,
   columns: Columns,
 ) {
-  [reached, alone, once] = arrays.map(counts, count => count.value())
+  (reached, alone, once) = (counts[0].value(), counts[1].value(), counts[2].value())
   time_spent = Duration.from_seconds(seconds.value())
   row = row_of(Standing { ..ann(reached, alone, once), time_spent }, columns, F64(pace.value()))
   expect row.size == 8 and not row.any(word => word.contains("…"))
