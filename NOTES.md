@@ -1,15 +1,15 @@
 # Notes
 
 ## Open questions
-- **Should names outside the tables keep their ends too?** Rule 9 is taken to be about the two tables.
-  A build's name in the header, and a worker's in the title of its own branches, are cut at the end.
+- **Should s take the tick off a silent worker?** It "ticks just those that are now marked Stop", so it
+  takes off every other tick in that build, even one that's out of sight.
 
 ## Rules that must always hold
 1. A branch that several workers reached is one discovery.
 2. A report that arrives again changes nothing.
 3. Counts from different builds are never mixed.
 4. However long it has been quiet, and however the workers come and go, I'm never shown a chance of
-   zero, or told that nothing remains.
+   zero, or told that nothing remains. That covers the verdict, the time left and the what-if page.
 5. If I stop every worker that I'm told to stop, each branch that they reached has also been reached
    by a worker that's still running. That includes following the advice again as it changes, while
    the monitor stays open.
@@ -17,11 +17,16 @@
    paths when the monitor looks.
 7. While a running worker has a branch that was seen once, starting, stopping or speeding up a worker
    that reaches only branches which the others have seen three times or more changes neither wait,
-   nor the chance for the next hour, day or week.
+   nor the chance for the next hour, day or week. Nor does it change the verdict or the time left,
+   or another worker's wait, or any of these on the what-if page.
 8. A report that's refused for its date is always listed, and changes nothing else on any page.
 9. A name that's shortened in a table shows its own start and its own end.
 10. At 80 columns or more, no count in the workers' table is cut.
 11. Each chance is for the time that its label names.
+12. A wait or time left that's shown for the unticked workers is the one that the overview would give
+    if the ticked ones were silent. Ticking another never shortens that wait, or leaves fewer branches
+    behind.
+13. Neither ticks nor the limit change any count, chance or advice on the other pages.
 
 ## Other rules
 - A date is judged each time that its line is read. So a report that was too far ahead is counted if
@@ -54,10 +59,17 @@
 - If no running worker has a branch that was seen once, the forecast is made as if they had one
   between them, from their inputs and pace alone, and is called a guess. It says that no branch was
   seen once only if no silent worker has one either.
+- The limit is shown in the largest of days, hours and minutes that gives a whole number, so 24h is
+  "1 day" and 90m is "90 minutes". It's shown even if there's no verdict.
+- The time left looks ahead three times the longest Time of the workers that have a part in the
+  forecast. For a guess, that's all the running workers.
+- The what-if page has its own selection, which stays on its worker. If no worker is running, it gives
+  no wait or verdict, and Space, s and Enter do nothing.
 - In the workers' table, Reached and Alone are rounded from 1,000,000 and Once from 100,000, as in 1.2M
   or 123k, however wide the screen is. A time that doesn't fit there says "yrs" for "years".
 - A name is shortened between whole characters, so a cell of under five columns may have no room for
   both of its ends.
+- Outside the tables, a name that doesn't fit is cut at the end.
 - The reason under the workers' table has two rows, so at 80 columns it cuts a name that's longer than
   about 150 characters.
 - The build that started last is shown, unless the user has gone back to an older one.
