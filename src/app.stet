@@ -2,6 +2,7 @@
 import ./campaign { Campaign }
 import ./follow
 import ./history { has_credible_dates }
+import ./limit { Limit, usual_limit }
 import ./report
 import ./standings { LastStops }
 import ./survey { Survey }
@@ -29,6 +30,7 @@ pub type App {
   last_stops: Map<Text, LastStops> = Map(),
   // This is a name, so that the selection stays on its worker when the ranking changes.
   chosen_worker: Text? = none,
+  pub readonly limit: Limit,
 }
   // The survey is of a build that the header can name, and never holds another build's figures. It
   // may fall behind its own, but whatever replaces it is up to date.
@@ -62,7 +64,7 @@ pub spec fn notes_stops(by_build: Map<Text, LastStops>, shown: Survey, until: Mo
   }
 }
 
-pub fn App.new() -> App { App {} }
+pub fn App.new(limit: Limit = usual_limit) -> App { App { limit } }
 
 pub fn App.receive(edit self, place: Str, line: [u8], now: Moment) {
   // Every line is either counted or listed as a problem, and one that's counted isn't listed.
@@ -172,6 +174,12 @@ pub fn App.worker_row(self) -> Size {
 
 pub fn App.select_worker(edit self, row: Size) {
   if row != @worker_row() { @chosen_worker = @survey?.workers.get(row)?.standing.name }
+}
+
+pub fn App.set_limit(edit self, limit: Limit) {
+  claim identical(self, App { ..old self, limit })
+
+  @limit = limit
 }
 
 pub fn App.problem_count(self) -> Size { @status.troubles.size + @refusals.size }

@@ -1,4 +1,4 @@
-// stillfinding PATH...
+// stillfinding [--limit 8h] PATH...
 //
 // Follows the reports of a random testing run, and shows them on the terminal until the user quits.
 import cli
@@ -8,11 +8,16 @@ import terminal
 import extra/term_ui as ui
 import ./app { App }
 import ./follow { Follower }
+import ./limit { Limit, usual_limit }
 import ./view
 
 // Shows whether a random testing run is still finding anything. Each PATH is a file with a report
 // on each line, or a folder of .jsonl files.
-data Options { paths: Paths }
+data Options {
+  paths: Paths,
+  // the longest that you'd wait for a new branch, such as 90m, 8h or 7d
+  limit: Limit = usual_limit,
+}
 
 type Paths = List<cli.File> where it.size > 0
 
@@ -39,8 +44,8 @@ fn keep_reading(edit app: App, edit follower: Follower) {
 
 // The state is too large to copy at every event, as `ui.run` would. A panic loses nothing, since
 // the reports are still in their files.
-fn run_on_screen(take paths: List<Path>) -> ui.Ending {
-  var app = App.new(), follower = Follower.new(paths)
+fn run_on_screen(take paths: List<Path>, limit: Limit) -> ui.Ending {
+  var app = App.new(limit), follower = Follower.new(paths)
   (ending, received) = terminal.full_screen(time_to_stop, screen => with ScreenIo = screen.io() {
     ui.run_without_undo((edit provider) => with ui.View = edit provider {
       keep_reading(edit app, edit follower)
@@ -62,7 +67,7 @@ fn main() -> u8 {
     _ = follow.files_at(path) catch e { return io.report(1, "stillfinding: {e}") }
   }
 
-  ending = run_on_screen(paths) catch e {
+  ending = run_on_screen(paths, options.limit) catch e {
     return io.report(1, "stillfinding: can't use the terminal: {e}")
   }
 

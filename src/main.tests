@@ -89,3 +89,19 @@ test "a date is judged by the clock when its line is read, and not when the moni
   expect code == 0 and Stdout.out.contains("run.jsonl:2: too far ahead")
   expect not Stdout.out.contains("run.jsonl:1")
 }
+
+test "--limit sets the limit, which is otherwise a day" {
+  run_as_written()
+  (option, shown) = each((List<Text>(), "1 day"), (["--limit", "155m"], "155 minutes"))
+  Env.arguments = option + ["run.jsonl"]
+  Fs.files["run.jsonl"] =
+    concat([json.encode(Report { ..batch("ann", 1, []), ended: Clock.now() })])
+  Stdin.after(5s, "q")
+  expect main() == 0 and Stdout.out.contains(shown)
+}
+
+test "a wrong limit is a usage error that names the option, before the screen opens" {
+  Env.arguments = ["--limit", each("0m", "366d", "1.5h", "8", "8s", "-1h"), "run.jsonl"]
+  expect main() == 2 and Stdout.out.is_empty()
+  expect Log.lines.any(line => line.contains("--limit") and line.contains("from 1m to 365d"))
+}

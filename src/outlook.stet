@@ -2,6 +2,7 @@
 import extra/term_ui as ui
 import extra/tui { Style }
 import ./forecast { Forecast }
+import ./limit { Limit }
 import ./survey { Survey }
 import ./words
 
@@ -9,7 +10,7 @@ const caveat = "These are estimates. However long it stays quiet, more may remai
 const horizons: [(Str, Duration)] = [("Next hour", 1h), ("Next day", 24h), ("Next week", 168h)]
 const muted = Style { dim: true }
 
-pub fn show(survey: Survey, now: Moment) {
+pub fn show(survey: Survey, limit: Limit, now: Moment) {
   claim ui.text(
     content: "These are estimates. However long it stays quiet, more may remain."
   ) called
@@ -25,7 +26,7 @@ pub fn show(survey: Survey, now: Moment) {
 
   ui.panel("Is testing still finding anything?", height: :fit, padding: (1, 0), () => {
     ui.text(headline(survey), style: Style { bold: true })
-    ui.label("")
+    ui.text("Your limit is {limit.in_words()}.")
     ui.row(gap: 4, () => {
       ui.column(width: :weighted(4), () => chances(survey))
       ui.column(width: :weighted(3), () => evidence(survey, now))

@@ -12,7 +12,7 @@ import ./workers
 pub fn show(edit app: App, now: Moment) {
   // The figures are those of the survey whose build the header names.
   claim header(app: old app) called
-  claim before outlook.show(survey, _) { identical(old app.survey, survey) }
+  claim before outlook.show(survey, _, _) { identical(old app.survey, survey) }
   claim before discoveries.show(survey, _, _, _) { identical(old app.survey, survey) }
   claim before workers.show(ranked, _, _) {
     old app.survey is some(survey) and identical(survey.workers, ranked)
@@ -39,6 +39,11 @@ fn keys(edit app: App, now: Moment) {
   if app.page is not :overview and ui.is_pressed(:escape, help: "back") { app.open(:overview) }
   if app.page is :overview and app.survey?.workers.get(app.worker_row()) is some(worker) {
     if ui.is_pressed(:enter, help: "its own") { app.open(:discoveries(worker.standing.name)) }
+  }
+
+  if app.page is :overview {
+    if ui.is_pressed(:char('+'), help: "raise limit") { app.set_limit(app.limit.longer()) }
+    if ui.is_pressed(:char('-'), help: "lower limit") { app.set_limit(app.limit.shorter()) }
   }
 
   page_key(edit app, 'b', :discoveries(none), "branches")
@@ -103,7 +108,7 @@ fn build_title(app: App) -> Text {
 
 fn overview(edit app: App, now: Moment) {
   survey = app.survey else return waiting(app)
-  outlook.show(survey, now)
+  outlook.show(survey, app.limit, now)
   row = workers.show(survey.workers, app.worker_row(), now)
   app.select_worker(row)
 }

@@ -188,3 +188,9 @@ test "a slow worker isn't shown as trying nothing" {
   text = screen([Report { ..batch("ann", 1, []), inputs: 2 }], minute(1))
   expect text.contains("Build b1 <0.1 inputs/s") and text.contains("ann 60 s <0.1 0 0 0")
 }
+
+test "+ and - move the limit for every build, and only on a page that shows it" {
+  reports = an_hour() + [Report { ..batch("ann", 61, [("a", 1)]), build: "b2" }]
+  (keys, limit) = each(("+", "7 days"), ("-[", "8 hours"), ("+-", "1 day"), ("b+bp-p?-?", "1 day"))
+  expect screen(reports, minute(61), keys).contains(" {limit}.")
+}
