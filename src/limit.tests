@@ -1,4 +1,4 @@
-fn limit_of(text: Str) -> Limit { Limit.read(text) else panic("it's a valid limit") }
+import ./screens { limit_of }
 
 test "a limit is shown exactly, in the largest unit that can" {
   (text, shown) = each(

@@ -4,6 +4,7 @@ import extra/tui { Style }
 import ./forecast { Forecast }
 import ./limit { Limit }
 import ./survey { Survey }
+import ./verdict { Verdict }
 import ./words
 
 const caveat = "These are estimates. However long it stays quiet, more may remain."
@@ -26,7 +27,7 @@ pub fn show(survey: Survey, limit: Limit, now: Moment) {
 
   ui.panel("Is testing still finding anything?", height: :fit, padding: (1, 0), () => {
     ui.text(headline(survey), style: Style { bold: true })
-    ui.text("Your limit is {limit.in_words()}.")
+    ui.text(verdict_on(survey, limit))
     ui.row(gap: 4, () => {
       ui.column(width: :weighted(4), () => chances(survey))
       ui.column(width: :weighted(3), () => evidence(survey, now))
@@ -45,6 +46,17 @@ fn headline(survey: Survey) -> Text {
 
   opening = if survey.is_live { "Even" } else { "If testing resumes: even" }
   "{opening} odds of a new branch within {even}, and 9 in 10 within {likely}."
+}
+
+// A wait that's in inputs can't be compared with the limit.
+fn verdict_on(survey: Survey, limit: Limit) -> Text {
+  if survey.pace > 0.0 and Verdict.of(survey.records, limit) is some(verdict) {
+    condition = if survey.is_live { "" } else { ", if testing resumes" }
+    doubt = if survey.forecast?.is_measured() == true { "" } else { " (a guess)" }
+    return "{verdict.in_words(limit)}{condition}{doubt}."
+  }
+
+  "Your limit is {limit.in_words()}."
 }
 
 fn why_a_guess(survey: Survey) -> Str {

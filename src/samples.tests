@@ -64,3 +64,37 @@ pub fn reports_of(stints: [Stint]) -> List<Report> {
     report
   })
 }
+
+// When the long runs below end, unless they're moved.
+pub fn evening() -> Moment { minute(10_000) }
+
+// Batches of a minute and 60,000 inputs, back to back until evening. Every input reaches `common`.
+pub fn long_run(worker: Str, batches: Int = 600) -> List<Report> {
+  List.filled_by(batches, index => Report {
+    ..batch(worker, index + 1, [("common", 60_000)]),
+    ended: evening() - 1m * (batches - 1 - index),
+    inputs: 60_000,
+  })
+}
+
+// It also reaches `deep` all the time, and each rare branch once in the batch with that number.
+pub fn deep_run(worker: Str, rare: [(Str, Int)]) -> List<Report> {
+  var reports = long_run(worker)
+  for edit each in reports { each.hits["deep"] = 9 }
+  for (branch, number) in rare { reports[number - 1].hits[branch] = 1 }
+  reports
+}
+
+pub fn ann() -> List<Report> {
+  deep_run("ann", [("a1", 100), ("a2", 200), ("a3", 300), ("a3", 400)])
+}
+
+pub fn bob() -> List<Report> { long_run("bob") }
+
+pub fn cy() -> List<Report> { deep_run("cy", [("c1", 100), ("c2", 300), ("c2", 400)]) }
+
+pub fn trio() -> List<Report> { ann() + bob() + cy() }
+
+pub fn moved_back(reports: [Report], by: Duration) -> List<Report> {
+  reports.map(each => Report { ..each, ended: each.ended - by })
+}

@@ -4,7 +4,9 @@ import extra/term_ui as ui
 import extra/tui
 import ./app { App }
 import ./follow
+import ./limit { Limit }
 import ./report { Report }
+import ./samples { evening }
 import ./view
 
 pub fn app_with(reports: [Report], now: Moment) -> App {
@@ -27,4 +29,13 @@ pub fn screen_of(take app: App, now: Moment, keys: Str = "", columns: Int = 80) 
   var session = ui.Session.new((columns, 24))
   session.send_keys(keys)
   render(edit session, edit app, now).text().replace("│", " ").words().list().join(" ")
+}
+
+pub fn limit_of(text: Str) -> Limit { Limit.read(text) else panic("it's a valid limit") }
+
+// Returns the screen in the evening, as if `limit` had followed --limit.
+pub fn screen_with_limit(reports: [Report], limit: Str, keys: Str = "") -> Text {
+  var app = app_with(reports, evening())
+  app.set_limit(limit_of(limit))
+  screen_of(app, evening(), keys)
 }

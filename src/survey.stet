@@ -27,6 +27,8 @@ pub data Survey {
   discoveries: List<Discovery>,
   // This describes only the running workers, while the counts above are the whole build's.
   forecast: Forecast?,
+  // What the forecast is made from.
+  records: List<Record>,
   // Those with the most branches of their own come first.
   workers: List<Ranking>,
 }
@@ -60,6 +62,7 @@ pub fn Survey.of(build: Str, tally: Tally, last_stops: LastStops, now: Moment) -
     finds: lone_finds.sum(),
     discoveries: list_discoveries(tally),
     forecast: Forecast.of(records),
+    records,
     workers: ranking.rank_workers(tally, by_id, as_of),
   }
 }
@@ -97,9 +100,9 @@ pub spec fn lists_each_branch(discoveries: [Discovery], tally: Tally) -> Bool {
 }
 
 pub spec fn Survey.forecasts_those_running(self, tally: Tally) -> Bool {
-  @forecast is some(forecast) and any records: List<Record> {
-    running.are_of_those_running(records, tally, @as_of) and forecast.is_made_from(records)
-  }
+  running.are_of_those_running(@records, tally, @as_of)
+    and @forecast is some(forecast)
+    and forecast.is_made_from(@records)
 }
 
 fn list_discoveries(tally: Tally) -> List<Discovery> {

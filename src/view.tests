@@ -192,5 +192,5 @@ test "a slow worker isn't shown as trying nothing" {
 test "+ and - move the limit for every build, and only on a page that shows it" {
   reports = an_hour() + [Report { ..batch("ann", 61, [("a", 1)]), build: "b2" }]
   (keys, limit) = each(("+", "7 days"), ("-[", "8 hours"), ("+-", "1 day"), ("b+bp-p?-?", "1 day"))
-  expect screen(reports, minute(61), keys).contains(" {limit}.")
+  expect screen(reports, minute(61), keys).contains("your limit of {limit}")
 }
