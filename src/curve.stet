@@ -43,6 +43,13 @@ pub fn Curve.finds_within(self, more_inputs: F64) -> F64 {
   @finds * if @growth == 0.0 { stretch } else { (@growth * stretch).expm1() / @growth }
 }
 
+// The same, for inputs that only start once `skipped` others have been tried. By then the curve has
+// the same shape, from more inputs and more finds.
+pub fn Curve.finds_after(self, skipped: F64, more_inputs: F64) -> F64 {
+  later = Curve { ..self, inputs: @inputs + skipped }
+  (later.inputs / @inputs).pow(@growth) * later.finds_within(more_inputs)
+}
+
 // How many more inputs it takes to have this chance of a new branch.
 pub fn Curve.inputs_for(self, chance: F64) -> F64 {
   require 0.0 < chance < 1.0

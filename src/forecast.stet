@@ -12,6 +12,7 @@ pub data Record {
   inputs: Total,
   // Inputs a second.
   pace: F64,
+  time_spent: Duration = 0s,
   finds: Size = 0,
   once: Size = 0,
   twice: Twice = 0.0,
@@ -106,6 +107,13 @@ pub fn Forecast.in_inputs(self) -> Forecast {
 // The chance that at least one new branch is reached in this many more seconds.
 pub fn Forecast.chance_within(self, seconds: F64) -> F64 {
   expected = @sources.sum(source => source.curve.finds_within(source.pace * seconds))
+  -(-expected).expm1()
+}
+
+// The same, for a stretch of time that only starts after `delay` more seconds.
+pub fn Forecast.chance_after(self, delay: F64, seconds: F64) -> F64 {
+  expected =
+    @sources.sum(source => source.curve.finds_after(source.pace * delay, source.pace * seconds))
   -(-expected).expm1()
 }
 

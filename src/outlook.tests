@@ -148,7 +148,8 @@ test "a worker that died days ago doesn't take the place of one that signed off 
   expect screen(reports, noon(), "b").contains("3.7 days ago 60 min ago")
 }
 
-// Returns the headline, and the chances for the next hour, day and week.
+// Returns the headline, the verdict with its time left, and the chances for the next hour, day and
+// week.
 fn waits_and_chances(reports: [Report]) -> List<Text> {
   text = screen(reports, minute(60))
   (top, _) = text.cut_text("These are estimates")
@@ -170,6 +171,7 @@ test "while something is being found, no worker that only repeats changes the wa
   })
 
   without = waits_and_chances(others)
+  expect without[0].contains("Within your limit of 1 day, for ")
   expect without.size == 4 and waits_and_chances(zed + others) == without
 }
 

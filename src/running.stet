@@ -37,6 +37,7 @@ pub fn records(
     worker: by_id[id].name,
     inputs: workers[id].inputs,
     pace: workers[id].pace(),
+    time_spent: workers[id].time_spent,
     finds: lone_finds[id],
     once: by_id[id].once,
     twice: twice[id],

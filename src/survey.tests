@@ -1,7 +1,9 @@
 import ./advice { Advice }
 import ./report { Count, Report }
 import ./samples { Sketch, Stints, batch, minute, reports_of }
+import ./screens { limit_of }
 import ./standings { Standing }
+import ./verdict { Verdict }
 
 fn survey_of(reports: [Report], now: Moment) -> Survey {
   var counted = Tally.new()
@@ -202,7 +204,7 @@ fn inputs_by(reports: [Report], worker: Str) -> F64 {
 
 fn joint_pace(running: [Report]) -> F64 { running.sum(last => F64(last.inputs)) / 600.0 }
 
-fn model_chance(reports: [Report], running: [Report], seconds: F64) -> F64 {
+fn model_finds(reports: [Report], running: [Report], seconds: F64) -> F64 {
   var expected = 0.0
   for last in running {
     once = hits_on_seen(reports, last.worker, 1)
@@ -212,6 +214,11 @@ fn model_chance(reports: [Report], running: [Report], seconds: F64) -> F64 {
     expected += once * if growth > 0.0 { (growth * stretch).expm1() / growth } else { stretch }
   }
 
+  expected
+}
+
+fn model_chance(reports: [Report], running: [Report], seconds: F64) -> F64 {
+  expected = model_finds(reports, running, seconds)
   if expected > 0.0 { return -(-expected).expm1() }
 
   // The guess is that a find is as likely to come in any input, of those tried and those to come.
@@ -237,6 +244,45 @@ test "the forecast is that of the running workers, each by its own record and pa
   for chance in [0.5, 0.9] {
     wait = forecast.wait_for(chance)
     expect model_chance(reports, running, wait).is_near(chance, 1e-9)
+  }
+}
+
+// The chance of a new branch in a stretch of time that starts later.
+fn model_chance_after(reports: [Report], running: [Report], delay: F64, seconds: F64) -> F64 {
+  by_the_end = model_finds(reports, running, delay + seconds)
+  if by_the_end > 0.0 {
+    return -(model_finds(reports, running, delay) - by_the_end).expm1()
+  }
+
+  tried = running.sum(last => inputs_by(reports, last.worker))
+  seconds / (tried / joint_pace(running) + delay + seconds)
+}
+
+type LimitMinutes = Int where 1 <= it <= 200
+
+test "the verdict and the time left agree with the model's chances" (
+  stints: Stints,
+  minutes: LimitMinutes,
+) {
+  (reports, now, limit) = (reports_of(stints), minute(each(60, 200)), F64(minutes * 60))
+  running = running_now_or_last(reports, now)
+  verdict = Verdict.of(survey_of(reports, now).records, limit_of("{minutes}m"))
+  expect (verdict is none) == running.is_empty()
+  finders = running.filter(last => hits_on_seen(reports, last.worker, 1) > 0.0)
+  added_up = if finders.is_empty() { running } else { finders }
+  batches =
+    added_up.map(last => reports.count(each => each.worker == last.worker)).max() else return
+  furthest = F64(3 * batches * 600)
+  match (verdict else return) {
+    :past => expect model_chance(reports, running, limit) < 0.5
+    :within(:about(left)) => {
+      expect 0.0 <= left <= furthest
+      expect model_chance_after(reports, running, left, limit).is_near(0.5, 1e-6)
+    }
+    :within(:more_than(span)) => {
+      expect span == furthest
+      expect model_chance_after(reports, running, furthest, limit) > 0.5
+    }
   }
 }
 

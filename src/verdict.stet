@@ -1,8 +1,12 @@
 // Judges a forecast by the user's limit: is a new branch likely enough to be worth waiting for?
 import ./forecast { Forecast, Record }
 import ./limit { Limit }
+import ./words
 
-pub type Verdict = past | within
+pub type Verdict = past | within(TimeLeft)
+
+// The seconds until the chance of a new branch in one limit's time has fallen to a half.
+pub type TimeLeft = about(F64) | more_than(F64)
 
 // A guess can equal the limit exactly, as it does after a day of steady testing with a limit of a
 // day. This margin keeps the last bits of the arithmetic from deciding that.
@@ -11,12 +15,38 @@ const margin = 1.0 + 1e-12
 // `running` has the record of each worker that the forecast is for, and there's none without one.
 pub fn Verdict.of(running: [Record], limit: Limit) -> Verdict? {
   forecast = try Forecast.of(running)
-  if forecast.wait_for(0.5) <= limit.seconds() * margin { :within } else { :past }
+  if forecast.wait_for(0.5) <= limit.seconds() * margin {
+    :within(time_left(forecast, limit, look_ahead(running, forecast.is_measured())))
+  } else {
+    :past
+  }
+}
+
+// Distant forecasts are poor. A worker that has no part in this one doesn't make it reach further.
+fn look_ahead(running: [Record], is_measured: Bool) -> Duration {
+  added_up = running.filter(record => record.once > 0 or not is_measured)
+  3 * (added_up.map(record => record.time_spent).max() else panic("a forecast has a worker"))
+}
+
+fn time_left(forecast: Forecast, limit: Limit, furthest: Duration) -> TimeLeft {
+  var low = 0.0, high = furthest.float_seconds()
+  if forecast.chance_after(high, limit.seconds()) > 0.5 * margin { return :more_than(high) }
+
+  // No curve gets steeper, so the chance only falls.
+  for _ in 0..48 {
+    middle = (low + high) / 2.0
+    if forecast.chance_after(middle, limit.seconds()) > 0.5 { low = middle } else { high = middle }
+  }
+
+  :about(high)
 }
 
 pub fn Verdict.in_words(self, limit: Limit) -> Text {
   match self {
     :past => "Past your limit of {limit.in_words()}"
-    :within => "Within your limit of {limit.in_words()}"
+    :within(:about(seconds)) =>
+      "Within your limit of {limit.in_words()}, for about {words.span(seconds)}"
+    :within(:more_than(seconds)) =>
+      "Within your limit of {limit.in_words()}, for more than {words.span(seconds)}"
   }
 }

@@ -1,5 +1,5 @@
 import ./report { Report }
-import ./samples { bob, evening, long_run, moved_back, trio }
+import ./samples { ann, bob, cy, deep_run, evening, long_run, moved_back, trio }
 import ./screens { limit_of, screen, screen_with_limit }
 
 // Returns the overview without its verdict.
@@ -11,8 +11,8 @@ fn figures(text: Str) -> Text {
 
 test "each - shortens the limit, which changes the verdict and nothing else" {
   (keys, verdict) = each(
-    ("", "Within your limit of 1 day."),
-    ("-", "Within your limit of 8 hours."),
+    ("", "Within your limit of 1 day, for more than 30 h. Chance"),
+    ("-", "Within your limit of 8 hours, for about 21 h. Chance"),
     ("--", "Past your limit of 1 hour. Chance"),
     ("----", "Past your limit of 10 minutes. Chance"),
   )
@@ -25,7 +25,7 @@ test "each - shortens the limit, which changes the verdict and nothing else" {
 test "the verdict goes by the wait before it's rounded" {
   (limit, keys, verdict) = each(
     ("155m", "", "Past your limit of 155 minutes. Chance"),
-    ("160m", "", "Within your limit of 160 minutes."),
+    ("160m", "", "Within your limit of 160 minutes, for about 16 min."),
     (each("155m", "160m"), "+", "Within your limit of 8 hours"),
     (each("155m", "160m"), "-", "Past your limit of 1 hour"),
     ("365d", "+", "Within your limit of 365 days"),
@@ -36,7 +36,7 @@ test "the verdict goes by the wait before it's rounded" {
 test "a verdict from a guess is called a guess, and one for a run that has ended says so" {
   (ago, condition) = each((0s, ""), (24h, ", if testing resumes"))
   (limit, verdict) =
-    each(("1d", "Within your limit of 1 day"), ("8h", "Past your limit of 8 hours"))
+    each(("1d", "Within your limit of 1 day, for about 14 h"), ("8h", "Past your limit of 8 hours"))
   expect screen_with_limit(moved_back(bob(), ago), limit)
     .contains("{verdict}{condition} (a guess).")
 }
@@ -55,7 +55,35 @@ test "with no forecast, or a wait in inputs, there's no verdict" {
 test "a wait that's exactly the limit is within it, at any pace" {
   for inputs in 1..=2000 {
     steady = [Record { worker: "bob", inputs: inputs * 1440, pace: F64(inputs) / 60.0 }]
-    expect Verdict.of(steady, limit_of("1d")) == :within
+    expect Verdict.of(steady, limit_of("1d")) is some(:within(_))
     expect Verdict.of(steady, limit_of("1439m")) == :past
+  }
+}
+
+test "a silent worker has no part in the time left" {
+  expect screen_with_limit(ann() + bob() + moved_back(cy(), 1h), "8h")
+    .contains("Within your limit of 8 hours, for about 9.3 h.")
+}
+
+test "an endless time left is more than three times the longest Time of those that are added up" {
+  others = each(List<Report>(), long_run("old", 6000), moved_back(long_run("old", 6000), 1h))
+  text = screen_with_limit(deep_run("ann", [("a1", 100), ("a2", 200)]) + others, "8h")
+  expect text.contains("Even odds of a new branch within 3.5 h")
+  expect text.contains("Within your limit of 8 hours, for more than 30 h.")
+}
+
+test "a guess looks ahead by the longest Time of all the running workers" {
+  expect screen_with_limit(bob() + long_run("di", 1200), "30d")
+    .contains("for more than 2.5 days (a")
+}
+
+test "a time left that's exactly as far as it looks isn't called more" {
+  for inputs in 1..=2000 {
+    steady = [
+      Record { worker: "bob", inputs: inputs * 360, pace: F64(inputs) / 60.0, time_spent: 6h },
+    ]
+    expect Verdict.of(steady, limit_of("1d")) is some(:within(:about(left)))
+      and left.is_near(64_800.0, 0.001)
+    expect Verdict.of(steady, limit_of("1441m")) == :within(:more_than(64_800.0))
   }
 }
