@@ -3,15 +3,17 @@ import ./campaign { Campaign }
 import ./follow
 import ./history { has_credible_dates }
 import ./limit { Limit, usual_limit }
+import ./ranking { Ranking }
 import ./report
 import ./standings { LastStops }
+import ./stopping
 import ./survey { Survey }
 
 // Workers fall silent without any report to say so, so a survey is also redone when it's this old.
 const survey_lifetime = 10s
 
 // The page of discoveries may be limited to those that one worker alone has reached.
-pub type Page = overview | discoveries(worker: Text?) | problems | help
+pub type Page = overview | discoveries(worker: Text?) | what_if | problems | help
 
 pub type App {
   pub readonly page: Page = :overview,
@@ -30,6 +32,8 @@ pub type App {
   last_stops: Map<Text, LastStops> = Map(),
   // This is a name, so that the selection stays on its worker when the ranking changes.
   chosen_worker: Text? = none,
+  // The same, for the what-if page.
+  chosen_candidate: Text? = none,
   pub readonly limit: Limit,
 }
   // The survey is of a build that the header can name, and never holds another build's figures. It
@@ -174,6 +178,17 @@ pub fn App.worker_row(self) -> Size {
 
 pub fn App.select_worker(edit self, row: Size) {
   if row != @worker_row() { @chosen_worker = @survey?.workers.get(row)?.standing.name }
+}
+
+// The workers on the what-if page.
+pub fn App.candidates(self) -> List<Ranking> { stopping.candidates(@survey else return []) }
+
+pub fn App.candidate_row(self) -> Size {
+  @candidates().find_where(worker => worker.standing.name == @chosen_candidate) else 0
+}
+
+pub fn App.select_candidate(edit self, row: Size) {
+  @chosen_candidate = @candidates().get(row)?.standing.name
 }
 
 pub fn App.set_limit(edit self, limit: Limit) {

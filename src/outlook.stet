@@ -7,7 +7,7 @@ import ./survey { Survey }
 import ./verdict { Verdict }
 import ./words
 
-const caveat = "These are estimates. However long it stays quiet, more may remain."
+pub const caveat = "These are estimates. However long it stays quiet, more may remain."
 const horizons: [(Str, Duration)] = [("Next hour", 1h), ("Next day", 24h), ("Next week", 168h)]
 const muted = Style { dim: true }
 
@@ -49,7 +49,7 @@ fn headline(survey: Survey) -> Text {
 }
 
 // A wait that's in inputs can't be compared with the limit.
-fn verdict_on(survey: Survey, limit: Limit) -> Text {
+pub fn verdict_on(survey: Survey, limit: Limit) -> Text {
   if survey.pace > 0.0 and Verdict.of(survey.records, limit) is some(verdict) {
     condition = if survey.is_live { "" } else { ", if testing resumes" }
     doubt = if survey.forecast?.is_measured() == true { "" } else { " (a guess)" }

@@ -5,6 +5,7 @@ import ./app { App, Page }
 import ./discoveries
 import ./help
 import ./outlook
+import ./what_if
 import ./words
 import ./workers
 
@@ -14,6 +15,7 @@ pub fn show(edit app: App, now: Moment) {
   claim header(app: old app) called
   claim before outlook.show(survey, _, _) { identical(old app.survey, survey) }
   claim before discoveries.show(survey, _, _, _) { identical(old app.survey, survey) }
+  claim before what_if.show(survey, _, _) { identical(old app.survey, survey) }
   claim before workers.show(ranked, _, _) {
     old app.survey is some(survey) and identical(survey.workers, ranked)
   }
@@ -26,6 +28,10 @@ pub fn show(edit app: App, now: Moment) {
       app.select_discovery(row)
     } else {
       waiting(app)
+    }
+    :what_if => {
+      row = what_if.show(app.survey, app.limit, app.candidate_row())
+      app.select_candidate(row)
     }
     :problems => problems(app)
     :help => help.show()
@@ -41,7 +47,8 @@ fn keys(edit app: App, now: Moment) {
     if ui.is_pressed(:enter, help: "its own") { app.open(:discoveries(worker.standing.name)) }
   }
 
-  if app.page is :overview {
+  page_key(edit app, 'w', :what_if, "what if")
+  if app.page is :overview | :what_if {
     if ui.is_pressed(:char('+'), help: "raise limit") { app.set_limit(app.limit.longer()) }
     if ui.is_pressed(:char('-'), help: "lower limit") { app.set_limit(app.limit.shorter()) }
   }

@@ -19,7 +19,7 @@ table Column | title: Str | width: ui.Length | align: ui.Align {
 // Below this width, some columns give up their room to the workers' names.
 const full_width = 72
 
-table badge(advice: Advice) -> (Str, tui.Color) {
+pub table badge(advice: Advice) -> (Str, tui.Color) {
   :promising => ("More time", :green)
   :untried   => ("More time: new", :cyan)
   :distinct  => ("Keep", :usual)
