@@ -6,7 +6,7 @@ import ./limit { Limit, usual_limit }
 import ./ranking { Ranking }
 import ./report
 import ./standings { LastStops }
-import ./stopping
+import ./stopping { Ticks }
 import ./survey { Survey }
 
 // Workers fall silent without any report to say so, so a survey is also redone when it's this old.
@@ -34,6 +34,8 @@ pub type App {
   chosen_worker: Text? = none,
   // The same, for the what-if page.
   chosen_candidate: Text? = none,
+  // By build.
+  ticks_by_build: Map<Text, Ticks> = Map(),
   pub readonly limit: Limit,
 }
   // The survey is of a build that the header can name, and never holds another build's figures. It
@@ -189,6 +191,29 @@ pub fn App.candidate_row(self) -> Size {
 
 pub fn App.select_candidate(edit self, row: Size) {
   @chosen_candidate = @candidates().get(row)?.standing.name
+}
+
+// Those of the build that's shown.
+pub fn App.ticks(self) -> Ticks {
+  shown = @survey else return Set()
+  @ticks_by_build.get(shown.build) else Set()
+}
+
+pub fn App.toggle_tick(edit self) {
+  claim identical(self, App { ..old self, ticks_by_build: @ticks_by_build })
+
+  shown = @survey else return
+  name = @candidates().get(@candidate_row())?.standing.name else return
+  edit ticks = @ticks_by_build.get_or_insert(shown.build, Set())
+  if not ticks.swap_remove(name) { ticks.add(name) }
+}
+
+pub fn App.tick_those_to_stop(edit self) {
+  claim identical(self, App { ..old self, ticks_by_build: @ticks_by_build })
+
+  shown = @survey else return
+  to_stop = @candidates().filter(worker => worker.advice is :repeating)
+  @ticks_by_build[shown.build] = Set.of(to_stop.map(worker => worker.standing.name))
 }
 
 pub fn App.set_limit(edit self, limit: Limit) {

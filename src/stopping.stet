@@ -1,7 +1,10 @@
 // Works out what it would cost to stop some of the running workers. It stops nobody.
-import ./forecast { Forecast }
+import ./forecast { Forecast, Record }
 import ./ranking { Ranking }
 import ./survey { Survey }
+
+// The names of the workers that the user has ticked in one build. Some may be silent.
+pub type Ticks = Set<Text>
 
 // The workers that are running, in the overview's order. Once a run has ended, its survey treats
 // those that ran to the end as running, but there's nobody left to stop.
@@ -13,4 +16,10 @@ pub fn candidates(survey: Survey) -> List<Ranking> {
 pub fn own_wait(survey: Survey, worker: Str) -> F64? {
   forecast = try Forecast.of(survey.records.filter(record => record.worker == worker))
   if forecast.is_measured() { forecast.wait_for(0.5) } else { none }
+}
+
+// What the forecast would be made from if the ticked workers were silent. A worker's record goes by
+// the whole build's hits, so it's the same whoever else is running.
+pub fn unticked(survey: Survey, ticks: Ticks) -> List<Record> {
+  survey.records.filter(record => not ticks.has(record.worker))
 }

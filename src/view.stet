@@ -15,7 +15,7 @@ pub fn show(edit app: App, now: Moment) {
   claim header(app: old app) called
   claim before outlook.show(survey, _, _) { identical(old app.survey, survey) }
   claim before discoveries.show(survey, _, _, _) { identical(old app.survey, survey) }
-  claim before what_if.show(survey, _, _) { identical(old app.survey, survey) }
+  claim before what_if.show(survey, _, _, _) { identical(old app.survey, survey) }
   claim before workers.show(ranked, _, _) {
     old app.survey is some(survey) and identical(survey.workers, ranked)
   }
@@ -30,7 +30,7 @@ pub fn show(edit app: App, now: Moment) {
       waiting(app)
     }
     :what_if => {
-      row = what_if.show(app.survey, app.limit, app.candidate_row())
+      row = what_if.show(app.survey, app.ticks(), app.limit, app.candidate_row())
       app.select_candidate(row)
     }
     :problems => problems(app)
@@ -45,6 +45,11 @@ fn keys(edit app: App, now: Moment) {
   if app.page is not :overview and ui.is_pressed(:escape, help: "back") { app.open(:overview) }
   if app.page is :overview and app.survey?.workers.get(app.worker_row()) is some(worker) {
     if ui.is_pressed(:enter, help: "its own") { app.open(:discoveries(worker.standing.name)) }
+  }
+
+  if app.page is :what_if and app.survey?.is_live == true {
+    if ui.is_pressed(:char(' '), help: "tick") { app.toggle_tick() }
+    if ui.is_pressed(:char('s'), help: "tick Stops") { app.tick_those_to_stop() }
   }
 
   page_key(edit app, 'w', :what_if, "what if")
