@@ -13,7 +13,7 @@ import ./survey { Survey }
 const survey_lifetime = 10s
 
 // The page of discoveries may be limited to those that one worker alone has reached.
-pub type Page = overview | discoveries(worker: Text?) | what_if | problems | help
+pub type Page = overview | discoveries(worker: Text?) | what_if | left_behind | problems | help
 
 pub type App {
   pub readonly page: Page = :overview,

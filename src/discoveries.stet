@@ -2,28 +2,52 @@
 import extra/term_ui as ui
 import extra/tui { Style }
 import ./names
+import ./stopping { Ticks }
 import ./survey { Discovery, Survey }
 import ./words
-
-const columns = [
-  ui.TableColumn { title: "Branch", width: :weighted(2) },
-  ui.TableColumn { title: "Discovered", width: :fixed(13), align: :right },
-  ui.TableColumn { title: "Hits", width: :fixed(6), align: :right },
-  ui.TableColumn { title: "Reached by" },
-]
 
 // Shows just the branches that `worker` alone has reached, if there's one. Returns the row that's
 // selected now.
 pub fn show(survey: Survey, worker: Text?, selected: Size, now: Moment) -> Size {
-  var shown = List<read Discovery>(), row = selected
+  var shown = List<read Discovery>()
   for discovery in survey.discoveries {
     if worker is none or discovery.only_worker == worker { shown.push(discovery) }
   }
 
-  chart(shown.map(discovery => discovery.at), survey.started, survey.as_of, now)
   whose = if worker is some(name) { " that only {name} has reached" } else { "" }
+  list(survey, shown, whose, selected, now, age_width: 13)
+}
+
+// The same, for the branches that stopping the ticked workers would leave behind.
+pub fn show_left_behind(survey: Survey, ticks: Ticks, selected: Size, now: Moment) -> Size {
+  var shown = List<read Discovery>()
+  for at, is_left in stopping.left_behind(survey, ticks) {
+    if is_left { shown.push(survey.discoveries[at]) }
+  }
+
+  // There's room for a time in the future, as long as "2.5 days from now".
+  list(survey, shown, " that would be left behind", selected, now, age_width: 17)
+}
+
+fn list(
+  survey: Survey,
+  shown: [read Discovery],
+  which: Str,
+  selected: Size,
+  now: Moment,
+  age_width: Size,
+) -> Size {
+  var row = selected
+  columns = [
+    ui.TableColumn { title: "Branch", width: :weighted(2) },
+    ui.TableColumn { title: "Discovered", width: :fixed(age_width), align: :right },
+    ui.TableColumn { title: "Hits", width: :fixed(6), align: :right },
+    ui.TableColumn { title: "Reached by" },
+  ]
+
+  chart(shown.map(discovery => discovery.at), survey.started, survey.as_of, now)
   ui.panel(
-    "{words.branches(shown.size)}{whose}, newest first",
+    "{words.branches(shown.size)}{which}, newest first",
     height: :fill,
     padding: (1, 0),
     () => {

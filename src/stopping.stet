@@ -23,3 +23,21 @@ pub fn own_wait(survey: Survey, worker: Str) -> F64? {
 pub fn unticked(survey: Survey, ticks: Ticks) -> List<Record> {
   survey.records.filter(record => not ticks.has(record.worker))
 }
+
+// For each of the survey's discoveries, whether a running worker that's ticked has reached it, and
+// none that's unticked has.
+pub fn left_behind(survey: Survey, ticks: Ticks) -> List<Bool> {
+  running = candidates(survey).map(worker => worker.standing.name)
+  by_ticked = reached_by_any(survey, running.filter(name => ticks.has(name)))
+  by_unticked = reached_by_any(survey, running.filter(name => not ticks.has(name)))
+  List.filled_by(survey.discoveries.size, at => by_ticked[at] and not by_unticked[at])
+}
+
+fn reached_by_any(survey: Survey, workers: [Text]) -> List<Bool> {
+  var is_reached = List.filled(survey.discoveries.size, false)
+  for worker in workers {
+    for at in survey.reached[worker] { is_reached[at] = true }
+  }
+
+  is_reached
+}

@@ -25,6 +25,8 @@ pub data Survey {
   finds: Size,
   // Every branch that has been reached, newest first.
   discoveries: List<Discovery>,
+  // Where each worker's branches are in that list, by its name.
+  reached: Map<Text, List<Size>>,
   // This describes only the running workers, while the counts above are the whole build's.
   forecast: Forecast?,
   // What the forecast is made from.
@@ -49,6 +51,8 @@ pub fn Survey.of(build: Str, tally: Tally, last_stops: LastStops, now: Moment) -
   lone_finds = finds.estimate(tally)
   by_id = standings.of_each_worker(tally, last_stops, as_of)
   records = running.records(tally, by_id, lone_finds, as_of, is_live)
+  discoveries = list_discoveries(tally)
+  reached = reached_by_each(tally, discoveries)
   Survey {
     build,
     taken: now,
@@ -60,7 +64,8 @@ pub fn Survey.of(build: Str, tally: Tally, last_stops: LastStops, now: Moment) -
     once,
     twice,
     finds: lone_finds.sum(),
-    discoveries: list_discoveries(tally),
+    discoveries,
+    reached,
     forecast: Forecast.of(records),
     records,
     workers: ranking.rank_workers(tally, by_id, as_of),
@@ -120,4 +125,15 @@ fn list_discoveries(tally: Tally) -> List<Discovery> {
   prove unsorted.map(discovery => discovery.branch) == tally.branches.keys()
   found.sort_by(discovery => (Moment.epoch() - discovery.at, discovery.branch[..]))
   found
+}
+
+fn reached_by_each(tally: Tally, discoveries: [Discovery]) -> Map<Text, List<Size>> {
+  var by_id = List.filled(tally.workers.size, List<Size>())
+  for at, discovery in discoveries {
+    for id in tally.branches[discovery.branch].reached_by { by_id[id].push(at) }
+  }
+
+  var by_name = Map<Text, List<Size>>()
+  for id, positions in take by_id { by_name[tally.workers.key_at(id)] = positions }
+  by_name
 }

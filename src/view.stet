@@ -15,6 +15,7 @@ pub fn show(edit app: App, now: Moment) {
   claim header(app: old app) called
   claim before outlook.show(survey, _, _) { identical(old app.survey, survey) }
   claim before discoveries.show(survey, _, _, _) { identical(old app.survey, survey) }
+  claim before discoveries.show_left_behind(survey, _, _, _) { identical(old app.survey, survey) }
   claim before what_if.show(survey, _, _, _) { identical(old app.survey, survey) }
   claim before workers.show(ranked, _, _) {
     old app.survey is some(survey) and identical(survey.workers, ranked)
@@ -33,6 +34,10 @@ pub fn show(edit app: App, now: Moment) {
       row = what_if.show(app.survey, app.ticks(), app.limit, app.candidate_row())
       app.select_candidate(row)
     }
+    :left_behind => if app.survey is some(survey) {
+      row = discoveries.show_left_behind(survey, app.ticks(), app.discovery_row, now)
+      app.select_discovery(row)
+    }
     :problems => problems(app)
     :help => help.show()
   }
@@ -42,7 +47,10 @@ pub fn show(edit app: App, now: Moment) {
 }
 
 fn keys(edit app: App, now: Moment) {
-  if app.page is not :overview and ui.is_pressed(:escape, help: "back") { app.open(:overview) }
+  if app.page is not :overview and ui.is_pressed(:escape, help: "back") {
+    app.open(if app.page is :left_behind { :what_if } else { :overview })
+  }
+
   if app.page is :overview and app.survey?.workers.get(app.worker_row()) is some(worker) {
     if ui.is_pressed(:enter, help: "its own") { app.open(:discoveries(worker.standing.name)) }
   }
@@ -50,6 +58,7 @@ fn keys(edit app: App, now: Moment) {
   if app.page is :what_if and app.survey?.is_live == true {
     if ui.is_pressed(:char(' '), help: "tick") { app.toggle_tick() }
     if ui.is_pressed(:char('s'), help: "tick Stops") { app.tick_those_to_stop() }
+    if ui.is_pressed(:enter, help: "list them") { app.open(:left_behind) }
   }
 
   page_key(edit app, 'w', :what_if, "what if")

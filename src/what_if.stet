@@ -39,6 +39,10 @@ pub fn show(survey: Survey?, ticks: Ticks, limit: Limit, selected: Size) -> Size
     if survey is some(shown) and shown.is_live {
       entry("Now", "{wait_now(shown)}\n{outlook.verdict_on(shown, limit)}")
       entry("Unticked only", prospects(stopping.unticked(shown, ticks), limit))
+      entry(
+        "Left behind",
+        words.branches(stopping.left_behind(shown, ticks).count(is_left => is_left)),
+      )
     } else {
       ui.text("Your limit is {limit.in_words()}.")
     }

@@ -80,7 +80,7 @@ fn between(text: Str, start: Str, end: Str) -> Text {
   copy middle.trim()
 }
 
-fn for_the_unticked(text: Str) -> Text { between(text, "Unticked only", "These are") }
+fn for_the_unticked(text: Str) -> Text { between(text, "Unticked only", "Left behind") }
 
 const too_small = "None of them has a branch that was seen once, so their chance is too small to measure. That doesn't make it zero."
 
@@ -160,4 +160,59 @@ test "while no worker is running, Space and s change no tick" {
 test "ticks change nothing on the other pages" {
   page = each("", "b", "\r", "p")
   expect screen(trio(), evening(), "ws{down} w{page}") == screen(trio(), evening(), page)
+}
+
+// Returns the branches that Enter lists, by name, after checking that the page counts as many.
+fn left_behind(app: App, keys: Str) -> Text {
+  count = between(screen_of(app, evening(), keys), "Left behind", "These are")
+  list = screen_of(app, evening(), "{keys}\r")
+  expect list.contains(" {count} that would be left behind, newest first")
+  branches =
+    ["a1", "a2", "a3", "c1", "c2", "common", "deep"].filter(name => list.contains(" {name} "))
+  expect count == words.branches(branches.size)
+  branches.join(" ")
+}
+
+test "a branch is left behind if only ticked workers have reached it" {
+  (keys, branches) = each(
+    ("", ""),
+    ("s", ""),
+    ("s{down} ", "c1 c2"),
+    (" ", "a1 a2 a3"),
+    (" {down} ", "a1 a2 a3 c1 c2 deep"),
+    (" {down} {down} ", "a1 a2 a3 c1 c2 common deep"),
+  )
+  expect left_behind(app_with(trio(), evening()), "w{keys}") == branches
+}
+
+test "a new worker saves a branch from being left behind, and a silent one doesn't" {
+  var app = app_with(trio(), evening()), session = ui.Session.new((80, 24))
+  _ = press(edit session, edit app, "w{down} ")
+  deliver(edit app, di(), evening())
+  expect left_behind(app, "") == "c1"
+  expect left_behind(app_with(ann() + bob() + moved_back(cy(), 1h), evening()), "w ")
+    == "a1 a2 a3 deep"
+}
+
+test "an unticked worker saves a branch even if it's marked Stop" {
+  expect screen(trio(), evening(), "w {down} ").contains("[ ] bob Stop: repeats")
+  expect not left_behind(app_with(trio(), evening()), "w {down} ").contains("common")
+}
+
+test "Enter lists them like the page of branches, and Esc returns to the same row" {
+  text = screen(trio(), evening(), "ws{down} \r")
+  expect text.contains("New branches over time")
+    and text.contains("c2 5 h ago 2 cy c1 8.3 h ago 1 cy")
+
+  var app = app_with(trio(), evening()), session = ui.Session.new((80, 24))
+  before = press(edit session, edit app, "ws{down} ")
+  after = press(edit session, edit app, "\r{down}{escape}")
+  expect after.text() == before.text() and ui.highlighted_text(after).contains("cy")
+}
+
+test "while a backlog is read, a tick is judged by the figures that are shown" {
+  var app = app_with(trio(), evening())
+  app.receive("log", json.encode(di()[0]), evening())
+  app.finish_poll(follow.Status { is_caught_up: false }, evening())
+  expect left_behind(app, "w{down} ") == "c1 c2"
 }
