@@ -29,8 +29,10 @@ fn busy_run() -> List<Report> {
     + List.filled_by(100, index => usual("bob", index + 1))
 }
 
-// Returns the overview and the page of branches.
-fn figures(reports: [Report]) -> List<Text> { ["", "b"].map(keys => screen(reports, now(), keys)) }
+// Returns the overview, the page of branches and the what-if page.
+fn figures(reports: [Report]) -> List<Text> {
+  ["", "b", "w "].map(keys => screen(reports, now(), keys))
+}
 
 fn expect_only_listed(reports: [Report], wrong: Report, reason: Str) {
   expect figures(reports + [wrong]).map(page => page.replace(" 1 problem", "")) == figures(reports)

@@ -39,3 +39,9 @@ pub fn screen_with_limit(reports: [Report], limit: Str, keys: Str = "") -> Text 
   app.set_limit(limit_of(limit))
   screen_of(app, evening(), keys)
 }
+
+pub fn between(text: Str, start: Str, end: Str) -> Text {
+  (_, some(rest)) = text.cut_text(start) else panic("the start is on the screen")
+  (middle, some(_)) = rest.cut_text(end) else panic("the end is on the screen")
+  copy middle.trim()
+}

@@ -1,9 +1,9 @@
-// Checks what the two tables do with what doesn't fit in their cells.
+// Checks what the tables do with what doesn't fit in their cells.
 import extra/term_ui as ui
 import extra/tui
 import ./report { Report }
-import ./samples { batch, minute }
-import ./screens { app_with, render, screen }
+import ./samples { batch, evening, minute }
+import ./screens { app_with, render, screen, screen_with_limit }
 
 const down = "\x1b[B"
 const end_key = "\x1b[F"
@@ -54,14 +54,26 @@ table Glyph | text: Str {
   family    | "👩\u{200d}👧"
 }
 
-type Place = worker | branch | reached_by
+type Place = worker | branch | reached_by | candidate | left_behind
 type Columns = Int where 60 <= it <= 160
 type Run = Int where 1 <= it <= 30
 
 // Returns what a table shows of a name that begins with @.
 fn shown_as(name: Str, place: Place, columns: Columns) -> Text {
-  report = if place is :branch { batch("ann", 1, [(name, 1)]) } else { batch(name, 1, [("a", 1)]) }
-  text = screen([report], minute(1), if place is :worker { "" } else { "b" }, columns)
+  report = if place is :branch | :left_behind {
+    batch("ann", 1, [(name, 1)])
+  } else {
+    batch(name, 1, [("a", 1)])
+  }
+
+  keys = match place {
+    :worker => ""
+    :branch | :reached_by => "b"
+    :candidate => "w"
+    :left_behind => "w \r"
+  }
+
+  text = screen([report], minute(1), keys, columns)
   text.words().first_where(word => word.starts_with("@")) else panic("its start is on the screen")
 }
 
@@ -100,4 +112,21 @@ test "rows that scroll into sight are shortened too, and so are all when the scr
   frame = render(edit session, edit app, minute(1))
   expect frame.text().contains("…/expression.c:190")
   expect ui.highlighted_text(frame).contains("…/expression.c:199")
+}
+
+test "at 80 by 24, nothing about the limit or on the what-if pages is cut, with the longest words" {
+  // It's dated in the future, and has slowed down so much that its waits are thousands of years.
+  slow = Report {
+    ..batch("ann", 2, [("a", each(1, 9))]),
+    inputs: each(9, 1 << 50),
+    took: 8766h * 9,
+  }
+
+  reports = [
+    Report { ..slow, ended: evening() - 1h },
+    Report { ..batch("ann", 3, [("b", 3)]), ended: evening() + 1h, took: 1h },
+    Report { ..batch("ann", 1, []), build: "old", ended: evening() - 8766h * 20 },
+  ] + List.filled_by(30, number => Report { ..batch("w{number}", 1, []), ended: evening() })
+  text = screen_with_limit(reports, "525599m", each("", "[", "w", "w ", "w \r", "[w"))
+  expect not text.contains("…") and text.ends_with("q quit")
 }

@@ -115,7 +115,7 @@ test "? opens the help, and either it or Esc closes it" {
 }
 
 test "repeated reports change nothing on any page" {
-  keys = each("", "b", "p")
+  keys = each("", "b", "p", "w", "w \r")
   expect screen(two_workers() + two_workers(), minute(60), keys)
     == screen(two_workers(), minute(60), keys)
 }
@@ -162,7 +162,7 @@ test "the most extreme report can be drawn" {
     (latest, latest - earliest),
   )
   extreme = Report { ..batch("ann", 1, [("a", 1), ("\x1b[2J", most)]), inputs: most, ended, took }
-  text = screen([extreme], minute(0), each("", "b"))
+  text = screen([extreme], minute(0), each("", "b", "w", "w \r"))
   expect text.contains("Build b1") and not text.contains("problem ")
   expect not ["NaN", "inf", "Inf", "\x1b"].any(word => text.contains(word))
 }

@@ -3,7 +3,7 @@ import ./app { App }
 import ./follow
 import ./report { Report }
 import ./samples { ann, bob, cy, evening, long_run, moved_back, trio }
-import ./screens { app_with, render, screen, screen_of, screen_with_limit }
+import ./screens { app_with, between, render, screen, screen_of, screen_with_limit }
 
 const up = "\x1b[A"
 const down = "\x1b[B"
@@ -72,12 +72,6 @@ test "the selection stays on its worker when a report changes the order" {
 // Returns the names that are ticked, in the list's order.
 fn ticked(text: Str) -> List<Text> {
   text.split_text("[x] ").list()[1..].map(rest => copy rest.cut(' ').0)
-}
-
-fn between(text: Str, start: Str, end: Str) -> Text {
-  (_, some(rest)) = text.cut_text(start) else panic("the start is on the screen")
-  (middle, some(_)) = rest.cut_text(end) else panic("the end is on the screen")
-  copy middle.trim()
 }
 
 fn for_the_unticked(text: Str) -> Text { between(text, "Unticked only", "Left behind") }
