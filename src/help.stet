@@ -9,7 +9,7 @@ const topics: [(Str, Str)] = [
   ),
   (
     "Quiet",
-    "A long quiet spell makes a discovery less likely. It's never proof that nothing remains, and says little about code that these generators are bad at reaching.",
+    "A long quiet spell makes a discovery less likely.\nIt's never proof that nothing remains, and says little about code that these generators are bad at reaching.",
   ),
   ("Alone", "Branches that no other worker has reached in this build."),
   ("Once", "Branches that have been reached just once, and by this worker."),
@@ -27,15 +27,44 @@ const topics: [(Str, Str)] = [
     "Keys",
     "Up and Down move through a list. Enter shows the branches that only the selected worker has reached. [ and ] go to an older or a newer build.",
   ),
+  (
+    "Limit",
+    "The longest that you'd wait for a new branch, in every build. It's 1 day unless you start with an option such as --limit 8h. On the overview and the what-if page, + and - move it to the next of 10 minutes, 1 hour, 8 hours, 1 day, 7 days and 30 days.",
+  ),
+  (
+    "Verdict",
+    "The run is within your limit if the wait for even odds is at most the limit, and otherwise past it. Even then, more may remain. A verdict from a guess says so, and a wait in inputs has none.",
+  ),
+  (
+    "Time left",
+    "How long until the chance of a new branch in one limit's time has fallen to a half. It's rough. It looks ahead only three times the longest Time of the workers in the forecast, and beyond that says \"more than\".",
+  ),
+  (
+    "What if",
+    "w lists the running workers, each with its wait as if it ran alone, or \"-\" if it has no branch that was seen once. Space ticks or unticks one, and s ticks just those marked Stop. You then see the wait, the verdict and the time left with only the unticked workers running.",
+  ),
+  (
+    "Ticks",
+    "A tick stops nobody. It stays with its worker and its build until you take it off or quit, and counts for nothing while that worker is silent.",
+  ),
+  (
+    "Left behind",
+    "Branches that a ticked worker has reached, and no unticked running worker has. On the what-if page, Enter lists them, and Esc returns.",
+  ),
 ]
 
 pub fn show() {
-  ui.panel("Help", height: :fill, padding: (1, 0), () => ui.scroll("help", () => {
-    for (term, meaning) in topics {
-      ui.row(() => {
-        ui.label(term, style: Style { bold: true }, width: :fixed(11))
-        ui.text(meaning, width: :fill)
-      })
-    }
-  }))
+  ui.panel(
+    "Help (Up and Down scroll)",
+    height: :fill,
+    padding: (1, 0),
+    () => ui.scroll("help", () => {
+      for (term, meaning) in topics {
+        ui.row(() => {
+          ui.label(term, style: Style { bold: true }, width: :fixed(12))
+          ui.text(meaning, width: :fill)
+        })
+      }
+    }),
+  )
 }

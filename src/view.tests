@@ -114,6 +114,17 @@ test "? opens the help, and either it or Esc closes it" {
   expect screen(an_hour(), minute(60), each("??", "?{escape}")) == screen(an_hour(), minute(60))
 }
 
+test "scrolling the help reaches the limit and the what-if page, and nothing is cut" {
+  pages = [0, 10, 20, 40].map(rows => screen(an_hour(), minute(60), "?{down.repeat(rows)}"))
+  for part in [
+    "--limit 8h", "Verdict", "It's rough.", "Space ticks", "stops nobody", "Esc returns.",
+  ] {
+    expect pages.any(page => page.contains(part))
+  }
+
+  expect not pages.any(page => page.contains("…"))
+}
+
 test "repeated reports change nothing on any page" {
   keys = each("", "b", "p", "w", "w \r")
   expect screen(two_workers() + two_workers(), minute(60), keys)
