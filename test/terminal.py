@@ -11,11 +11,11 @@ import time
 
 
 class Monitor:
-    def __init__(self, *paths, columns=100, rows=30):
+    def __init__(self, *arguments, columns=100, rows=30):
         self.keyboard, terminal = pty.openpty()
         fcntl.ioctl(terminal, termios.TIOCSWINSZ, struct.pack("4H", rows, columns, 0, 0))
         self.program = subprocess.Popen(
-            [os.environ["PROGRAM"], *paths], stdin=terminal, stdout=terminal
+            [os.environ["PROGRAM"], *arguments], stdin=terminal, stdout=terminal
         )
         os.close(terminal)
 

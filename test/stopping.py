@@ -1,0 +1,27 @@
+#!/usr/bin/env python3
+"""Tries out stopping some of 1,000 running workers that each find something, and share 3,000 branches."""
+from datetime import datetime, timezone
+
+from terminal import Monitor
+
+WORKERS, SHARED = 1000, 3000
+
+now = datetime.now(timezone.utc).isoformat()
+shared = ",".join(f'"src/parser.c:{line}":7' for line in range(SHARED))
+with open("run.jsonl", "w") as log:
+    for worker in range(WORKERS):
+        log.write(
+            f'{{"build":"b1","worker":"w{worker:03}","batch":1,"ended":"{now}","seconds":3600000,'
+            f'"inputs":1000000,"hits":{{{shared},"once {worker}":1,"twice {worker}":2}}}}\n'
+        )
+
+# Each found one in 1,000 hours. Between them that's one an hour, and even odds in 41.6 minutes.
+with Monitor("--limit", "42m", "run.jsonl", columns=80, rows=24) as monitor:
+    monitor.wait_for(r"Within your limit of 42 minutes, for about 9\.\d h", seconds=120)
+    monitor.press("w" + " \x1b[B" * 20)
+    monitor.wait_for(
+        r"\[x\] w019 More time 42 days.* Unticked only .* Past your limit of 42 minutes.* 40 branches"
+    )
+    monitor.press("\r")
+    monitor.wait_for(r"40 branches that would be left behind.* once 0 ")
+    monitor.quit()
