@@ -5,7 +5,7 @@ import ./forecast { Forecast, Record }
 import ./history { is_running, times_seen }
 import ./ranking { Ranking }
 import ./running
-import ./standings { LastStops }
+import ./standings { LastStops, Standing }
 import ./tally { Tally, Total, running_is_as_reported }
 
 pub data Survey {
@@ -51,8 +51,9 @@ pub fn Survey.of(build: Str, tally: Tally, last_stops: LastStops, now: Moment) -
   lone_finds = finds.estimate(tally)
   by_id = standings.of_each_worker(tally, last_stops, as_of)
   records = running.records(tally, by_id, lone_finds, as_of, is_live)
-  discoveries = list_discoveries(tally)
-  reached = reached_by_each(tally, discoveries)
+  order = newest_first(tally)
+  discoveries = list_discoveries(tally, order)
+  reached = reached_by_each(tally, by_id, order)
   Survey {
     build,
     taken: now,
@@ -110,27 +111,42 @@ pub spec fn Survey.forecasts_those_running(self, tally: Tally) -> Bool {
     and forecast.is_made_from(@records)
 }
 
-fn list_discoveries(tally: Tally) -> List<Discovery> {
-  claim lists_each_branch(result, tally)
-
-  var found = tally.branches.map((name, branch) => Discovery {
-    branch: name,
-    at: branch.first_batch.ended,
-    hits: branch.hits,
-    workers: branch.reached_by.size,
-    only_worker: if branch.reached_by is [id] { tally.workers.key_at(id) } else { none },
-  })
-
-  spec unsorted = found
-  prove unsorted.map(discovery => discovery.branch) == tally.branches.keys()
-  found.sort_by(discovery => (Moment.epoch() - discovery.at, discovery.branch[..]))
-  found
+// Returns the positions of the tally's branches.
+fn newest_first(tally: Tally) -> List<Size> {
+  var order = List.filled_by(tally.branches.size, at => Size(at))
+  order.sort_by(
+    at => (
+      Moment.epoch() - tally.branches.value_at(at).first_batch.ended,
+      tally.branches.key_at(at)[..],
+    )
+  )
+  order
 }
 
-fn reached_by_each(tally: Tally, discoveries: [Discovery]) -> Map<Text, List<Size>> {
+fn list_discoveries(tally: Tally, order: [Size]) -> List<Discovery> {
+  claim lists_each_branch(result, tally)
+
+  order.map(at => {
+    branch = tally.branches.value_at(at)
+    Discovery {
+      branch: tally.branches.key_at(at),
+      at: branch.first_batch.ended,
+      hits: branch.hits,
+      workers: branch.reached_by.size,
+      only_worker: if branch.reached_by is [id] { tally.workers.key_at(id) } else { none },
+    }
+  })
+}
+
+fn reached_by_each(
+  tally: Tally,
+  standings_by_id: [Standing],
+  order: [Size],
+) -> Map<Text, List<Size>> {
   var by_id = List.filled(tally.workers.size, List<Size>())
-  for at, discovery in discoveries {
-    for id in tally.branches[discovery.branch].reached_by { by_id[id].push(at) }
+  for id, standing in standings_by_id { by_id[id].reserve(standing.reached) }
+  for row, at in order {
+    for id in tally.branches.value_at(at).reached_by { by_id[id].push(row) }
   }
 
   var by_name = Map<Text, List<Size>>()
