@@ -2,11 +2,11 @@
 // have to wait for a pass over every branch.
 import ./finds
 import ./forecast { Forecast, Record }
-import ./history { is_running, times_seen }
+import ./history { has_reached, is_running, times_seen }
 import ./ranking { Ranking }
 import ./running
 import ./standings { LastStops, Standing }
-import ./tally { Tally, Total, running_is_as_reported }
+import ./tally { Tally, Total, WorkerId, running_is_as_reported }
 
 pub data Survey {
   build: Text,
@@ -54,6 +54,7 @@ pub fn Survey.of(build: Str, tally: Tally, last_stops: LastStops, now: Moment) -
   order = newest_first(tally)
   discoveries = list_discoveries(tally, order)
   reached = reached_by_each(tally, by_id, order)
+  prove says_who_reached(reached, discoveries, tally)
   Survey {
     build,
     taken: now,
@@ -77,6 +78,7 @@ pub spec fn Survey.is_true_to(self, tally: Tally) -> Bool {
   // The counts are those of the reports.
   @has_totals_of(tally)
     and lists_each_branch(@discoveries, tally)
+    and says_who_reached(@reached, @discoveries, tally)
     and ranking.lists_each_worker(@workers, tally, @as_of)
     // While anybody is running, it's all as of the moment that the survey was taken.
     and @is_live == (any name, _ in tally.workers { is_running(tally.reports, name, @taken) })
@@ -105,6 +107,19 @@ pub spec fn lists_each_branch(discoveries: [Discovery], tally: Tally) -> Bool {
     }
 }
 
+// Each worker has the rows of just those branches that are in its reports.
+pub spec fn says_who_reached(
+  reached: Map<Text, List<Size>>,
+  discoveries: [Discovery],
+  tally: Tally,
+) -> Bool {
+  every name in tally.workers.keys() {
+    reached.get(name) is some(rows) and every row, discovery in discoveries {
+      rows.has(row) == has_reached(tally.reports, name, discovery.branch)
+    }
+  }
+}
+
 pub spec fn Survey.forecasts_those_running(self, tally: Tally) -> Bool {
   running.are_of_those_running(@records, tally, @as_of)
     and @forecast is some(forecast)
@@ -113,6 +128,8 @@ pub spec fn Survey.forecasts_those_running(self, tally: Tally) -> Bool {
 
 // Returns the positions of the tally's branches.
 fn newest_first(tally: Tally) -> List<Size> {
+  claim is_permutation(result, range_list(0, tally.branches.size))
+
   var order = List.filled_by(tally.branches.size, at => Size(at))
   order.sort_by(
     at => (
@@ -124,9 +141,14 @@ fn newest_first(tally: Tally) -> List<Size> {
 }
 
 fn list_discoveries(tally: Tally, order: [Size]) -> List<Discovery> {
+  proved require is_permutation(order, range_list(0, tally.branches.size))
   claim lists_each_branch(result, tally)
+  claim follows(result, order, tally)
 
-  order.map(at => {
+  spec names = tally.branches.keys()
+  proof permutation_size(order, range_list(0, names.size))
+  prove every at in order { at < names.size }
+  found = order.map(at => {
     branch = tally.branches.value_at(at)
     Discovery {
       branch: tally.branches.key_at(at),
@@ -136,20 +158,66 @@ fn list_discoveries(tally: Tally, order: [Size]) -> List<Discovery> {
       only_worker: if branch.reached_by is [id] { tally.workers.key_at(id) } else { none },
     }
   })
+
+  proof permutation_map(order, range_list(0, names.size), at => names.get(at) else "")
+  prove range_list(0, names.size).map(at => names.get(at) else "") == names
+  prove found.map(discovery => discovery.branch) == order.map(at => names.get(at) else "")
+  found
 }
 
-fn reached_by_each(
-  tally: Tally,
-  standings_by_id: [Standing],
-  order: [Size],
-) -> Map<Text, List<Size>> {
-  var by_id = List.filled(tally.workers.size, List<Size>())
-  for id, standing in standings_by_id { by_id[id].reserve(standing.reached) }
-  for row, at in order {
-    for id in tally.branches.value_at(at).reached_by { by_id[id].push(row) }
+spec fn follows(discoveries: [Discovery], order: [Size], tally: Tally) -> Bool {
+  discoveries.size == order.size and every row, at in order {
+    at < tally.branches.size and discoveries[row].branch == tally.branches.keys()[at]
+  }
+}
+
+// Gives each worker's branches by their rows in `order`.
+fn reached_by_each(tally: Tally, by_id: [Standing], order: [Size]) -> Map<Text, List<Size>> {
+  proved require every at in order { at < tally.branches.size }
+  claim every id, name in tally.workers.keys() {
+    result.get(name) is some(rows) and are_rows_of(rows, id, tally, order, order.size)
   }
 
+  var lists = List.filled(tally.workers.size, List<Size>())
+  for id, standing in by_id {
+    invariant lists.size == tally.workers.size and every rows in lists { rows.is_empty() }
+
+    lists[id].reserve(standing.reached)
+  }
+
+  for row, at in order {
+    invariant lists.size == tally.workers.size
+    invariant every id, rows in lists { are_rows_of(rows, id, tally, order, row) }
+
+    ids = tally.branches.value_at(at).reached_by
+    spec before = lists
+    for done, id in ids {
+      invariant lists.size == before.size
+      invariant every other, rows in lists {
+        rows == if ids[..done].has(other) { before[other] + [row] } else { before[other] }
+      }
+
+      lists[id].push(row)
+    }
+  }
+
+  spec all = lists
   var by_name = Map<Text, List<Size>>()
-  for id, positions in take by_id { by_name[tally.workers.key_at(id)] = positions }
+  for id, rows in take lists {
+    invariant every done, name in tally.workers.keys() {
+      done >= id or by_name.get(name) == all[done]
+    }
+
+    by_name[tally.workers.key_at(id)] = rows
+  }
+
   by_name
+}
+
+// Of the rows before `end`, it has those whose branch this worker has reached.
+spec fn are_rows_of(rows: [Size], id: WorkerId, tally: Tally, order: [Size], end: Int) -> Bool {
+  every row, at in order {
+    at < tally.branches.size
+      and rows.has(row) == (row < end and tally.branches.values()[at].reached_by.has(id))
+  }
 }

@@ -50,3 +50,12 @@ pub fn Verdict.in_words(self, limit: Limit) -> Text {
       "Within your limit of {limit.in_words()}, for more than {words.span(seconds)}"
   }
 }
+
+// While a worker has a branch that was seen once, those that have none may start, stop or change
+// pace, and neither the verdict nor the time left moves by so much as a rounding.
+pub proof fn only_finders_matter(one: [Record], other: [Record], limit: Limit) {
+  require one.any(record => record.once > 0)
+  require identical(one.filter(record => record.once > 0), other.filter(record => record.once > 0))
+
+  claim identical(Verdict.of(one, limit), Verdict.of(other, limit))
+}
