@@ -63,6 +63,7 @@ pub fn advise(branches: Map<Text, Branch>, standings: [Standing]) -> List<Advice
       prove every at, branch in branches.values() {
         by_branch[at] == stand_ins(branch.reached_by, standings, advice)
       } by {
+        // A branch's count drops just if this worker was among its stand-ins.
         one_leaves(branch.reached_by, standings, before, id)
       }
     }

@@ -90,8 +90,6 @@ proof fn every_worker_is_listed(survey: Survey, tally: Tally, name: Text) {
 
   if is_running(tally.reports, name, survey.taken) {
     prove tally.workers.has(name)
-    prove survey.is_live
-    prove tally.workers.keys().has(name)
     prove survey.workers.map(worker => worker.standing.name).has(name)
   }
 }
@@ -113,8 +111,6 @@ pub proof fn unticked_are_as_reported(survey: Survey, tally: Tally, ticks: Ticks
   prove names.has(name) == is_running(tally.reports, name, survey.taken)
   prove every n, record in survey.records {
     every other in survey.records[..n] { other.worker != record.worker }
-  } by {
-    prove not names[..n].has(names[n])
   }
 }
 
@@ -158,14 +154,6 @@ proof fn reach_is_as_reported(
   } by {
     prove survey.workers.map(each => each.standing.name).has(worker.standing.name)
     prove tally.workers.keys().has(worker.standing.name)
-  }
-
-  prove every worker in survey.workers {
-    if survey.is_live
-        and worker.standing.is_running
-        and has_reached(tally.reports, worker.standing.name, branch) {
-      runs_and_reached(tally, worker.standing.name, branch, survey.taken)
-    }
   }
 
   prove every name: Text {

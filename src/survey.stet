@@ -146,8 +146,6 @@ fn list_discoveries(tally: Tally, order: [Size]) -> List<Discovery> {
   claim follows(result, order, tally)
 
   spec names = tally.branches.keys()
-  proof permutation_size(order, range_list(0, names.size))
-  prove every at in order { at < names.size }
   found = order.map(at => {
     branch = tally.branches.value_at(at)
     Discovery {
