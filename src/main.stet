@@ -21,7 +21,7 @@ data Options {
 
 type Paths = List<cli.File> where it.size > 0
 
-Options is cli.Cli { paths as "PATH" }
+Options is cli.Cli { paths as "PATH", limit as "--limit TIME" }
 
 // How long the program has to finish after a signal such as SIGTERM.
 const time_to_stop = 5s
