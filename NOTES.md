@@ -1,8 +1,9 @@
 # Notes
 
 ## Open questions
-- **Should s take the tick off a silent worker?** It "ticks just those that are now marked Stop", so it
-  takes off every other tick in that build, even one that's out of sight.
+- **Should retiring a worker change the advice for the others?** The ticket doesn't say. A retired
+  worker has been stopped, so by rule 5 it stands in for nobody, even while it still looks as if it's
+  running. Pressing r can therefore turn another worker's "Stop" into "Keep: needed".
 
 ## Rules that must always hold
 1. A branch that several workers reached is one discovery.
@@ -27,6 +28,8 @@
     if the ticked ones were silent. Ticking another never shortens that wait, or leaves fewer branches
     behind.
 13. Neither ticks nor the limit change any count, chance or advice on the other pages.
+14. Retiring a worker changes no count of branches or inputs, and no wait, chance or verdict.
+15. Only I retire a worker. One that I haven't marked is never shown as "Retired".
 
 ## Other rules
 - A date is judged each time that its line is read. So a report that was too far ahead is counted if
@@ -38,7 +41,7 @@
   problem.
 - The monitor only recommends. It stops no worker, and changes no file.
 - A worker is running if its latest batch tried some inputs, and is dated within three times its
-  longest batch, plus a minute, of now. Any other is shown as silent, even if you stopped it.
+  longest batch, plus a minute, of now. Any other is shown as silent, unless you've retired it.
 - If no worker is running, the pace, the forecast and the advice are those of the moment that the run
   ended, which is when work was last reported. The forecast is for the workers that worked until
   then, even those that have since sent a batch with no inputs. If they all have, its waits are in
@@ -56,6 +59,13 @@
   that started first, and then the last by name.
 - A worker that has been marked "Stop" stands in for no other until it reports a batch that began
   after the mark was gone, since it may have been stopped.
+- A retired worker stands in for no other (rule 5), but until it falls silent it still counts toward
+  the running workers' average and the length of a trial. If r takes its mark off, it stands in as before.
+- A report takes off a "Retired" mark only when it's counted, and only in its own build. So one that was
+  read before you pressed r doesn't, whatever its date, and nor does a repeat or one that's refused.
+  A batch that began at the very moment of the key didn't begin after it.
+- The key s takes off every other tick in that build, even a silent worker's. It ticks a retired
+  worker only while that's listed.
 - If no running worker has a branch that was seen once, the forecast is made as if they had one
   between them, from their inputs and pace alone, and is called a guess. It says that no branch was
   seen once only if no silent worker has one either.
@@ -74,6 +84,8 @@
   about 150 characters.
 - The build that started last is shown, unless the user has gone back to an older one.
 - While a backlog is being read, the figures stay as they were and the build can't be changed.
+  The key r still works, and the advice then goes by the figures that are shown. A mark that a report
+  in the backlog takes off is shown until the backlog has been read.
 - A branch is dated by the end of the earliest batch that reached it. A count of 0 isn't a hit.
 - Hits are taken as given, even if they outnumber the inputs. Unknown fields are skipped.
 - A folder's rotated logs are read too, if just a number or a date follows `.jsonl`, as in
