@@ -1,6 +1,6 @@
 // Compares workers by what they alone have reached, and recommends what to do with each.
 import ./standings { Standing }
-import ./tally { Branch, WorkerId, are_distinct_ids }
+import ./tally { WorkerId, are_distinct_ids }
 
 // A worker isn't judged until it has had this long, and this share of the longest-serving one's
 // time.
@@ -16,19 +16,22 @@ pub type Advice =
   | repeating  // Stop it.
   | silent     // Check on it.
 
+// Where each worker's branches are in a list of them all, by its name.
+pub type Reached = Map<Text, List<Size>>
+
 // Whether this worker can be counted on in place of one that stops.
 fn can_stand_in(standings: [Standing], advice: [Advice], id: WorkerId) -> Bool {
   advice[id] is :promising | :untried | :distinct | :needed and not standings[id].may_be_stopped
 }
 
 // `standings` and the result are indexed by WorkerId.
-pub fn advise(branches: Map<Text, Branch>, standings: [Standing]) -> List<Advice> {
-  proved require every _, branch in branches { are_distinct_ids(branch.reached_by, standings.size) }
+pub fn advise(standings: [Standing], reached: Reached, branches: Size) -> List<Advice> {
+  proved require every standing in standings { has_rows(reached, standing.name, branches) }
   claim result.size == standings.size
   claim every id, standing in standings { (result[id] is :silent) == not standing.is_running }
 
   // Following all of the advice at once abandons no branch, and leaves somebody testing.
-  claim abandons_nothing(branches, standings, result)
+  claim abandons_nothing(reached, standings, result)
   claim if result.has(:repeating) {
     any id in 0..result.size { carries_on(standings, result, id) }
   }
@@ -39,47 +42,46 @@ pub fn advise(branches: Map<Text, Branch>, standings: [Standing]) -> List<Advice
   // How many workers can be counted on, in all and for each branch.
   everyone = List.filled_by(standings.size, id => WorkerId(id))
   var in_all: Int = everyone.count(id => can_stand_in(standings, advice, id))
-  var by_branch: List<Int> = branches.map((_, branch) => {
-    branch.reached_by.count(id => can_stand_in(standings, advice, id))
-  })
+  var by_branch = List.filled(branches, 0)
+  for id in everyone {
+    if can_stand_in(standings, advice, id) { add(edit by_branch, reached[standings[id].name], 1) }
+  }
 
   // Two workers that only repeat each other can't both stop, so they're decided one at a time.
-  reached = branches_of_each(branches, standings.size)
   for id in weakest_first(standings) {
     invariant in_all == stand_ins(everyone, standings, advice)
-    invariant every at, branch in branches.values() {
-      by_branch[at] == stand_ins(branch.reached_by, standings, advice)
-        and (by_branch[at] > 0 or not branch.reached_by.any(other => advice[other] is :repeating))
-    }
 
+    rows = reached[standings[id].name]
     itself = Int(can_stand_in(standings, advice, id))
-    if advice[id] is :needed and in_all > itself and reached[id].all(at => by_branch[at] > itself) {
+    if advice[id] is :needed and in_all > itself and rows.all(at => by_branch[at] > itself) {
       spec before = advice
-      spec counts = by_branch
       advice[id] = :repeating
       in_all -= itself
-      subtract(edit by_branch, reached[id], itself)
+      add(edit by_branch, rows, -itself)
       proof one_leaves(everyone, standings, before, id)
-      prove every at, branch in branches.values() {
-        by_branch[at] == stand_ins(branch.reached_by, standings, advice)
-      } by {
-        // A branch's count drops just if this worker was among its stand-ins.
-        one_leaves(branch.reached_by, standings, before, id)
-      }
     }
   }
 
   advice
 }
 
-fn subtract(edit counts: List<Int>, positions: [Size], amount: Int) {
+fn add(edit counts: List<Int>, positions: [Size], amount: Int) {
   proved require are_distinct_ids(positions, counts.size)
   claim counts.size == old counts.size
   claim every at, count in counts {
-    count == (old counts)[at] - if positions.has(at) { amount } else { 0 }
+    count == (old counts)[at] + if positions.has(at) { amount } else { 0 }
   }
 
-  for position in positions { counts[position] -= amount }
+  for position in positions { counts[position] += amount }
+}
+
+// This worker has a list, in which no branch comes twice.
+pub spec fn has_rows(reached: Reached, worker: Text, branches: Int) -> Bool {
+  reached.get(worker) is some(rows) and are_distinct_ids(rows, branches)
+}
+
+pub spec fn has_row(reached: Reached, worker: Text, row: Int) -> Bool {
+  reached.get(worker) is some(rows) and rows.has(row)
 }
 
 spec fn stand_ins(ids: [WorkerId], standings: [Standing], advice: [Advice]) -> Int {
@@ -101,14 +103,14 @@ pub spec fn carries_on(standings: [Standing], advice: [Advice], id: WorkerId) ->
     and not standing.may_be_stopped
 }
 
-pub spec fn abandons_nothing(
-  branches: Map<Text, Branch>,
-  standings: [Standing],
-  advice: [Advice],
-) -> Bool {
-  every _, branch in branches {
-    if branch.reached_by.any(id => advice.get(id) == :repeating) {
-      branch.reached_by.any(id => carries_on(standings, advice, id))
+pub spec fn abandons_nothing(reached: Reached, standings: [Standing], advice: [Advice]) -> Bool {
+  every id, standing in standings {
+    every row: Int {
+      if advice.get(id) == :repeating and has_row(reached, standing.name, row) {
+        any other, stand_in in standings {
+          carries_on(standings, advice, other) and has_row(reached, stand_in.name, row)
+        }
+      }
     }
   }
 }
@@ -150,41 +152,4 @@ fn weakest_first(standings: [Standing]) -> List<WorkerId> {
   ids.reverse()
   ids.sort_by(id => (standings[id].reached, standings[id].started))
   ids
-}
-
-// The positions of the branches that each worker has reached. The result is indexed by WorkerId.
-fn branches_of_each(branches: Map<Text, Branch>, workers: Size) -> List<List<Size>> {
-  proved require every _, branch in branches { are_distinct_ids(branch.reached_by, workers) }
-  claim result.size == workers
-  claim every id, own in result { lists_those_reached(own, branches, id, branches.size) }
-
-  var lists = List.filled(workers, List<Size>())
-  for at in 0..branches.size {
-    invariant every id, own in lists { lists_those_reached(own, branches, id, at) }
-
-    ids = branches.value_at(at).reached_by
-    spec before = lists
-    for done, id in ids {
-      invariant every other, own in lists {
-        own == if ids[..done].has(other) { before[other] + [at] } else { before[other] }
-      }
-
-      lists[id].push(at)
-    }
-  }
-
-  lists
-}
-
-// Of the first `end` branches, it lists those that this worker has reached, once each.
-spec fn lists_those_reached(
-  own: [Size],
-  branches: Map<Text, Branch>,
-  id: WorkerId,
-  end: Int,
-) -> Bool {
-  (every n, at in own { at < end and not own[..n].has(at) })
-    and every at, branch in branches.values() {
-      at >= end or own.has(at) == branch.reached_by.has(id)
-    }
 }

@@ -6,7 +6,6 @@ import ./follow
 import ./report { Report }
 import ./samples { BranchName, WorkerName, batch, minute }
 import ./screens { app_with }
-import ./tally
 
 // Ten minutes' work that reaches each of these branches often.
 fn work(worker: Str, ended: Int, branches: [Str]) -> Report {
@@ -123,31 +122,32 @@ test "whenever I stop those that I'm told to, workers that I haven't stopped hav
 }
 
 // Each of these workers has reached every branch, and the first ones started first.
-fn crowd(workers: Size, branches: Size) -> (Map<Text, Branch>, List<Standing>) {
-  first_batch = tally.Batch { ended: minute(0), number: 0, inputs: 1, took: 1m }
-  branch = Branch { first_batch, reached_by: List.filled_by(workers, id => WorkerId(id)) }
+fn crowd(workers: Size, branches: Size) -> (List<Standing>, Reached) {
   standings = List.filled_by(workers, id => Standing {
     name: "{id}",
     is_running: true,
     may_be_stopped: false,
     started: minute(id),
     time_spent: 1h,
+    pace: 1.0,
+    last_report: minute(id),
     reached: branches,
   })
 
-  (Map.of_pairs(List.filled_by(branches, number => ("{number}", branch))), standings)
+  rows = List.filled_by(branches, row => Size(row))
+  (standings, Map.of(standings, standing => (standing.name, rows)))
 }
 
 // This takes minutes if the work grows with the square of the number of workers.
 test "thousands of workers that repeat each other are advised in good time" {
-  (branches, standings) = crowd(20_000, 100)
-  expect advise(branches, standings).count(each => each is :repeating) == 19_999
+  (standings, reached) = crowd(20_000, 100)
+  expect advise(standings, reached, 100).count(each => each is :repeating) == 19_999
 }
 
 type Difference = silent | untried | promising | may_be_stopped | started_later
 
 test "they're advised in good time whichever half of them is different, and however" {
-  var (branches, standings) = crowd(20_000, 100)
+  var (standings, reached) = crowd(20_000, 100)
   (difference, from) = (each(Difference.all), each(0, 10_000))
   for edit standing in standings[from..from + 10_000] {
     match difference {
@@ -165,5 +165,5 @@ test "they're advised in good time whichever half of them is different, and howe
     :may_be_stopped | :started_later => 19_999
   }
 
-  expect advise(branches, standings).count(each => each is :repeating) == expected
+  expect advise(standings, reached, 100).count(each => each is :repeating) == expected
 }

@@ -11,6 +11,8 @@ pub data Standing {
   may_be_stopped: Bool,
   started: Moment,
   time_spent: Duration,
+  pace: F64,
+  last_report: Moment,
   // How many branches it has reached, how many of those nobody else has, and how many of those it
   // has only reached once.
   reached: Size = 0,
@@ -32,6 +34,8 @@ pub fn of_each_worker(tally: Tally, last_stops: LastStops, as_of: Moment) -> Lis
       and worker.latest.ended - worker.latest.took <= marked,
     started: worker.started,
     time_spent: worker.time_spent,
+    pace: worker.pace(),
+    last_report: worker.latest.ended,
   })
 
   spec names = tally.branches.keys()

@@ -1,5 +1,6 @@
 // What one build's tally says at one moment. The screen is drawn from this, so that a key doesn't
 // have to wait for a pass over every branch.
+import ./advice { Reached }
 import ./finds
 import ./forecast { Forecast, Record }
 import ./history { has_reached, is_running, times_seen }
@@ -25,8 +26,8 @@ pub data Survey {
   finds: Size,
   // Every branch that has been reached, newest first.
   discoveries: List<Discovery>,
-  // Where each worker's branches are in that list, by its name.
-  reached: Map<Text, List<Size>>,
+  // Where each worker's branches are in that list.
+  reached: Reached,
   // This describes only the running workers, while the counts above are the whole build's.
   forecast: Forecast?,
   // What the forecast is made from.
@@ -55,6 +56,7 @@ pub fn Survey.of(build: Str, tally: Tally, last_stops: LastStops, now: Moment) -
   discoveries = list_discoveries(tally, order)
   reached = reached_by_each(tally, by_id, order)
   prove says_who_reached(reached, discoveries, tally)
+  ranked = ranking.rank_workers(by_id, reached, discoveries.size)
   Survey {
     build,
     taken: now,
@@ -70,7 +72,7 @@ pub fn Survey.of(build: Str, tally: Tally, last_stops: LastStops, now: Moment) -
     reached,
     forecast: Forecast.of(records),
     records,
-    workers: ranking.rank_workers(tally, by_id, as_of),
+    workers: ranked,
   }
 }
 
@@ -108,11 +110,7 @@ pub spec fn lists_each_branch(discoveries: [Discovery], tally: Tally) -> Bool {
 }
 
 // Each worker has the rows of just those branches that are in its reports.
-pub spec fn says_who_reached(
-  reached: Map<Text, List<Size>>,
-  discoveries: [Discovery],
-  tally: Tally,
-) -> Bool {
+pub spec fn says_who_reached(reached: Reached, discoveries: [Discovery], tally: Tally) -> Bool {
   every name in tally.workers.keys() {
     reached.get(name) is some(rows) and every row, discovery in discoveries {
       rows.has(row) == has_reached(tally.reports, name, discovery.branch)
@@ -170,7 +168,7 @@ spec fn follows(discoveries: [Discovery], order: [Size], tally: Tally) -> Bool {
 }
 
 // Gives each worker's branches by their rows in `order`.
-fn reached_by_each(tally: Tally, by_id: [Standing], order: [Size]) -> Map<Text, List<Size>> {
+fn reached_by_each(tally: Tally, by_id: [Standing], order: [Size]) -> Reached {
   proved require every at in order { at < tally.branches.size }
   claim every id, name in tally.workers.keys() {
     result.get(name) is some(rows) and are_rows_of(rows, id, tally, order, order.size)

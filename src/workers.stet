@@ -94,7 +94,7 @@ fn cell(worker: Ranking, column: Column) {
       span = words.span(standing.time_spent.float_seconds())
       if column.has_room_for(span) { span } else { span.replace("years", "yrs") }
     }
-    :pace => if standing.is_running { words.amount(worker.pace) } else { "-" }
+    :pace => if standing.is_running { words.amount(standing.pace) } else { "-" }
     :reached => count_in(column, standing.reached)
     :alone => count_in(column, standing.alone)
     :once => count_in(column, standing.once)
@@ -129,6 +129,6 @@ fn reason(worker: Ranking, now: Moment) -> Text {
     :distinct => "has {own}, but it turns up rare ones slowly."
     :needed => "has nothing of its own, but the other workers that carry on can't stand in for it."
     :repeating => "has only repeated workers that carry on. It could still find something, but a different strategy is a better bet."
-    :silent => "shows no sign of work. Its last report is dated {words.age(worker.last_report, now)}. It has {own}."
+    :silent => "shows no sign of work. Its last report is dated {words.age(worker.standing.last_report, now)}. It has {own}."
   }
 }

@@ -2,8 +2,8 @@ import ./samples { minute }
 import ./standings { Standing }
 
 // Returns the words in a worker's row.
-fn row_of(standing: Standing, columns: Int = 80, pace: F64 = 100.0) -> List<Text> {
-  worker = Ranking { standing, advice: :distinct, pace, last_report: minute(0) }
+fn row_of(standing: Standing, columns: Int = 80) -> List<Text> {
+  worker = Ranking { standing, advice: :distinct }
   var session = ui.Session.new((columns, 24))
   frame = session.render((edit provider) => with ui.View = edit provider {
     _ = show([worker], 0, minute(0))
@@ -19,6 +19,8 @@ fn ann(reached: Size, alone: Size, once: Size) -> Standing {
     may_be_stopped: false,
     started: minute(0),
     time_spent: 1h,
+    pace: 100.0,
+    last_report: minute(0),
     reached,
     alone,
     once,
@@ -65,7 +67,8 @@ test "from 80 columns up nothing in a row is cut, and each count is exact or is 
 ) {
   (reached, alone, once) = (counts[0].value(), counts[1].value(), counts[2].value())
   time_spent = Duration.from_seconds(seconds.value())
-  row = row_of(Standing { ..ann(reached, alone, once), time_spent }, columns, F64(pace.value()))
+  standing = Standing { ..ann(reached, alone, once), time_spent, pace: F64(pace.value()) }
+  row = row_of(standing, columns)
   expect row.size == 8 and not row.any(word => word.contains("…"))
   for (text, count, largest_exact) in [
     (row[4], reached, 999_999),
