@@ -15,6 +15,7 @@ pub type Advice =
   | needed     // Keep it, since the other workers that carry on can't stand in for it.
   | repeating  // Stop it.
   | silent     // Check on it.
+  | retired    // There's nothing to do, since the user has stopped it.
 
 // Where each worker's branches are in a list of them all, by its name.
 pub type Reached = Map<Text, List<Size>>
@@ -28,7 +29,7 @@ fn can_stand_in(standings: [Standing], advice: [Advice], id: WorkerId) -> Bool {
 pub fn advise(standings: [Standing], reached: Reached, branches: Size) -> List<Advice> {
   proved require every standing in standings { has_rows(reached, standing.name, branches) }
   claim result.size == standings.size
-  claim every id, standing in standings { (result[id] is :silent) == not standing.is_running }
+  claim every id, standing in standings { agrees_with(result[id], standing) }
 
   // Following all of the advice at once abandons no branch, and leaves somebody testing.
   claim abandons_nothing(reached, standings, result)
@@ -96,9 +97,14 @@ proof fn one_leaves(ids: [WorkerId], standings: [Standing], advice: [Advice], id
     == stand_ins(ids, standings, advice) - Int(ids.has(id) and carries_on(standings, advice, id))
 }
 
+pub spec fn agrees_with(advice: Advice, standing: Standing) -> Bool {
+  (advice is :retired) == standing.is_retired
+    and (advice is :silent) == (not standing.is_running and not standing.is_retired)
+}
+
 pub spec fn carries_on(standings: [Standing], advice: [Advice], id: WorkerId) -> Bool {
   advice.get(id) is some(given)
-    and given is not :repeating | :silent
+    and given is not :repeating | :silent | :retired
     and standings.get(id) is some(standing)
     and not standing.may_be_stopped
 }
@@ -128,9 +134,10 @@ fn Field.of(running: [Standing]) -> Field {
 }
 
 fn on_its_own_merits(standing: Standing, field: Field) -> Advice {
-  claim (result is :silent) == not standing.is_running
+  claim agrees_with(result, standing)
   claim result is not :repeating
 
+  if standing.is_retired { return :retired }
   if not standing.is_running { return :silent }
   if is_promising(standing, field) { return :promising }
   if standing.time_spent < field.trial { return :untried }

@@ -5,7 +5,7 @@ import ./history { has_credible_dates }
 import ./limit { Limit, usual_limit }
 import ./ranking { Ranking }
 import ./report
-import ./standings { LastStops }
+import ./standings { LastStops, Retirements }
 import ./stopping { Ticks }
 import ./survey { Survey }
 
@@ -30,6 +30,8 @@ pub type App {
   has_news: Bool = false,
   // By build.
   last_stops: Map<Text, LastStops> = Map(),
+  // By build.
+  retirements: Map<Text, Retirements> = Map(),
   // This is a name, so that the selection stays on its worker when the ranking changes.
   chosen_worker: Text? = none,
   // The same, for the what-if page.
@@ -39,16 +41,20 @@ pub type App {
   pub readonly limit: Limit,
 }
   // The survey is of a build that the header can name, and never holds another build's figures. It
-  // may fall behind its own, but whatever replaces it is up to date.
+  // may fall behind its own, but whatever replaces its figures is up to date.
   claim if @survey is some(shown) { @builds.has(shown.build) }
   claim @has_news or @is_up_to_date()
-  claim every method { identical(@survey, old @survey) or @is_up_to_date() }
+  claim every method {
+    identical(@survey, old @survey)
+      or @is_up_to_date()
+      or (old @survey is some(last) and @survey is some(shown) and shown.has_figures_of(last))
+  }
   claim if @chosen_build is some(build) { @campaign.builds.has(build) }
   claim every build in @builds { @campaign.builds.has(build) }
   // Whoever a survey marks "Stop" is noted as marked until the moment that it's replaced.
   claim every method {
     if old @survey is some(last) and @survey is some(shown) and not identical(shown, last) {
-      notes_stops(@last_stops, last, shown.taken)
+      notes_stops(@last_stops, last, shown.advised)
     }
   }
   // What's been counted stays counted, and what's been refused stays listed.
@@ -145,7 +151,13 @@ fn App.take_survey(edit self, now: Moment) {
   @has_news = false
   @builds = @campaign.builds_by_age()
   build = @chosen_build else @builds.last() else return
-  @survey = Survey.of(build, @campaign.builds[build], @last_stops.get(build) else Map(), now)
+  @survey = Survey.of(
+    build,
+    @campaign.builds[build],
+    @last_stops.get(build) else Map(),
+    @retirements.get(build) else Map(),
+    now,
+  )
 }
 
 fn note_stops(edit by_build: Map<Text, LastStops>, shown: Survey, until: Moment) {
@@ -180,6 +192,24 @@ pub fn App.worker_row(self) -> Size {
 
 pub fn App.select_worker(edit self, row: Size) {
   if row != @worker_row() { @chosen_worker = @survey?.workers.get(row)?.standing.name }
+}
+
+// Marks the selected worker as retired, or takes off the mark that it's shown with.
+pub fn App.toggle_retired(edit self, now: Moment) {
+  row = @worker_row()
+  edit shown = @survey else return
+  standing = shown.workers.get(row)?.standing else return
+  edit retirements = @retirements.get_or_insert(shown.build, Map())
+  if standing.is_retired {
+    _ = retirements.swap_remove(standing.name)
+  } else {
+    retirements[standing.name] = now
+  }
+
+  // The worker is about to move, and may only have been selected because its row is the first.
+  @chosen_worker = standing.name
+  note_stops(edit @last_stops, shown, now)
+  shown.set_retired(standing.name, not standing.is_retired, now)
 }
 
 // The workers on the what-if page.

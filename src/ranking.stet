@@ -7,14 +7,16 @@ import ./tally { Tally }
 
 pub data Ranking { standing: Standing, advice: Advice }
 
-// Those with the most branches of their own come first.
+// Those with the most branches of their own come first, but the retired come after all the rest.
 pub fn rank_workers(standings: [Standing], reached: Reached, branches: Size) -> List<Ranking> {
   proved require every standing in standings { advice.has_rows(reached, standing.name, branches) }
 
   verdicts = advice.advise(standings, reached, branches)
   var rankings =
     List.filled_by(standings.size, id => Ranking { standing: standings[id], advice: verdicts[id] })
-  rankings.sort_by(ranking => (-ranking.standing.alone, ranking.standing.name[..]))
+  rankings.sort_by(
+    ranking => (ranking.standing.is_retired, -ranking.standing.alone, ranking.standing.name[..])
+  )
   rankings
 }
 
@@ -23,8 +25,24 @@ pub spec fn lists_each_worker(workers: [Ranking], tally: Tally, as_of: Moment) -
     and every worker in workers { worker.standing.is_from(tally, as_of) }
 }
 
+pub spec fn have_same_figures(workers: [Ranking], others: [Ranking]) -> Bool {
+  is_permutation(
+    workers.map(worker => worker.standing.name),
+    others.map(other => other.standing.name),
+  )
+    and every worker in workers {
+      any other in others {
+        identical(worker.standing, Standing {
+          ..other.standing,
+          is_retired: worker.standing.is_retired,
+          may_be_stopped: worker.standing.may_be_stopped,
+        })
+      }
+    }
+}
+
 // Whatever a worker that's told to stop has reported, so has a running worker that isn't told to,
-// and that can't have been stopped on earlier advice.
+// and that can't have been stopped on earlier advice or retired.
 pub spec fn is_safe_to_follow(workers: [Ranking], reports: [Report], at: Moment) -> Bool {
   every worker in workers {
     if worker.advice is :repeating {
@@ -40,6 +58,7 @@ pub spec fn is_safe_to_follow(workers: [Ranking], reports: [Report], at: Moment)
 pub spec fn Ranking.carries_on(self, reports: [Report], at: Moment) -> Bool {
   @advice is not :repeating
     and not @standing.may_be_stopped
+    and not @standing.is_retired
     and is_running(reports, @standing.name, at)
 }
 

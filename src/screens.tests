@@ -20,6 +20,17 @@ pub fn render(edit session: ui.Session, edit app: App, now: Moment) -> tui.Frame
   session.render((edit provider) => with ui.View = edit provider { view.show(edit app, now) })
 }
 
+// Returns the frame after these keys, which are pressed in the evening.
+pub fn press(edit session: ui.Session, edit app: App, keys: Str) -> tui.Frame {
+  session.send_keys(keys)
+  render(edit session, edit app, evening())
+}
+
+pub fn deliver(edit app: App, reports: [Report], now: Moment) {
+  for each in reports { app.receive("log", json.encode(each), now) }
+  app.finish_poll(follow.Status {}, now)
+}
+
 // Returns the text on the screen after these keys, with one space between its words.
 pub fn screen(reports: [Report], now: Moment, keys: Str = "", columns: Int = 80) -> Text {
   screen_of(app_with(reports, now), now, keys, columns)

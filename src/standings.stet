@@ -9,6 +9,8 @@ pub data Standing {
   // It was marked "Stop", and hasn't reported a batch that began after that. A worker that has just
   // been stopped still looks as if it's running.
   may_be_stopped: Bool,
+  // The user says that they've stopped it. It may still look as if it's running, too.
+  is_retired: Bool = false,
   started: Moment,
   time_spent: Duration,
   pace: F64,
@@ -23,8 +25,16 @@ pub data Standing {
 // The last moment at which each worker was marked "Stop", by its name.
 pub type LastStops = Map<Text, Moment>
 
+// When the user retired each worker that's now retired, by its name.
+pub type Retirements = Map<Text, Moment>
+
 // The result is indexed by WorkerId.
-pub fn of_each_worker(tally: Tally, last_stops: LastStops, as_of: Moment) -> List<Standing> {
+pub fn of_each_worker(
+  tally: Tally,
+  last_stops: LastStops,
+  retirements: Retirements,
+  as_of: Moment,
+) -> List<Standing> {
   claim are_from(result, tally, as_of)
 
   var standings = tally.workers.map((name, worker) => Standing {
@@ -32,6 +42,7 @@ pub fn of_each_worker(tally: Tally, last_stops: LastStops, as_of: Moment) -> Lis
     is_running: worker.is_running(as_of),
     may_be_stopped: last_stops.get(name) is some(marked)
       and worker.latest.ended - worker.latest.took <= marked,
+    is_retired: retirements.has(name),
     started: worker.started,
     time_spent: worker.time_spent,
     pace: worker.pace(),

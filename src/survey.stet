@@ -6,12 +6,14 @@ import ./forecast { Forecast, Record }
 import ./history { has_reached, is_running, times_seen }
 import ./ranking { Ranking }
 import ./running
-import ./standings { LastStops, Standing }
+import ./standings { LastStops, Retirements, Standing }
 import ./tally { Tally, Total, WorkerId, running_is_as_reported }
 
 pub data Survey {
   build: Text,
   taken: Moment,
+  // When the advice was last worked out, which is later if a worker has been retired since.
+  advised: Moment,
   // False if no worker is running. The pace, the forecast and the advice are then as of the end of
   // the run.
   is_live: Bool,
@@ -32,14 +34,20 @@ pub data Survey {
   forecast: Forecast?,
   // What the forecast is made from.
   records: List<Record>,
-  // Those with the most branches of their own come first.
+  // In the overview's order.
   workers: List<Ranking>,
 }
 
 pub data Discovery { branch: Text, at: Moment, hits: Total, workers: Size, only_worker: Text? }
 
-pub fn Survey.of(build: Str, tally: Tally, last_stops: LastStops, now: Moment) -> Survey {
-  claim result.build == build and result.taken == now
+pub fn Survey.of(
+  build: Str,
+  tally: Tally,
+  last_stops: LastStops,
+  retirements: Retirements,
+  now: Moment,
+) -> Survey {
+  claim result.build == build and result.taken == now and result.advised == now
   claim result.is_true_to(tally)
 
   proof running_is_as_reported(tally, now)
@@ -50,7 +58,7 @@ pub fn Survey.of(build: Str, tally: Tally, last_stops: LastStops, now: Moment) -
   once = tally.branches.count((_, branch) => branch.hits == 1)
   twice = tally.branches.count((_, branch) => branch.hits == 2)
   lone_finds = finds.estimate(tally)
-  by_id = standings.of_each_worker(tally, last_stops, as_of)
+  by_id = standings.of_each_worker(tally, last_stops, retirements, as_of)
   records = running.records(tally, by_id, lone_finds, as_of, is_live)
   order = newest_first(tally)
   discoveries = list_discoveries(tally, order)
@@ -60,6 +68,7 @@ pub fn Survey.of(build: Str, tally: Tally, last_stops: LastStops, now: Moment) -
   Survey {
     build,
     taken: now,
+    advised: now,
     is_live,
     started: tally.started(),
     as_of,
@@ -76,6 +85,19 @@ pub fn Survey.of(build: Str, tally: Tally, last_stops: LastStops, now: Moment) -
   }
 }
 
+// The others may have been told to stop because this worker carries on, so they're all advised
+// again. That needs no tally, which may have moved on during a backlog.
+pub fn Survey.set_retired(edit self, name: Str, is_retired: Bool, now: Moment) {
+  revised = @workers.map(worker => Standing {
+    ..worker.standing,
+    may_be_stopped: worker.standing.may_be_stopped or worker.advice is :repeating,
+    is_retired: if worker.standing.name == name { is_retired } else { worker.standing.is_retired },
+  })
+
+  @workers = ranking.rank_workers(revised, @reached, @discoveries.size)
+  @advised = now
+}
+
 pub spec fn Survey.is_true_to(self, tally: Tally) -> Bool {
   // The counts are those of the reports.
   @has_totals_of(tally)
@@ -90,6 +112,12 @@ pub spec fn Survey.is_true_to(self, tally: Tally) -> Bool {
     // it.
     and (@forecast is none) == (@inputs == 0)
     and (not @is_live or @forecasts_those_running(tally))
+}
+
+// It differs only in the advice and its order, and in who's retired or may have been stopped.
+pub spec fn Survey.has_figures_of(self, other: Survey) -> Bool {
+  identical(self, Survey { ..other, workers: @workers, advised: @advised })
+    and ranking.have_same_figures(@workers, other.workers)
 }
 
 // A Tally claims that its branches are just those that its reports reached.

@@ -53,6 +53,8 @@ fn keys(edit app: App, now: Moment) {
 
   if app.page is :overview and app.survey?.workers.get(app.worker_row()) is some(worker) {
     if ui.is_pressed(:enter, help: "its own") { app.open(:discoveries(worker.standing.name)) }
+    action = if worker.advice is :retired { "unretire" } else { "retire" }
+    if ui.is_pressed(:char('r'), help: action) { app.toggle_retired(now) }
   }
 
   if app.page is :what_if and app.survey?.is_live == true {

@@ -3,7 +3,7 @@ import ./app { App }
 import ./follow
 import ./report { Report }
 import ./samples { ann, bob, cy, evening, long_run, moved_back, trio }
-import ./screens { app_with, between, render, screen, screen_of, screen_with_limit }
+import ./screens { app_with, between, deliver, press, screen, screen_of, screen_with_limit }
 
 const up = "\x1b[A"
 const down = "\x1b[B"
@@ -47,16 +47,6 @@ test "once the run has ended, the page says that no worker is running" {
 }
 
 expect screen([], evening(), "w").contains("No worker is running.")
-
-fn press(edit session: ui.Session, edit app: App, keys: Str) -> tui.Frame {
-  session.send_keys(keys)
-  render(edit session, edit app, evening())
-}
-
-fn deliver(edit app: App, reports: [Report], now: Moment) {
-  for each in reports { app.receive("log", json.encode(each), now) }
-  app.finish_poll(follow.Status {}, now)
-}
 
 test "the selection stays on its worker when a report changes the order" {
   var app = app_with(trio(), evening()), session = ui.Session.new((80, 24))

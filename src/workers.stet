@@ -26,6 +26,7 @@ pub table badge(advice: Advice) -> (Str, tui.Color) {
   :needed    => ("Keep: needed", :usual)
   :repeating => ("Stop: repeats", :red)
   :silent    => ("Check: silent", :yellow)
+  :retired   => ("Retired", :usual)
 }
 
 // Returns the row that's selected now.
@@ -58,14 +59,17 @@ pub fn show(workers: [Ranking], selected: Size, now: Moment) -> Size {
   row
 }
 
-// The workers to stop are at the end of the list, which may be out of sight.
+// The workers to stop are near the end of the list, which may be out of sight.
 fn title(workers: [Ranking]) -> Text {
   more = workers.count(worker => worker.advice is :promising | :untried)
   stop = workers.count(worker => worker.advice is :repeating)
   silent = workers.count(worker => worker.advice is :silent)
-  summary =
+  retired = workers.count(worker => worker.advice is :retired)
+  var summary =
     "{workers.size.with_noun("worker", "workers")}: {more} to give more time, {stop} to stop"
-  if silent > 0 { "{summary}, {silent} to check" } else { summary }
+  if silent > 0 { summary.add(", {silent} to check") }
+  if retired > 0 { summary.add(", {retired} retired") }
+  summary
 }
 
 fn cell(worker: Ranking, column: Column) {
@@ -82,6 +86,7 @@ fn cell(worker: Ranking, column: Column) {
       :alone => gives_count(text, worker.standing.alone, exact_up_to: 999_999)
       :once => gives_count(text, worker.standing.once, exact_up_to: 99_999)
       :advice => text.starts_with("Stop") == (worker.advice is :repeating)
+        and (text == "Retired") == (worker.advice is :retired)
       :time | :pace => true
     }
   }
@@ -130,5 +135,6 @@ fn reason(worker: Ranking, now: Moment) -> Text {
     :needed => "has nothing of its own, but the other workers that carry on can't stand in for it."
     :repeating => "has only repeated workers that carry on. It could still find something, but a different strategy is a better bet."
     :silent => "shows no sign of work. Its last report is dated {words.age(worker.standing.last_report, now)}. It has {own}."
+    :retired => "is a worker that you retired. Its reports still count. It has {own}."
   }
 }

@@ -1,0 +1,176 @@
+// Marks workers as retired, and reads back what the screen then shows.
+import json
+import extra/term_ui as ui
+import ./app { App }
+import ./follow
+import ./report { Report }
+import ./samples { batch, evening, long_run, moved_back }
+import ./screens { app_with, between, deliver, press, screen, screen_of }
+
+const up = "\x1b[A"
+const down = "\x1b[B"
+const escape = "\x1b"
+
+// It reaches each of these branches 9 times in every batch.
+fn steady_run(worker: Str, branches: [Str]) -> List<Report> {
+  var reports = long_run(worker)
+  for edit each in reports {
+    for branch in branches { each.hits[branch] = 9 }
+  }
+
+  reports
+}
+
+fn four_workers(cy_ended: Duration = 1h) -> List<Report> {
+  var ann = long_run("ann")
+  ann[99].hits["a1"] = 1
+  ann[199].hits["a2"] = 1
+  cy = moved_back(steady_run("cy", ["c1", "c2", "c3"]), cy_ended)
+  ann + long_run("bob") + cy + steady_run("di", ["d1"])
+}
+
+// A batch like this worker's others, which begins so long after the evening.
+fn further_batch(worker: Str, number: Int, begins: Duration) -> Report {
+  usual = steady_run(worker, if worker == "di" { ["d1"] } else { [] })[0]
+  Report { ..usual, batch: number, ended: evening() + begins + 1m }
+}
+
+// Moves the selection to this worker, and presses r.
+fn press_r_on(edit app: App, worker: Str) {
+  row = app.survey?.workers.find_where(each => each.standing.name == worker)
+  var session = ui.Session.new((80, 24))
+  _ = press(edit session, edit app, "{up.repeat(3)}{down.repeat(row else panic("it's listed"))}r")
+}
+
+fn app_retiring(workers: [Str], reports: [Report] = four_workers()) -> App {
+  var app = app_with(reports, evening())
+  for worker in workers { press_r_on(edit app, worker) }
+  app
+}
+
+fn lines_of(take app: App) -> List<Text> {
+  var session = ui.Session.new((80, 24))
+  press(edit session, edit app, "").text().lines().map(line => copy line)
+}
+
+fn title(app: App) -> Text {
+  between(lines_of(app).filter(line => line.starts_with("╭"))[1], "╭", "─")
+}
+
+// Each worker's name and advice, from the top of the table down.
+fn rows(app: App) -> Text {
+  lines_of(app)
+    .map(line => line.replace("│", " ").words().map(word => copy word))
+    .filter(cells => cells is [_, _, "h" | "min", _, _, _, _, _, ..])
+    .map(cells => "{cells[0]} {cells[7..].join(" ")}")
+    .join(", ")
+}
+
+const at_first = "cy Check: silent, ann More time, di Keep, bob Stop: repeats"
+
+test "r retires the selected worker, which goes to the end and stays selected, and r undoes that" {
+  var app = app_with(four_workers(), evening()), session = ui.Session.new((80, 24))
+  before = press(edit session, edit app, "")
+  expect rows(app) == at_first
+  expect title(app) == "4 workers: 1 to give more time, 1 to stop, 1 to check"
+
+  frame = press(edit session, edit app, "r")
+  expect rows(app) == "ann More time, di Keep, bob Stop: repeats, cy Retired"
+  expect ui.highlighted_text(frame).words().list().join(" ") == "cy 10 h - 4 3 0 Retired"
+  expect title(app) == "4 workers: 1 to give more time, 1 to stop, 1 retired"
+  text = screen_of(app, evening())
+  expect text.contains("cy is a worker that you retired.")
+  expect text.contains("Branches reached 7") and text.contains("a new branch within 3.5 h")
+
+  own = press(edit session, edit app, "\r").text()
+  expect ["3 branches that only cy", " c1 ", " c2 ", " c3 "].all(part => own.contains(part))
+  _ = press(edit session, edit app, escape)
+  expect press(edit session, edit app, "r").text() == before.text()
+}
+
+test "retired workers are in the usual order, and the pace goes by their reports" {
+  var app = app_retiring(["bob", "cy"])
+  for (minutes, pace) in [(0, "3k"), (5, "2k")] {
+    for n in 0..minutes {
+      batches = ["ann", "di"].map(worker => further_batch(worker, 601 + n, 1m * n))
+      deliver(edit app, batches, evening() + 1m * (n + 1))
+    }
+
+    expect rows(app) == "ann More time, di Keep, cy Retired, bob Retired"
+    expect title(app) == "4 workers: 1 to give more time, 0 to stop, 2 retired"
+    expect screen_of(app, evening() + 1m * minutes).contains("Build b1 {pace} inputs/s")
+  }
+}
+
+test "a mark belongs to one build, and a new monitor has none" {
+  older = moved_back(four_workers(), 2m).map(each => Report { ..each, build: "b0" })
+  var app = app_retiring(["cy"], older + four_workers()), session = ui.Session.new((80, 24))
+  expect press(edit session, edit app, "[").text().contains("Build 1 of 2")
+    and rows(app) == at_first
+  _ = press(edit session, edit app, "]")
+  expect rows(app).ends_with("cy Retired")
+
+  app = app_with(older + four_workers(), evening())
+  _ = press(edit session, edit app, each("", "["))
+  expect rows(app) == at_first
+}
+
+test "with every worker of a run that has ended retired, there's still a forecast" {
+  app = app_retiring(["bob", "ann", "cy", "di"], moved_back(four_workers(cy_ended: 0s), 24h))
+  expect rows(app) == "cy Retired, ann Retired, di Retired, bob Retired"
+  expect title(app) == "4 workers: 0 to give more time, 0 to stop, 4 retired"
+  text = screen_of(app, evening())
+  expect text.contains("If testing resumes: even odds of a new branch within 3.5 h")
+  expect text.contains("more may remain")
+}
+
+test "r does nothing on the other pages" {
+  (open, close) =
+    each(("b", "b"), ("w", "w"), ("\r", escape), ("w\r", "ww"), ("p", "p"), ("?", "?"))
+  app = app_with(four_workers(), evening())
+  expect screen_of(app, evening(), "{open}r") == screen_of(app, evening(), open)
+  expect screen_of(app, evening(), "{open}r{close}") == screen_of(app, evening())
+}
+
+test "r does nothing before the first report" {
+  var app = app_with([], evening()), session = ui.Session.new((80, 24))
+  expect press(edit session, edit app, "").text() == press(edit session, edit app, "r").text()
+  deliver(edit app, four_workers(), evening())
+  expect rows(app) == at_first
+}
+
+test "a retired worker stands in for no other, from the moment of the key, even during a backlog" {
+  var app = app_retiring(["ann"])
+  expect rows(app) == "cy Check: silent, di Keep, bob Stop: repeats, ann Retired"
+  if each(false, true) {
+    app.receive("log", json.encode(batch("ed", 10_000, [("e1", 1)])), evening())
+    app.finish_poll(follow.Status { is_caught_up: false }, evening())
+  }
+
+  press_r_on(edit app, "di")
+  expect rows(app) == "cy Check: silent, bob Keep: needed, ann Retired, di Retired"
+  expect screen_of(app, evening()).contains("Branches reached 7")
+
+  press_r_on(edit app, "di")
+  expect rows(app) == "cy Check: silent, di Keep, bob Stop: repeats, ann Retired"
+}
+
+test "of two workers that were told to stop, neither stands in for the other when a third retires" {
+  var app = app_retiring(["ann"], long_run("ann") + long_run("bob") + long_run("cy"))
+  if each(false, true) { deliver(edit app, [], evening() + 1m) }
+  expect rows(app) == "bob Keep: needed, cy Keep: needed, ann Retired"
+}
+
+test "in a long table the selection follows its worker to the end, and the keys take two rows" {
+  reports = List.filled_by(30, n => Report { ..batch("w{10 + n}", 1, []), ended: evening() })
+  var app = app_with(reports + [Report { ..batch("ann", 1, []), build: "b0" }], evening())
+  var session = ui.Session.new((80, 24))
+  for (keys, action) in [("", "r retire"), ("r", "r unretire"), ("r", "r retire")] {
+    frame = press(edit session, edit app, keys)
+    lines = frame.text().lines()
+    expect ui.highlighted_text(frame).contains("w10")
+    expect lines[21].starts_with("╰")
+      and lines[22].contains(action)
+      and lines[23].contains("q quit")
+  }
+}
