@@ -122,9 +122,21 @@ pub fn App.receive(edit self, place: Str, line: [u8], now: Moment) {
   }
 
   match @campaign.add(batch) {
-    :counted => @has_news = true
+    :counted => {
+      @has_news = true
+      unretire_if_restarted(edit @retirements, batch)
+    }
     :repeated => {}
     :conflicting => @refusals.add(conflict_note(batch))
+  }
+}
+
+// A worker that's being stopped may still report the batch that it was in, or an empty one.
+fn unretire_if_restarted(edit by_build: Map<Text, Retirements>, batch: report.Report) {
+  edit retirements = by_build.get(batch.build) else return
+  retired = retirements.get(batch.worker) else return
+  if batch.inputs > 0 and batch.ended - batch.took > retired {
+    _ = retirements.swap_remove(batch.worker)
   }
 }
 

@@ -174,3 +174,63 @@ test "in a long table the selection follows its worker to the end, and the keys 
       and lines[23].contains("q quit")
   }
 }
+
+fn with_no_inputs(report: Report) -> Report { Report { ..report, inputs: 0, hits: Map() } }
+
+const without_di = "cy Check: silent, ann More time, bob Stop: repeats, di Retired"
+
+test "the mark comes off at a batch with inputs that began after r, and stays off" {
+  var app = app_retiring(["di"])
+  for report in [further_batch("di", 601, -30s), with_no_inputs(further_batch("di", 602, 30s))] {
+    deliver(edit app, [report], report.ended)
+    expect rows(app) == without_di
+  }
+
+  deliver(edit app, [further_batch("di", 603, 90s)], evening() + 150s)
+  expect rows(app) == at_first
+  deliver(edit app, ["ann", "bob"].map(worker => further_batch(worker, 601, 9m)), evening() + 10m)
+  expect rows(app) == "cy Check: silent, ann More time, di Check: silent, bob Stop: repeats"
+}
+
+test "a batch that began at the very moment of r didn't begin after it" {
+  (begins, expected) = each((0s, without_di), (1ms, at_first))
+  var app = app_retiring(["di"])
+  deliver(edit app, [further_batch("di", 601, begins)], evening() + 1m)
+  expect rows(app) == expected
+}
+
+test "only a new report that's counted, from that worker and in that build, takes the mark off" {
+  // This one's clock is ahead, so it seems to have begun after r although it was read before.
+  early = further_batch("di", 601, 10s)
+  var app = app_retiring(["di"], four_workers() + [early])
+  report = each(
+    early,
+    further_batch("di", 601, 20s),
+    further_batch("di", 602, 48h),
+    further_batch("ann", 602, 20s),
+    Report { ..further_batch("di", 602, 20s), build: "b2" },
+  )
+  deliver(edit app, [report], evening() + 2m)
+  app.change_build(-1, evening() + 2m)
+  expect rows(app) == without_di
+}
+
+test "a report takes the mark off even if a later one came first, or another build is shown" {
+  var app = app_retiring(["di"])
+  later = with_no_inputs(further_batch("di", 602, 61s))
+  newer = Report { ..further_batch("ann", 1, 1m), build: each("b1", "b2"), batch: 601 }
+  deliver(edit app, [later, newer], evening() + 2m)
+  deliver(edit app, [further_batch("di", 601, 1s)], evening() + 2m)
+  app.change_build(-1, evening() + 2m)
+  expect rows(app) == "cy Check: silent, ann More time, di Check: silent, bob Stop: repeats"
+}
+
+test "during a backlog the mark is still shown, and r takes it off and doesn't make another" {
+  var app = app_retiring(["di"])
+  app.receive("log", json.encode(further_batch("di", 601, 1s)), evening())
+  app.finish_poll(follow.Status { is_caught_up: false }, evening())
+  expect rows(app) == without_di
+  if each(false, true) { press_r_on(edit app, "di") }
+  deliver(edit app, [], evening())
+  expect rows(app) == at_first
+}
