@@ -254,7 +254,7 @@ pub fn App.tick_those_to_stop(edit self) {
   claim identical(self, App { ..old self, ticks_by_build: @ticks_by_build })
 
   shown = @survey else return
-  to_stop = @candidates().filter(worker => worker.advice is :repeating)
+  to_stop = @candidates().filter(worker => worker.advice is :repeating | :retired)
   @ticks_by_build[shown.build] = Set.of(to_stop.map(worker => worker.standing.name))
 }
 

@@ -234,3 +234,24 @@ test "during a backlog the mark is still shown, and r takes it off and doesn't m
   deliver(edit app, [], evening())
   expect rows(app) == at_first
 }
+
+test "the what-if page lists a retired worker, and s ticks it too" {
+  app = app_retiring(["di"])
+  expect title(app) == "4 workers: 1 to give more time, 1 to stop, 1 to check, 1 retired"
+  expect screen_of(app, evening(), "w")
+    .contains("alone [ ] ann More time 3.5 h [ ] bob Stop: repeats - [ ] di Retired - ╰")
+
+  text = screen_of(app, evening(), "ws")
+  expect text.contains("[ ] ann More time 3.5 h [x] bob Stop: repeats - [x] di Retired - ")
+  expect text.contains("Unticked only Even odds of a new branch within 3.5 h.")
+  expect text.contains("Left behind 1 branch ")
+  expect screen_of(app, evening(), "ws\r").contains("Reached by d1 ")
+}
+
+test "once a retired worker is silent it isn't listed, and s takes its tick off like any other" {
+  var app = app_retiring(["di"]), session = ui.Session.new((80, 24))
+  expect press(edit session, edit app, "ws").text().contains("[x] di")
+  deliver(edit app, ["ann", "bob"].map(worker => further_batch(worker, 601, 4m)), evening() + 5m)
+  expect not press(edit session, edit app, "s").text().contains(" di ")
+  expect app.ticks().keys() == ["bob"]
+}
