@@ -1,0 +1,191 @@
+// Checks retiring on drawn runs, against a model of the marks and a monitor where r is never
+// pressed.
+import json
+import extra/term_ui as ui
+import ./app { App }
+import ./follow
+import ./ranking { Ranking }
+import ./report { Report }
+import ./samples { BranchName, BuildName, Few, WorkerName, batch, minute }
+import ./screens { between, render, screen_of }
+
+const down = "\x1b[B"
+const home = "\x1b[H"
+
+// A batch of ten minutes. It begins `lag` - 1 minutes before it's read, so it may be dated ahead.
+data Arrival {
+  build: BuildName,
+  worker: WorkerName,
+  lag: Few,
+  is_idle: Bool,
+  hit: (BranchName, Few),
+}
+
+// A backlog lasts until the next poll.
+type Step =
+  | arrive(Arrival)
+  | backlog(Arrival)
+  | poll(minutes: Few)
+  | press_r(row: Few)
+  | other_build
+
+type Steps = List<Step> where it.size <= 20
+
+type Run {
+  app: App = App.new(),
+  // This one gets the same reports, but r is never pressed.
+  plain: App = App.new(),
+  now: Moment = minute(60),
+  reports: List<Report> = [],
+  // When each worker was retired, by its build and its name.
+  marks: Map<(Text, Text), Moment> = Map(),
+}
+
+// Each worker begins with one batch in the build b2, which reaches `main`.
+fn Run.new() -> Run {
+  var run = Run {}
+  for worker in WorkerName.all {
+    run.receive(Report { ..batch(worker.name, 60, [("main", 9)]), build: "b2", took: 10m })
+  }
+
+  run.poll(follow.Status {})
+  run
+}
+
+fn Run.receive(edit self, report: Report) {
+  @app.receive("log", json.encode(report), @now)
+  @plain.receive("log", json.encode(report), @now)
+  @reports.push(report)
+  @marks.retain(((build, worker), pressed) => {
+    (build, worker) != (report.build, report.worker)
+      or report.inputs == 0
+      or report.ended <= pressed + 10m
+  })
+}
+
+fn Run.poll(edit self, status: follow.Status) {
+  @app.finish_poll(status, @now)
+  @plain.finish_poll(status, @now)
+}
+
+fn Run.workers(self) -> List<Ranking> { @app.survey?.workers else panic("there's a report") }
+
+fn Run.build(self) -> Text { @app.survey?.build else panic("there's a report") }
+
+fn Run.take_step(edit self, step: Step) {
+  match step {
+    :arrive(arrival) | :backlog(arrival) => {
+      (branch, count) = arrival.hit
+      @receive(Report {
+        ..batch(
+          arrival.worker.name,
+          @reports.size,
+          if arrival.is_idle { [] } else { [(branch.name, count)] },
+        ),
+        build: arrival.build.name,
+        ended: @now + 1m * (11 - arrival.lag),
+        took: 10m,
+        inputs: if arrival.is_idle { 0 } else { 6000 },
+      })
+
+      @poll(follow.Status { is_caught_up: step is :arrive(_) })
+    }
+    :poll(minutes) => {
+      @now += 1m * minutes.pow(3)
+      @poll(follow.Status {})
+    }
+    :press_r(row) => {
+      worker = @workers().get(row) else return
+      mark = (@build(), copy worker.standing.name)
+      if worker.advice is :retired { _ = @marks.swap_remove(mark) } else { @marks[mark] = @now }
+      var session = ui.Session.new((80, 24))
+      session.send_keys("{home}{down.repeat(row)}r")
+      _ = render(edit session, edit @app, @now)
+    }
+    :other_build => {
+      way = if @app.build_position() == 0 { 1 } else { -1 }
+      @app.change_build(way, @now)
+      @plain.change_build(way, @now)
+    }
+  }
+}
+
+test "the workers shown as retired are those that I marked and haven't restarted, and come last" (
+  steps: Steps,
+) {
+  var run = Run.new()
+  for step in steps {
+    run.take_step(step)
+    if not run.app.status.is_caught_up { continue }
+    order = run.workers().map(worker => {
+      name = worker.standing.name
+      is_marked = run.marks.has((run.build(), name))
+      expect (worker.advice is :retired) == is_marked
+      (is_marked, -worker.standing.alone, name)
+    })
+
+    expect order.is_sorted()
+    expect screen_of(run.app, run.now).split_text(" Retired ").size - 1 == order.count(key => key.0)
+  }
+}
+
+fn figures_of_each(app: App) -> Set<(Text, Bool, Size, Size, Size)> {
+  workers = app.survey?.workers else panic("there's a report")
+  Set.of(workers.map(worker => {
+    standing = worker.standing
+    (standing.name, standing.is_running, standing.reached, standing.alone, standing.once)
+  }))
+}
+
+test "retiring changes no count, wait, chance or verdict" (steps: Steps) {
+  var run = Run.new()
+  for step in steps {
+    run.take_step(step)
+    expect figures_of_each(run.app) == figures_of_each(run.plain)
+    for (keys, end) in [("", "more may remain"), ("b", "q quit")] {
+      expect between(screen_of(run.app, run.now, keys), "Build", end)
+        == between(screen_of(run.plain, run.now, keys), "Build", end)
+    }
+
+    expect between(screen_of(run.app, run.now, "w"), "What it would change", "q quit")
+      == between(screen_of(run.plain, run.now, "w"), "What it would change", "q quit")
+  }
+}
+
+fn reached_by(reports: [Report], workers: [Ranking]) -> Set<Text> {
+  own = reports.filter(each => workers.any(worker => worker.standing.name == each.worker))
+  Set.of(own.flat_map(each => each.hits.filter((_, count) => count > 0).keys()))
+}
+
+test "I'm never told to stop a worker whose branches only stopped or retired workers have" (
+  steps: Steps,
+) {
+  var run = Run.new(), surveyed = copy run.reports
+  for step in steps {
+    run.take_step(step)
+    if run.app.status.is_caught_up { surveyed = run.reports }
+    reports = surveyed.filter(each => each.build == run.build())
+    stopping = run.workers().filter(worker => worker.advice is :repeating)
+    staying = run.workers().filter(worker => {
+      worker.standing.is_running
+        and worker.advice is not :repeating
+        and not run.marks.has((run.build(), worker.standing.name))
+    })
+
+    expect stopping.is_empty() or staying.size > 0
+    expect reached_by(reports, staying).has_all(reached_by(reports, stopping))
+  }
+}
+
+test "a second r puts back the advice and the order as they were" (steps: Steps, row: Few) {
+  var run = Run.new()
+  for step in steps { run.take_step(step) }
+
+  // Taking a mark off can bring a new Stop, which may then have been followed.
+  if run.workers().get(row)?.advice is none | some(:retired) { return }
+  var session = ui.Session.new((80, 24))
+  session.send_keys("{home}{down.repeat(row)}")
+  before = render(edit session, edit run.app, run.now)
+  session.send_keys("rr")
+  expect render(edit session, edit run.app, run.now).text() == before.text()
+}
