@@ -24,6 +24,10 @@ const topics: [(Str, Str)] = [
   ),
   ("Check", "Its reports are overdue, are dated in the future or show no inputs."),
   (
+    "Retired",
+    "On the overview, r marks the selected worker as one that you've stopped, or takes that mark off. It stops nobody. The worker goes to the end of the table and stands in for no other, but its reports still count. The mark comes off by itself at a new report with inputs, if that batch began after you pressed r. It belongs to one build, and is lost when you quit.",
+  ),
+  (
     "Keys",
     "Up and Down move through a list. Enter shows the branches that only the selected worker has reached. [ and ] go to an older or a newer build.",
   ),
@@ -41,7 +45,7 @@ const topics: [(Str, Str)] = [
   ),
   (
     "What if",
-    "w lists the running workers, each with its wait as if it ran alone, or \"-\" if it has no branch that was seen once. Space ticks or unticks one, and s ticks just those marked Stop. You then see the wait, the verdict and the time left with only the unticked workers running.",
+    "w lists the running workers, each with its wait as if it ran alone, or \"-\" if it has no branch that was seen once. Space ticks or unticks one, and s ticks just those marked Stop or Retired. You then see the wait, the verdict and the time left with only the unticked workers running.",
   ),
   (
     "Ticks",

@@ -114,10 +114,17 @@ test "? opens the help, and either it or Esc closes it" {
   expect screen(an_hour(), minute(60), each("??", "?{escape}")) == screen(an_hour(), minute(60))
 }
 
-test "scrolling the help reaches the limit and the what-if page, and nothing is cut" {
+test "scrolling the help reaches retiring, the limit and the what-if page, and nothing is cut" {
   pages = [0, 10, 20, 40].map(rows => screen(an_hour(), minute(60), "?{down.repeat(rows)}"))
   for part in [
-    "--limit 8h", "Verdict", "It's rough.", "Space ticks", "stops nobody", "Esc returns.",
+    "--limit 8h",
+    "Verdict",
+    "It's rough.",
+    "Space ticks",
+    "stops nobody",
+    "Esc returns.",
+    "r marks the selected worker",
+    "Stop or Retired",
   ] {
     expect pages.any(page => page.contains(part))
   }
