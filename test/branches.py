@@ -25,4 +25,6 @@ with Monitor("run.jsonl", columns=80, rows=24) as monitor:
     monitor.wait_for(r"\[x\] fuzz-parser-grammar-02 .* Left behind 1,234,567 branches")
     monitor.press("\r")
     monitor.wait_for("1,234,567 branches that would be left behind")
+    monitor.press("wwr")
+    monitor.wait_for(r"1 retired.* 1\.2M 1\.2M 123k Retired")
     monitor.quit()

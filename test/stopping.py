@@ -1,5 +1,5 @@
 #!/usr/bin/env python3
-"""Tries out stopping some of 1,000 running workers that each find something, and share 3,000 branches."""
+"""Ticks and retires some of 1,000 running workers that each find something, and share 3,000 branches."""
 from datetime import datetime, timezone
 
 from terminal import Monitor
@@ -24,4 +24,8 @@ with Monitor("--limit", "42m", "run.jsonl", columns=80, rows=24) as monitor:
     )
     monitor.press("\r")
     monitor.wait_for(r"40 branches that would be left behind.* once 0 ")
+    monitor.press("ww" + "r\x1b[H" * 3)
+    monitor.wait_for(r"Within your limit of 42 minutes, for about 9\.\d h.* 997 to give more time, 0 to stop, 3 retired")
+    monitor.press("ws")
+    monitor.wait_for("Left behind 6 branches")
     monitor.quit()
