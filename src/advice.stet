@@ -44,13 +44,23 @@ pub fn advise(standings: [Standing], reached: Reached, branches: Size) -> List<A
   everyone = List.filled_by(standings.size, id => WorkerId(id))
   var in_all: Int = everyone.count(id => can_stand_in(standings, advice, id))
   var by_branch = List.filled(branches, 0)
-  for id in everyone {
+  for done, id in everyone {
+    invariant by_branch.size == branches and every row, count in by_branch {
+      count == stand_ins_for(row, everyone[..done], standings, reached, advice)
+    }
+
     if can_stand_in(standings, advice, id) { add(edit by_branch, reached[standings[id].name], 1) }
   }
 
   // Two workers that only repeat each other can't both stop, so they're decided one at a time.
   for id in weakest_first(standings) {
     invariant in_all == stand_ins(everyone, standings, advice)
+    invariant by_branch.size == branches and every row, count in by_branch {
+      count == stand_ins_for(row, everyone, standings, reached, advice)
+        and (count > 0 or every other, standing in standings {
+          advice[other] is not :repeating or not has_row(reached, standing.name, row)
+        })
+    }
 
     rows = reached[standings[id].name]
     itself = Int(can_stand_in(standings, advice, id))
@@ -60,6 +70,12 @@ pub fn advise(standings: [Standing], reached: Reached, branches: Size) -> List<A
       in_all -= itself
       add(edit by_branch, rows, -itself)
       proof one_leaves(everyone, standings, before, id)
+      prove every row, count in by_branch {
+        count == stand_ins_for(row, everyone, standings, reached, advice)
+      } by {
+        // A branch's count drops just if this worker was among its stand-ins.
+        one_leaves_branch(row, everyone, standings, reached, before, id)
+      }
     }
   }
 
@@ -81,7 +97,7 @@ pub spec fn has_rows(reached: Reached, worker: Text, branches: Int) -> Bool {
   reached.get(worker) is some(rows) and are_distinct_ids(rows, branches)
 }
 
-pub spec fn has_row(reached: Reached, worker: Text, row: Int) -> Bool {
+pub spec fn has_row(reached: Reached, worker: Text, row: Size) -> Bool {
   reached.get(worker) is some(rows) and rows.has(row)
 }
 
@@ -95,6 +111,33 @@ proof fn one_leaves(ids: [WorkerId], standings: [Standing], advice: [Advice], id
   spec after = advice.with_item_at(id, :repeating)
   claim stand_ins(ids, standings, after)
     == stand_ins(ids, standings, advice) - Int(ids.has(id) and carries_on(standings, advice, id))
+}
+
+spec fn stand_ins_for(
+  row: Size,
+  ids: [WorkerId],
+  standings: [Standing],
+  reached: Reached,
+  advice: [Advice],
+) -> Int {
+  ids.count(id => carries_on(standings, advice, id) and has_row(reached, standings[id].name, row))
+}
+
+proof fn one_leaves_branch(
+  row: Size,
+  ids: [WorkerId],
+  standings: [Standing],
+  reached: Reached,
+  advice: [Advice],
+  id: WorkerId,
+) {
+  require are_distinct_ids(ids, advice.size), id < advice.size
+
+  spec after = advice.with_item_at(id, :repeating)
+  spec leaves =
+    ids.has(id) and carries_on(standings, advice, id) and has_row(reached, standings[id].name, row)
+  claim stand_ins_for(row, ids, standings, reached, after)
+    == stand_ins_for(row, ids, standings, reached, advice) - Int(leaves)
 }
 
 pub spec fn agrees_with(advice: Advice, standing: Standing) -> Bool {
@@ -111,7 +154,7 @@ pub spec fn carries_on(standings: [Standing], advice: [Advice], id: WorkerId) ->
 
 pub spec fn abandons_nothing(reached: Reached, standings: [Standing], advice: [Advice]) -> Bool {
   every id, standing in standings {
-    every row: Int {
+    every row: Size {
       if advice.get(id) == :repeating and has_row(reached, standing.name, row) {
         any other, stand_in in standings {
           carries_on(standings, advice, other) and has_row(reached, stand_in.name, row)

@@ -51,6 +51,22 @@ pub type App {
   }
   claim if @chosen_build is some(build) { @campaign.builds.has(build) }
   claim every build in @builds { @campaign.builds.has(build) }
+  // Even one that's behind gives advice that's safe by its own figures.
+  claim if @survey is some(shown) { shown.is_well_advised() }
+  // Those that are shown as retired are those with a mark, unless a report has just taken it off.
+  claim if @survey is some(shown) {
+    every worker in shown.workers {
+      is_marked = retired_at(@retirements, shown.build, worker.standing.name) is not none
+      if is_marked { worker.advice is :retired } else { worker.advice is not :retired or @has_news }
+    }
+  }
+  // Nothing but the user's key makes a mark.
+  claim every method except [toggle_retired] {
+    every build: Text, worker: Text {
+      mark = retired_at(@retirements, build, worker)
+      mark is none or mark == retired_at(old @retirements, build, worker)
+    }
+  }
   // Whoever a survey marks "Stop" is noted as marked until the moment that it's replaced.
   claim every method {
     if old @survey is some(last) and @survey is some(shown) and not identical(shown, last) {
@@ -76,7 +92,15 @@ pub spec fn notes_stops(by_build: Map<Text, LastStops>, shown: Survey, until: Mo
   }
 }
 
-pub fn App.new(limit: Limit = usual_limit) -> App { App { limit } }
+pub spec fn retired_at(by_build: Map<Text, Retirements>, build: Text, worker: Text) -> Moment? {
+  if by_build.get(build) is some(retirements) { retirements.get(worker) } else { none }
+}
+
+pub fn App.new(limit: Limit = usual_limit) -> App {
+  claim result.retirements.is_empty()
+
+  App { limit }
+}
 
 pub fn App.receive(edit self, place: Str, line: [u8], now: Moment) {
   // Every line is either counted or listed as a problem, and one that's counted isn't listed.
@@ -108,6 +132,20 @@ pub fn App.receive(edit self, place: Str, line: [u8], now: Moment) {
         (old @campaign).reports_for(build) + if is_new { [batch] } else { [] },
       )
     }
+  }
+
+  // A report retires nobody. It takes a mark off just if it's counted, and shows work by that
+  // worker in that build that began after the mark was made.
+  claim every build: Text, worker: Text {
+    before = retired_at(old @retirements, build, worker)
+    is_restarted = report.parse(line) returns batch
+      and has_credible_dates(batch, now)
+      and not (old @campaign).has_counted(batch)
+      and (batch.build, batch.worker) == (build, worker)
+      and batch.inputs > 0
+      and before is some(pressed)
+      and batch.ended.micros() - batch.took.micros() > pressed.micros()
+    retired_at(@retirements, build, worker) == if is_restarted { none } else { before }
   }
 
   batch = report.parse(line) catch e {
@@ -208,6 +246,23 @@ pub fn App.select_worker(edit self, row: Size) {
 
 // Marks the selected worker as retired, or takes off the mark that it's shown with.
 pub fn App.toggle_retired(edit self, now: Moment) {
+  // No count, wait, chance or verdict changes, since those all come from the survey's figures.
+  claim if old @survey is some(last) { @survey is some(next) and next.has_figures_of(last) }
+  claim identical(@campaign, old @campaign) and @limit == old @limit
+  claim identical(@ticks_by_build, old @ticks_by_build)
+
+  // Only the selected worker's mark changes, in the build that's shown.
+  claim every build: Text, name: Text {
+    retired_at(@retirements, build, name)
+      == if old @survey is some(last)
+          and last.workers.get((old self).worker_row()) is some(selected)
+          and (last.build, selected.standing.name) == (build, name) {
+            if selected.advice is :retired { none } else { some(now) }
+          } else {
+            retired_at(old @retirements, build, name)
+          }
+  }
+
   row = @worker_row()
   edit shown = @survey else return
   standing = shown.workers.get(row)?.standing else return
@@ -221,7 +276,9 @@ pub fn App.toggle_retired(edit self, now: Moment) {
   // The worker is about to move, and may only have been selected because its row is the first.
   @chosen_worker = standing.name
   note_stops(edit @last_stops, shown, now)
+  spec before = shown
   shown.set_retired(standing.name, not standing.is_retired, now)
+  proof survey.stays_true(before, shown, @campaign.builds[shown.build])
 }
 
 // The workers on the what-if page.

@@ -10,14 +10,47 @@ pub data Ranking { standing: Standing, advice: Advice }
 // Those with the most branches of their own come first, but the retired come after all the rest.
 pub fn rank_workers(standings: [Standing], reached: Reached, branches: Size) -> List<Ranking> {
   proved require every standing in standings { advice.has_rows(reached, standing.name, branches) }
+  claim is_permutation(
+    result.map(worker => worker.standing.name),
+    standings.map(standing => standing.name),
+  )
+  claim every worker in result {
+    any standing in standings { identical(worker.standing, standing) }
+  }
+
+  claim are_well_advised(result, reached, branches)
 
   verdicts = advice.advise(standings, reached, branches)
   var rankings =
     List.filled_by(standings.size, id => Ranking { standing: standings[id], advice: verdicts[id] })
+  prove are_well_advised(rankings, reached, branches)
   rankings.sort_by(
     ranking => (ranking.standing.is_retired, -ranking.standing.alone, ranking.standing.name[..])
   )
   rankings
+}
+
+// The advice is safe to follow, going by these lists of the workers' branches.
+pub spec fn are_well_advised(workers: [Ranking], reached: Reached, branches: Int) -> Bool {
+  every worker in workers {
+    advice.has_rows(reached, worker.standing.name, branches)
+      and advice.agrees_with(worker.advice, worker.standing)
+      and (worker.advice is not :repeating or can_be_spared(worker, workers, reached))
+  }
+}
+
+pub spec fn can_be_spared(worker: Ranking, workers: [Ranking], reached: Reached) -> Bool {
+  (any other in workers { other.is_counted_on() }) and every row: Size {
+    if advice.has_row(reached, worker.standing.name, row) {
+      any other in workers {
+        other.is_counted_on() and advice.has_row(reached, other.standing.name, row)
+      }
+    }
+  }
+}
+
+pub spec fn Ranking.is_counted_on(self) -> Bool {
+  @advice is not :repeating | :silent | :retired and not @standing.may_be_stopped
 }
 
 pub spec fn lists_each_worker(workers: [Ranking], tally: Tally, as_of: Moment) -> Bool {

@@ -7,7 +7,7 @@ import ./history { has_reached, is_running, times_seen }
 import ./ranking { Ranking }
 import ./running
 import ./standings { LastStops, Retirements, Standing }
-import ./tally { Tally, Total, WorkerId, running_is_as_reported }
+import ./tally { Tally, Total, WorkerId, are_distinct_ids, running_is_as_reported }
 
 pub data Survey {
   build: Text,
@@ -48,7 +48,10 @@ pub fn Survey.of(
   now: Moment,
 ) -> Survey {
   claim result.build == build and result.taken == now and result.advised == now
-  claim result.is_true_to(tally)
+  claim result.is_true_to(tally) and result.is_well_advised()
+  claim every worker in result.workers {
+    (worker.advice is :retired) == retirements.has(worker.standing.name)
+  }
 
   proof running_is_as_reported(tally, now)
   workers = tally.workers.values()
@@ -65,6 +68,7 @@ pub fn Survey.of(
   reached = reached_by_each(tally, by_id, order)
   prove says_who_reached(reached, discoveries, tally)
   ranked = ranking.rank_workers(by_id, reached, discoveries.size)
+  proof advice_is_safe(ranked, reached, discoveries, tally, as_of)
   Survey {
     build,
     taken: now,
@@ -88,6 +92,16 @@ pub fn Survey.of(
 // The others may have been told to stop because this worker carries on, so they're all advised
 // again. That needs no tally, which may have moved on during a backlog.
 pub fn Survey.set_retired(edit self, name: Str, is_retired: Bool, now: Moment) {
+  proved require @is_well_advised()
+  claim @is_well_advised() and @has_figures_of(old self) and @advised == now
+  claim every worker in @workers {
+    any before in old @workers {
+      worker.standing.name == before.standing.name
+        and (worker.advice is :retired)
+          == if worker.standing.name == name { is_retired } else { before.advice is :retired }
+    }
+  }
+
   revised = @workers.map(worker => Standing {
     ..worker.standing,
     may_be_stopped: worker.standing.may_be_stopped or worker.advice is :repeating,
@@ -112,6 +126,59 @@ pub spec fn Survey.is_true_to(self, tally: Tally) -> Bool {
     // it.
     and (@forecast is none) == (@inputs == 0)
     and (not @is_live or @forecasts_those_running(tally))
+}
+
+pub spec fn Survey.is_well_advised(self) -> Bool {
+  ranking.are_well_advised(@workers, @reached, @discoveries.size)
+}
+
+// The advice goes by the lists of who reached each branch, which agree with the reports.
+proof fn advice_is_safe(
+  workers: [Ranking],
+  reached: Reached,
+  discoveries: [Discovery],
+  tally: Tally,
+  at: Moment,
+) {
+  require ranking.are_well_advised(workers, reached, discoveries.size)
+  require ranking.lists_each_worker(workers, tally, at)
+  require lists_each_branch(discoveries, tally), says_who_reached(reached, discoveries, tally)
+
+  claim ranking.is_safe_to_follow(workers, tally.reports, at)
+
+  spec reports = tally.reports
+  prove every worker in workers { tally.workers.keys().has(worker.standing.name) } by {
+    prove workers.map(each => each.standing.name).has(worker.standing.name)
+  }
+
+  prove every worker in workers {
+    if worker.is_counted_on() { worker.carries_on(reports, at) }
+  }
+
+  prove every worker in workers {
+    every branch: Text {
+      if worker.advice is :repeating and has_reached(reports, worker.standing.name, branch) {
+        any other in workers { other.stands_in(reports, at, branch) }
+      }
+    }
+  } by {
+    prove tally.branches.has(branch)
+    spec names = discoveries.map(discovery => discovery.branch)
+    prove names.has(branch)
+    if names.find(branch) is some(row) { prove advice.has_row(reached, worker.standing.name, row) }
+  }
+}
+
+// Whoever is retired, a survey that was true of the reports still is.
+pub proof fn stays_true(before: Survey, after: Survey, tally: Tally) {
+  require after.has_figures_of(before), after.is_well_advised()
+
+  claim if before.is_true_to(tally) { after.is_true_to(tally) }
+
+  if before.is_true_to(tally) {
+    prove ranking.lists_each_worker(after.workers, tally, after.as_of)
+    advice_is_safe(after.workers, after.reached, after.discoveries, tally, after.as_of)
+  }
 }
 
 // It differs only in the advice and its order, and in who's retired or may have been stopped.
@@ -240,7 +307,7 @@ fn reached_by_each(tally: Tally, by_id: [Standing], order: [Size]) -> Reached {
 
 // Of the rows before `end`, it has those whose branch this worker has reached.
 spec fn are_rows_of(rows: [Size], id: WorkerId, tally: Tally, order: [Size], end: Int) -> Bool {
-  every row, at in order {
+  are_distinct_ids(rows, end) and every row, at in order {
     at < tally.branches.size
       and rows.has(row) == (row < end and tally.branches.values()[at].reached_by.has(id))
   }

@@ -47,6 +47,8 @@ pub fn show(edit app: App, now: Moment) {
 }
 
 fn keys(edit app: App, now: Moment) {
+  claim before App.toggle_retired(_, _) { ui.is_pressed(key: :char('r')) returned true }
+
   if app.page is not :overview and ui.is_pressed(:escape, help: "back") {
     app.open(if app.page is :left_behind { :what_if } else { :overview })
   }
