@@ -147,9 +147,7 @@ proof fn advice_is_safe(
   claim ranking.is_safe_to_follow(workers, tally.reports, at)
 
   spec reports = tally.reports
-  prove every worker in workers { tally.workers.keys().has(worker.standing.name) } by {
-    prove workers.map(each => each.standing.name).has(worker.standing.name)
-  }
+  prove every worker in workers { tally.workers.keys().has(worker.standing.name) }
 
   prove every worker in workers {
     if worker.is_counted_on() { worker.carries_on(reports, at) }
@@ -176,7 +174,6 @@ pub proof fn stays_true(before: Survey, after: Survey, tally: Tally) {
   claim if before.is_true_to(tally) { after.is_true_to(tally) }
 
   if before.is_true_to(tally) {
-    prove ranking.lists_each_worker(after.workers, tally, after.as_of)
     advice_is_safe(after.workers, after.reached, after.discoveries, tally, after.as_of)
   }
 }
