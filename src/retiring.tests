@@ -165,13 +165,13 @@ test "in a long table the selection follows its worker to the end, and the keys 
   reports = List.filled_by(30, n => Report { ..batch("w{10 + n}", 1, []), ended: evening() })
   var app = app_with(reports + [Report { ..batch("ann", 1, []), build: "b0" }], evening())
   var session = ui.Session.new((80, 24))
-  for (keys, action) in [("", "r retire"), ("r", "r unretire"), ("r", "r retire")] {
+  for (keys, action) in [("", "r retire it"), ("r", "r unretire"), ("r", "r retire it")] {
     frame = press(edit session, edit app, keys)
     lines = frame.text().lines()
     expect ui.highlighted_text(frame).contains("w10")
     expect lines[21].starts_with("╰")
       and lines[22].contains(action)
-      and lines[23].contains("q quit")
+      and lines[23].trim() == "p problems  [ older  ] newer  ? help  q quit"
   }
 }
 

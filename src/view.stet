@@ -55,7 +55,7 @@ fn keys(edit app: App, now: Moment) {
 
   if app.page is :overview and app.survey?.workers.get(app.worker_row()) is some(worker) {
     if ui.is_pressed(:enter, help: "its own") { app.open(:discoveries(worker.standing.name)) }
-    action = if worker.advice is :retired { "unretire" } else { "retire" }
+    action = if worker.advice is :retired { "unretire" } else { "retire it" }
     if ui.is_pressed(:char('r'), help: action) { app.toggle_retired(now) }
   }
 
