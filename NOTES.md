@@ -1,9 +1,7 @@
 # Notes
 
 ## Open questions
-- **Should retiring a worker change the advice for the others?** The ticket doesn't say. A retired
-  worker has been stopped, so by rule 5 it stands in for nobody, even while it still looks as if it's
-  running. Pressing r can therefore turn another worker's "Stop" into "Keep: needed".
+None.
 
 ## Rules that must always hold
 1. A branch that several workers reached is one discovery.
