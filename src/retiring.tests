@@ -5,10 +5,10 @@ import ./app { App }
 import ./follow
 import ./report { Report }
 import ./samples { batch, evening, long_run, moved_back }
-import ./screens { app_with, between, deliver, press, screen, screen_of }
+import ./screens {
+  app_with, between, deliver, lines_of, press, press_r_on, rows, screen, screen_of,
+}
 
-const up = "\x1b[A"
-const down = "\x1b[B"
 const escape = "\x1b"
 
 // It reaches each of these branches 9 times in every batch.
@@ -35,35 +35,14 @@ fn further_batch(worker: Str, number: Int, begins: Duration) -> Report {
   Report { ..usual, batch: number, ended: evening() + begins + 1m }
 }
 
-// Moves the selection to this worker, and presses r.
-fn press_r_on(edit app: App, worker: Str) {
-  row = app.survey?.workers.find_where(each => each.standing.name == worker)
-  var session = ui.Session.new((80, 24))
-  _ = press(edit session, edit app, "{up.repeat(3)}{down.repeat(row else panic("it's listed"))}r")
-}
-
 fn app_retiring(workers: [Str], reports: [Report] = four_workers()) -> App {
   var app = app_with(reports, evening())
   for worker in workers { press_r_on(edit app, worker) }
   app
 }
 
-fn lines_of(take app: App) -> List<Text> {
-  var session = ui.Session.new((80, 24))
-  press(edit session, edit app, "").text().lines().map(line => copy line)
-}
-
 fn title(app: App) -> Text {
   between(lines_of(app).filter(line => line.starts_with("╭"))[1], "╭", "─")
-}
-
-// Each worker's name and advice, from the top of the table down.
-fn rows(app: App) -> Text {
-  lines_of(app)
-    .map(line => line.replace("│", " ").words().map(word => copy word))
-    .filter(cells => cells is [_, _, "h" | "min", _, _, _, _, _, ..])
-    .map(cells => "{cells[0]} {cells[7..].join(" ")}")
-    .join(", ")
 }
 
 const at_first = "cy Check: silent, ann More time, di Keep, bob Stop: repeats"

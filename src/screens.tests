@@ -9,6 +9,9 @@ import ./report { Report }
 import ./samples { evening }
 import ./view
 
+const up = "\x1b[A"
+const down = "\x1b[B"
+
 pub fn app_with(reports: [Report], now: Moment) -> App {
   var app = App.new()
   for index, each in reports { app.receive("log:{index + 1}", json.encode(each), now) }
@@ -55,4 +58,25 @@ pub fn between(text: Str, start: Str, end: Str) -> Text {
   (_, some(rest)) = text.cut_text(start) else panic("the start is on the screen")
   (middle, some(_)) = rest.cut_text(end) else panic("the end is on the screen")
   copy middle.trim()
+}
+
+// Moves the selection to this worker, and presses r.
+pub fn press_r_on(edit app: App, worker: Str) {
+  row = app.survey?.workers.find_where(each => each.standing.name == worker)
+  var session = ui.Session.new((80, 24))
+  _ = press(edit session, edit app, "{up.repeat(3)}{down.repeat(row else panic("it's listed"))}r")
+}
+
+pub fn lines_of(take app: App) -> List<Text> {
+  var session = ui.Session.new((80, 24))
+  press(edit session, edit app, "").text().lines().map(line => copy line)
+}
+
+// Each worker's name and advice, from the top of the table down.
+pub fn rows(app: App) -> Text {
+  lines_of(app)
+    .map(line => line.replace("│", " ").words().map(word => copy word))
+    .filter(cells => cells is [_, _, "h" | "min", _, _, _, _, _, ..])
+    .map(cells => "{cells[0]} {cells[7..].join(" ")}")
+    .join(", ")
 }

@@ -1,0 +1,92 @@
+// Stops workers and lets them send a last report, to see who is then counted on in place of
+// another.
+import ./app { App }
+import ./report { Report }
+import ./samples { evening, long_run, moved_back }
+import ./screens { app_with, deliver, press_r_on, rows, screen_of }
+
+// A batch at the usual pace, which ends so long after the evening by its worker's clock.
+fn work(worker: Str, number: Int, ends: Duration, took: Duration = 1m) -> Report {
+  Report {
+    ..long_run(worker, 1)[0],
+    batch: number,
+    ended: evening() + ends,
+    took,
+    inputs: took.ms(),
+    hits: Map.of_pairs([("common", took.ms())]),
+  }
+}
+
+fn reaching_x(take report: Report, times: Int = 1) -> Report {
+  report.hits["x"] = times
+  report
+}
+
+// Both have been in their first batch for b2 for almost ten minutes.
+fn before_a_new_build() -> App {
+  reports = ["ann", "bob"].flat_map(worker => {
+    List.filled_by(60, n => work(worker, n + 1, 1s - 10m * (60 - n), 10m))
+  })
+
+  app = app_with(reports, evening())
+  expect rows(app) == "ann Keep: needed, bob Stop: repeats"
+  app
+}
+
+fn work_on_b2(worker: Str, number: Int) -> Report {
+  ends = 10m * (number - 1) + if worker == "ann" { 1s } else { 2s }
+  Report { ..work(worker, number, ends, 10m), build: "b2" }
+}
+
+fn deliver_on_time(edit app: App, report: Report) { deliver(edit app, [report], report.ended) }
+
+test "a stopped worker whose last batch is for a new build stands in for nobody there" {
+  var app = before_a_new_build()
+  if each(false, true) { press_r_on(edit app, "bob") }
+  deliver_on_time(edit app, work_on_b2("ann", 1))
+  deliver_on_time(edit app, reaching_x(work_on_b2("bob", 1)))
+  expect screen_of(app, evening()).contains("Build 2 of 2: b2")
+  expect rows(app) == "bob More time, ann Keep: needed"
+
+  for number in [2, 3] {
+    for worker in ["ann", "bob"] { deliver_on_time(edit app, work_on_b2(worker, number)) }
+  }
+
+  expect rows(app) == "bob More time, ann Stop: repeats"
+}
+
+test "if that batch finds nothing, it's the stopped worker that's told to stop in the new build" {
+  var app = before_a_new_build()
+  for worker in ["ann", "bob"] { deliver_on_time(edit app, work_on_b2(worker, 1)) }
+  expect screen_of(app, evening()).contains("Build 2 of 2: b2")
+  expect rows(app) == "ann Keep: needed, bob Stop: repeats"
+}
+
+test "a stopped worker whose clock is ahead stands in for nobody until it has reported twice more" {
+  (ahead, took) = each((10s, 5s), (90s, 1m))
+  var app = app_with(long_run("ann") + moved_back(long_run("bob", 610), took - ahead), evening())
+  expect rows(app) == "ann Keep: needed, bob Stop: repeats"
+  deliver(edit app, [reaching_x(work("bob", 611, ahead, took))], evening())
+  expect rows(app) == "bob More time, ann Keep: needed"
+
+  for (n, advice) in [(1, "Keep: needed"), (2, "Stop: repeats")] {
+    batches = [work("ann", 600 + n, 1m * n), work("bob", 611 + n, 1m * n + ahead)]
+    deliver(edit app, batches, evening() + 1m * n)
+    expect rows(app) == "bob More time, ann {advice}"
+  }
+}
+
+test "a retired worker whose clock is ahead keeps its mark at its last batch, even if that's repeated" {
+  bob = moved_back(long_run("bob"), -5s).map(each => reaching_x(each, 9))
+  var app = app_with(long_run("ann") + bob, evening())
+  expect rows(app) == "bob Keep, ann Stop: repeats"
+  press_r_on(edit app, "bob")
+  for _ in 0..2 {
+    expect rows(app) == "ann Keep: needed, bob Retired"
+    deliver(edit app, [work("bob", 601, 10s, 5s)], evening())
+  }
+
+  expect rows(app) == "ann Keep: needed, bob Retired"
+  deliver(edit app, [work("ann", 601, 1m), reaching_x(work("bob", 602, 70s), 9)], evening() + 1m)
+  expect rows(app) == "bob Keep, ann Stop: repeats"
+}
