@@ -1,8 +1,11 @@
 // Stops workers and lets them send a last report, to see who is then counted on in place of
 // another.
+import json
 import ./app { App }
+import ./follow
+import ./ranking { Ranking }
 import ./report { Report }
-import ./samples { evening, long_run, moved_back }
+import ./samples { BranchName, BuildName, Few, WorkerName, batch, evening, long_run, moved_back }
 import ./screens { app_with, deliver, press_r_on, rows, screen_of }
 
 // A batch at the usual pace, which ends so long after the evening by its worker's clock.
@@ -89,4 +92,87 @@ test "a retired worker whose clock is ahead keeps its mark at its last batch, ev
   expect rows(app) == "ann Keep: needed, bob Retired"
   deliver(edit app, [work("ann", 601, 1m), reaching_x(work("bob", 602, 70s), 9)], evening() + 1m)
   expect rows(app) == "bob Keep, ann Stop: repeats"
+}
+
+// When a batch began, by its worker's clock, counting from when it's read.
+table Dating | begins: Duration {
+  on_time    | -10m
+  late       | -25m
+  just_now   | 0s
+  ahead      | 1s
+  far_ahead  | 20m
+}
+
+// A batch arrives, perhaps in a backlog, which lasts until the next one that isn't. Then I act.
+data Turn {
+  build: BuildName,
+  worker: WorkerName,
+  dating: Dating,
+  reaches: BranchName?,
+  is_backlog: Bool,
+  action: Action,
+}
+
+type Action = obey | stop_and_retire(row: Few) | other_build | wait
+type Turns = List<Turn> where 8 <= it.size <= 20
+
+// It takes ten minutes, so nobody has the time to fall silent.
+fn Turn.report(self, number: Int) -> Report {
+  Report {
+    ..batch(@worker.name, number, if @reaches is some(branch) { [(branch.name, 9)] } else { [] }),
+    build: @build.name,
+    ended: evening() + @dating.begins + 10m,
+    took: 10m,
+  }
+}
+
+fn ranked(app: App) -> List<Ranking> { app.survey?.workers else panic("there's a report") }
+
+fn told_to_stop(app: App) -> List<Text> {
+  ranked(app).filter(worker => worker.advice is :repeating).map(worker => worker.standing.name)
+}
+
+fn reached_by(reports: [Report], workers: [Text]) -> Set<Text> {
+  Set.of(reports.filter(each => workers.has(each.worker)).flat_map(each => each.hits.keys()))
+}
+
+fn expect_stand_ins(app: App, reports: [Report], stopped: Set<Text>) {
+  stopping = told_to_stop(app)
+  staying = ranked(app)
+    .map(worker => worker.standing.name)
+    .filter(name => not stopping.has(name) and not stopped.has(name))
+  in_build = reports.filter(each => each.build == app.survey?.build)
+  expect stopping.is_empty() or staying.size > 0
+  expect reached_by(in_build, staying).has_all(reached_by(in_build, stopping))
+}
+
+test "whatever a stopped worker's last report says, those that I haven't stopped stand in for each Stop" (
+  turns: Turns,
+) {
+  var reports = WorkerName.all.map(worker => work(worker.name, 0, 0s, 10m))
+  var app = app_with(reports, evening()), surveyed = copy reports
+  var stopped = Set.of(told_to_stop(app).first_items(each(0, 3))), gone = Set<Text>()
+  for turn in turns {
+    // A worker that has been stopped sends one more report.
+    if not stopped.has(turn.worker.name) or gone.add(turn.worker.name) {
+      reports.push(turn.report(reports.size))
+      app.receive("log", json.encode(reports[reports.size - 1]), evening())
+    }
+
+    app.finish_poll(follow.Status { is_caught_up: not turn.is_backlog }, evening())
+    if not turn.is_backlog { surveyed = reports }
+    expect_stand_ins(app, surveyed, stopped)
+    match turn.action {
+      :obey => stopped.extend(told_to_stop(app))
+      :stop_and_retire(row) => if ranked(app).get(row) is some(worker)
+          and worker.advice is not :retired {
+        stopped.add(worker.standing.name)
+        press_r_on(edit app, worker.standing.name)
+      }
+      :other_build => app.change_build(if app.build_position() == 0 { 1 } else { -1 }, evening())
+      :wait => {}
+    }
+
+    expect_stand_ins(app, surveyed, stopped)
+  }
 }
