@@ -28,6 +28,8 @@ None.
 13. Neither ticks nor the limit change any count, chance or advice on the other pages.
 14. Retiring a worker changes no count of branches or inputs, and no wait, chance or verdict.
 15. Only I retire a worker. One that I haven't marked is never shown as "Retired".
+16. While the monitor stays open, if I stop every worker that I'm told to stop, the one report that
+    each then sends never makes it stand in for another, whatever its date or build.
 
 ## Other rules
 - A date is judged each time that its line is read. So a report that was too far ahead is counted if
@@ -55,13 +57,17 @@ None.
   worker.
 - Of workers that repeat each other, the one that has reached least is stopped first, then the one
   that started first, and then the last by name.
-- A worker that has been marked "Stop" stands in for no other until it reports a batch that began
-  after the mark was gone, since it may have been stopped.
-- A retired worker stands in for no other (rule 5), but until it falls silent it still counts toward
-  the running workers' average and the length of a trial. If r takes its mark off, it stands in as before.
-- A report takes off a "Retired" mark only when it's counted, and only in its own build. So one that was
-  read before you pressed r doesn't, whatever its date, and nor does a repeat or one that's refused.
-  A batch that began at the very moment of the key didn't begin after it.
+- A "Stop" counts as shown from the moment that it's advised for the build in the header, whichever
+  page is open. It's gone when the advice changes or another build is shown.
+- Until it falls silent, a retired worker still counts toward the running workers' average and the
+  length of a trial.
+- A report shows that its worker carries on only when it's counted. So one that was read before the
+  "Stop" was gone or you pressed r doesn't, whatever its date, and nor does a repeat or one that's
+  refused. A batch that began at that very moment didn't begin after it.
+- A retired worker that's seen to carry on in other builds stands in there. In the build that has its
+  mark, it's still "Retired" and stands in for nobody.
+- Taking a mark off with r undoes only that mark. An earlier "Stop", or a mark in another build, still
+  keeps the worker from standing in.
 - The key s takes off every other tick in that build, even a silent worker's. It ticks a retired
   worker only while that's listed.
 - If no running worker has a branch that was seen once, the forecast is made as if they had one

@@ -51,6 +51,8 @@ test "a worker that was told to stop stands in again once it has shown that it c
   deliver(edit app, work("bob", 20, ["b"]))
   expect told_to_stop(app).is_empty()
   deliver(edit app, work("bob", 31, []))
+  expect told_to_stop(app).is_empty()
+  deliver(edit app, work("bob", 32, []))
   expect told_to_stop(app) == ["ann"]
 }
 
@@ -64,11 +66,11 @@ test "a batch that began while its worker was still marked Stop doesn't show tha
     == [("bob", :distinct), ("ann", :needed)]
 }
 
-test "a Stop is remembered while another build is shown, and only in its own build" {
+test "a Stop is remembered while another build is shown, and holds in that one too" {
   var app = app_with([work("ann", 10, ["a"]), work("bob", 10, ["a"])], minute(10))
   deliver(edit app, Report { ..work("ann", 11, ["a"]), build: "b2" })
   deliver(edit app, Report { ..work("bob", 11, ["a", "b"]), build: "b2" })
-  expect told_to_stop(app) == ["ann"]
+  expect told_to_stop(app).is_empty()
 
   deliver(edit app, work("bob", 12, ["b"]))
   app.change_build(-1, minute(12))

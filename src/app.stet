@@ -1,11 +1,11 @@
 // What the monitor knows, and what the user is looking at. There are no ports here.
 import ./campaign { Campaign }
+import ./doubts { Doubt, Retirement, Retirements, Stops }
 import ./follow
 import ./history { has_credible_dates }
 import ./limit { Limit, usual_limit }
 import ./ranking { Ranking }
 import ./report
-import ./standings { LastStops, Retirements }
 import ./stopping { Ticks }
 import ./survey { Survey }
 
@@ -28,8 +28,7 @@ pub type App {
   chosen_build: Text? = none,
   pub readonly survey: Survey? = none,
   has_news: Bool = false,
-  // By build.
-  last_stops: Map<Text, LastStops> = Map(),
+  stops: Stops = Map(),
   // By build.
   retirements: Map<Text, Retirements> = Map(),
   // This is a name, so that the selection stays on its worker when the ranking changes.
@@ -70,7 +69,7 @@ pub type App {
   // Whoever a survey marks "Stop" is noted as marked until the moment that it's replaced.
   claim every method {
     if old @survey is some(last) and @survey is some(shown) and not identical(shown, last) {
-      notes_stops(@last_stops, last, shown.advised)
+      notes_stops(@stops, last, shown.advised)
     }
   }
   // What's been counted stays counted, and what's been refused stays listed.
@@ -86,14 +85,14 @@ pub spec fn App.is_up_to_date(self) -> Bool {
   @campaign.builds.get(shown.build) is some(tally) and shown.is_true_to(tally)
 }
 
-pub spec fn notes_stops(by_build: Map<Text, LastStops>, shown: Survey, until: Moment) -> Bool {
-  by_build.get(shown.build) is some(last_stops) and every worker in shown.workers {
-    if worker.advice is :repeating { last_stops.get(worker.standing.name) == until }
+pub spec fn notes_stops(stops: Stops, shown: Survey, until: Moment) -> Bool {
+  every worker in shown.workers {
+    if worker.advice is :repeating { stops.get(worker.standing.name) == Doubt { since: until } }
   }
 }
 
 pub spec fn retired_at(by_build: Map<Text, Retirements>, build: Text, worker: Text) -> Moment? {
-  if by_build.get(build) is some(retirements) { retirements.get(worker) } else { none }
+  if by_build.get(build) is some(retirements) { retirements.get(worker)?.mark.since } else { none }
 }
 
 pub fn App.new(limit: Limit = usual_limit) -> App {
@@ -135,7 +134,7 @@ pub fn App.receive(edit self, place: Str, line: [u8], now: Moment) {
   }
 
   // A report retires nobody. It takes a mark off just if it's counted, and shows work by that
-  // worker in that build that began after the mark was made.
+  // worker in that build that began after the mark was made, and isn't the first since then.
   claim every build: Text, worker: Text {
     before = retired_at(old @retirements, build, worker)
     is_restarted = report.parse(line) returns batch
@@ -144,6 +143,7 @@ pub fn App.receive(edit self, place: Str, line: [u8], now: Moment) {
       and (batch.build, batch.worker) == (build, worker)
       and batch.inputs > 0
       and before is some(pressed)
+      and (old @retirements)[build][worker].mark.has_reported
       and batch.ended.micros() - batch.took.micros() > pressed.micros()
     retired_at(@retirements, build, worker) == if is_restarted { none } else { before }
   }
@@ -162,19 +162,10 @@ pub fn App.receive(edit self, place: Str, line: [u8], now: Moment) {
   match @campaign.add(batch) {
     :counted => {
       @has_news = true
-      unretire_if_restarted(edit @retirements, batch)
+      doubts.note_report(edit @stops, edit @retirements, batch)
     }
     :repeated => {}
     :conflicting => @refusals.add(conflict_note(batch))
-  }
-}
-
-// A worker that's being stopped may still report the batch that it was in, or an empty one.
-fn unretire_if_restarted(edit by_build: Map<Text, Retirements>, batch: report.Report) {
-  edit retirements = by_build.get(batch.build) else return
-  retired = retirements.get(batch.worker) else return
-  if batch.inputs > 0 and batch.ended - batch.took > retired {
-    _ = retirements.swap_remove(batch.worker)
   }
 }
 
@@ -197,23 +188,22 @@ pub fn App.finish_poll(edit self, take status: follow.Status, now: Moment) {
 
 fn App.take_survey(edit self, now: Moment) {
   // The user could follow the last survey's advice until now.
-  if @survey is some(last) { note_stops(edit @last_stops, last, now) }
+  if @survey is some(last) { note_stops(edit @stops, last, now) }
   @has_news = false
   @builds = @campaign.builds_by_age()
   build = @chosen_build else @builds.last() else return
   @survey = Survey.of(
     build,
     @campaign.builds[build],
-    @last_stops.get(build) else Map(),
+    doubts.in_doubt(@stops, @retirements, build),
     @retirements.get(build) else Map(),
     now,
   )
 }
 
-fn note_stops(edit by_build: Map<Text, LastStops>, shown: Survey, until: Moment) {
-  edit last_stops = by_build.get_or_insert(shown.build, Map())
+fn note_stops(edit stops: Stops, shown: Survey, until: Moment) {
   for worker in shown.workers {
-    if worker.advice is :repeating { last_stops[worker.standing.name] = until }
+    if worker.advice is :repeating { stops[worker.standing.name] = Doubt { since: until } }
   }
 }
 
@@ -270,12 +260,12 @@ pub fn App.toggle_retired(edit self, now: Moment) {
   if standing.is_retired {
     _ = retirements.swap_remove(standing.name)
   } else {
-    retirements[standing.name] = now
+    retirements[standing.name] = Retirement(now)
   }
 
   // The worker is about to move, and may only have been selected because its row is the first.
   @chosen_worker = standing.name
-  note_stops(edit @last_stops, shown, now)
+  note_stops(edit @stops, shown, now)
   spec before = shown
   shown.set_retired(standing.name, not standing.is_retired, now)
   proof survey.stays_true(before, shown, @campaign.builds[shown.build])

@@ -25,7 +25,7 @@ const topics: [(Str, Str)] = [
   ("Check", "Its reports are overdue, are dated in the future or show no inputs."),
   (
     "Retired",
-    "On the overview, r marks the selected worker as one that you've stopped, or takes that mark off. It stops nobody. The worker goes to the end of the table and stands in for no other, but its reports still count. The mark comes off by itself at a new report with inputs, if that batch began after you pressed r. It belongs to one build, and is lost when you quit.",
+    "On the overview, r marks the selected worker as one that you've stopped, or takes that mark off. It stops nobody. The worker goes to the end of the table and stands in for no other, in any build, but its reports still count. The mark comes off by itself after two more reports with inputs, once the second or a later one began after you pressed r. It belongs to one build, and is lost when you quit.",
   ),
   (
     "Keys",

@@ -37,8 +37,8 @@ type Run {
   plain: App = App.new(),
   now: Moment = minute(60),
   reports: List<Report> = [],
-  // When each worker was retired, by its build and its name.
-  marks: Map<(Text, Text), Moment> = Map(),
+  // When each worker was retired and how many reports had been read, by its build and its name.
+  marks: Map<(Text, Text), (Moment, Size)> = Map(),
 }
 
 // Each worker begins with one batch in the build b2, which reaches `main`.
@@ -56,10 +56,10 @@ fn Run.receive(edit self, report: Report) {
   @app.receive("log", json.encode(report), @now)
   @plain.receive("log", json.encode(report), @now)
   @reports.push(report)
-  @marks.retain(((build, worker), pressed) => {
-    (build, worker) != (report.build, report.worker)
-      or report.inputs == 0
-      or report.ended <= pressed + 10m
+  @marks.retain((mark, (pressed, already_read)) => {
+    work =
+      @reports[already_read..].filter(each => (each.build, each.worker) == mark and each.inputs > 0)
+    work.size < 2 or work[1..].all(each => each.ended <= pressed + 10m)
   })
 }
 
@@ -97,7 +97,12 @@ fn Run.take_step(edit self, step: Step) {
     :press_r(row) => {
       worker = @workers().get(row) else return
       mark = (@build(), copy worker.standing.name)
-      if worker.advice is :retired { _ = @marks.swap_remove(mark) } else { @marks[mark] = @now }
+      if worker.advice is :retired {
+        _ = @marks.swap_remove(mark)
+      } else {
+        @marks[mark] = (@now, @reports.size)
+      }
+
       var session = ui.Session.new((80, 24))
       session.send_keys("{home}{down.repeat(row)}r")
       _ = render(edit session, edit @app, @now)

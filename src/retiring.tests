@@ -158,7 +158,7 @@ fn with_no_inputs(report: Report) -> Report { Report { ..report, inputs: 0, hits
 
 const without_di = "cy Check: silent, ann More time, bob Stop: repeats, di Retired"
 
-test "the mark comes off at a batch with inputs that began after r, and stays off" {
+test "the mark comes off at a second batch with inputs, which began after r, and stays off" {
   var app = app_retiring(["di"])
   for report in [further_batch("di", 601, -30s), with_no_inputs(further_batch("di", 602, 30s))] {
     deliver(edit app, [report], report.ended)
@@ -171,9 +171,17 @@ test "the mark comes off at a batch with inputs that began after r, and stays of
   expect rows(app) == "cy Check: silent, ann More time, di Check: silent, bob Stop: repeats"
 }
 
+// Di has been retired, and has since reported the batch that she was in.
+fn after_a_last_batch(reports: [Report] = four_workers()) -> App {
+  var app = app_retiring(["di"], reports)
+  deliver(edit app, [further_batch("di", 700, -59s)], evening())
+  expect rows(app) == without_di
+  app
+}
+
 test "a batch that began at the very moment of r didn't begin after it" {
   (begins, expected) = each((0s, without_di), (1ms, at_first))
-  var app = app_retiring(["di"])
+  var app = after_a_last_batch()
   deliver(edit app, [further_batch("di", 601, begins)], evening() + 1m)
   expect rows(app) == expected
 }
@@ -181,7 +189,7 @@ test "a batch that began at the very moment of r didn't begin after it" {
 test "only a new report that's counted, from that worker and in that build, takes the mark off" {
   // This one's clock is ahead, so it seems to have begun after r although it was read before.
   early = further_batch("di", 601, 10s)
-  var app = app_retiring(["di"], four_workers() + [early])
+  var app = after_a_last_batch(four_workers() + [early])
   report = each(
     early,
     further_batch("di", 601, 20s),
@@ -195,7 +203,7 @@ test "only a new report that's counted, from that worker and in that build, take
 }
 
 test "a report takes the mark off even if a later one came first, or another build is shown" {
-  var app = app_retiring(["di"])
+  var app = after_a_last_batch()
   later = with_no_inputs(further_batch("di", 602, 61s))
   newer = Report { ..further_batch("ann", 1, 1m), build: each("b1", "b2"), batch: 601 }
   deliver(edit app, [later, newer], evening() + 2m)
@@ -205,7 +213,7 @@ test "a report takes the mark off even if a later one came first, or another bui
 }
 
 test "during a backlog the mark is still shown, and r takes it off and doesn't make another" {
-  var app = app_retiring(["di"])
+  var app = after_a_last_batch()
   app.receive("log", json.encode(further_batch("di", 601, 1s)), evening())
   app.finish_poll(follow.Status { is_caught_up: false }, evening())
   expect rows(app) == without_di

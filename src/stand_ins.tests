@@ -109,6 +109,7 @@ data Turn {
   worker: WorkerName,
   dating: Dating,
   reaches: BranchName?,
+  is_idle: Bool,
   is_backlog: Bool,
   action: Action,
 }
@@ -117,12 +118,13 @@ type Action = obey | stop_and_retire(row: Few) | other_build | wait
 type Turns = List<Turn> where 8 <= it.size <= 20
 
 // It takes ten minutes, so nobody has the time to fall silent.
-fn Turn.report(self, number: Int) -> Report {
+fn Turn.report(self, number: Int, now: Moment) -> Report {
   Report {
     ..batch(@worker.name, number, if @reaches is some(branch) { [(branch.name, 9)] } else { [] }),
     build: @build.name,
-    ended: evening() + @dating.begins + 10m,
+    ended: now + @dating.begins + 10m,
     took: 10m,
+    inputs: if @is_idle and @reaches is none { 0 } else { 6000 },
   }
 }
 
@@ -155,7 +157,7 @@ test "whatever a stopped worker's last report says, those that I haven't stopped
   for turn in turns {
     // A worker that has been stopped sends one more report.
     if not stopped.has(turn.worker.name) or gone.add(turn.worker.name) {
-      reports.push(turn.report(reports.size))
+      reports.push(turn.report(reports.size, evening()))
       app.receive("log", json.encode(reports[reports.size - 1]), evening())
     }
 
@@ -175,4 +177,73 @@ test "whatever a stopped worker's last report says, those that I haven't stopped
 
     expect_stand_ins(app, surveyed, stopped)
   }
+}
+
+// A moment at which I may have stopped a worker, and how many reports had been read by then.
+data Occasion { worker: Text, at: Moment, already_read: Size }
+
+fn carries_on(since: Occasion, reports: [Report], build: Text? = none) -> Bool {
+  work = reports[since.already_read..].filter(each => {
+    each.worker == since.worker and each.inputs > 0 and (build is none or each.build == build)
+  })
+
+  work.size >= 2 and work[1..].any(each => each.ended - each.took > since.at)
+}
+
+test "who stands in and who is retired agree with a model that looks back over every report" (
+  turns: Turns,
+) {
+  var reports = WorkerName.all.map(worker => work(worker.name, 0, 0s, 10m))
+  var app = app_with(reports, evening())
+  var stops = List<Occasion>(), marks = Map<(Text, Text), Occasion>()
+  for seconds, turn in turns {
+    now = evening() + 1s * seconds
+    told_before = told_to_stop(app)
+    reports.push(turn.report(reports.size, now))
+    app.receive("log", json.encode(reports[reports.size - 1]), now)
+    app.finish_poll(follow.Status { is_caught_up: not turn.is_backlog }, now)
+    for worker in told_before + told_to_stop(app) {
+      stops.push(Occasion { worker, at: now, already_read: reports.size })
+    }
+
+    if turn.action is :other_build {
+      app.change_build(if app.build_position() == 0 { 1 } else { -1 }, now)
+    }
+
+    build = copy app.survey?.build else panic("there's a report")
+    if turn.action is :stop_and_retire(row) and ranked(app).get(row) is some(chosen) {
+      worker = copy chosen.standing.name
+      if chosen.advice is :retired {
+        _ = marks.swap_remove((build, worker))
+      } else {
+        marks[(build, worker)] = Occasion { worker, at: now, already_read: reports.size }
+      }
+
+      app.select_worker(row)
+      app.toggle_retired(now)
+    }
+
+    if turn.is_backlog { continue }
+    for worker in ranked(app).filter(each => each.advice is not :repeating) {
+      name = worker.standing.name
+      is_retired = marks.get((build, name)) is some(mark) and not carries_on(mark, reports, build)
+      expect (worker.advice is :retired) == is_retired
+      occasions = (stops + marks.values()).filter(each => each.worker == name)
+      expect is_retired
+        or worker.standing.may_be_stopped == occasions.any(each => not carries_on(each, reports))
+    }
+  }
+}
+
+test "a mark stays in its own build, though reports for another show that its worker carries on" {
+  var app = before_a_new_build()
+  press_r_on(edit app, "bob")
+  for number in 1..=2 {
+    deliver_on_time(edit app, work_on_b2("ann", number))
+    deliver_on_time(edit app, reaching_x(work_on_b2("bob", number)))
+  }
+
+  expect rows(app) == "bob Keep, ann Stop: repeats"
+  app.change_build(-1, evening() + 11m)
+  expect rows(app) == "ann Keep: needed, bob Retired"
 }

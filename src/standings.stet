@@ -1,4 +1,5 @@
 // Counts what each worker has reached.
+import ./doubts { Retirements }
 import ./history { alone_has_reached, has_reached, seen_once_by }
 import ./report { Report }
 import ./tally { Branch, Tally, WorkerId, are_distinct_ids, running_is_as_reported }
@@ -6,8 +7,8 @@ import ./tally { Branch, Tally, WorkerId, are_distinct_ids, running_is_as_report
 pub data Standing {
   name: Text,
   is_running: Bool,
-  // It was marked "Stop", and hasn't reported a batch that began after that. A worker that has just
-  // been stopped still looks as if it's running.
+  // It was marked "Stop", or retired in another build, and hasn't been seen to carry on. A worker
+  // that has just been stopped still looks as if it's running.
   may_be_stopped: Bool,
   // The user says that they've stopped it. It may still look as if it's running, too.
   is_retired: Bool = false,
@@ -22,16 +23,10 @@ pub data Standing {
   once: Size = 0,
 }
 
-// The last moment at which each worker was marked "Stop", by its name.
-pub type LastStops = Map<Text, Moment>
-
-// When the user retired each worker that's now retired, by its name.
-pub type Retirements = Map<Text, Moment>
-
 // The result is indexed by WorkerId.
 pub fn of_each_worker(
   tally: Tally,
-  last_stops: LastStops,
+  in_doubt: Set<Text>,
   retirements: Retirements,
   as_of: Moment,
 ) -> List<Standing> {
@@ -41,8 +36,7 @@ pub fn of_each_worker(
   var standings = tally.workers.map((name, worker) => Standing {
     name,
     is_running: worker.is_running(as_of),
-    may_be_stopped: last_stops.get(name) is some(marked)
-      and worker.latest.ended - worker.latest.took <= marked,
+    may_be_stopped: in_doubt.has(name),
     is_retired: retirements.has(name),
     started: worker.started,
     time_spent: worker.time_spent,

@@ -1,12 +1,13 @@
 // What one build's tally says at one moment. The screen is drawn from this, so that a key doesn't
 // have to wait for a pass over every branch.
 import ./advice { Reached }
+import ./doubts { Retirements }
 import ./finds
 import ./forecast { Forecast, Record }
 import ./history { has_reached, is_running, times_seen }
 import ./ranking { Ranking }
 import ./running
-import ./standings { LastStops, Retirements, Standing }
+import ./standings { Standing }
 import ./tally { Tally, Total, WorkerId, are_distinct_ids, running_is_as_reported }
 
 pub data Survey {
@@ -43,7 +44,7 @@ pub data Discovery { branch: Text, at: Moment, hits: Total, workers: Size, only_
 pub fn Survey.of(
   build: Str,
   tally: Tally,
-  last_stops: LastStops,
+  in_doubt: Set<Text>,
   retirements: Retirements,
   now: Moment,
 ) -> Survey {
@@ -61,7 +62,7 @@ pub fn Survey.of(
   once = tally.branches.count((_, branch) => branch.hits == 1)
   twice = tally.branches.count((_, branch) => branch.hits == 2)
   lone_finds = finds.estimate(tally)
-  by_id = standings.of_each_worker(tally, last_stops, retirements, as_of)
+  by_id = standings.of_each_worker(tally, in_doubt, retirements, as_of)
   records = running.records(tally, by_id, lone_finds, as_of, is_live)
   order = newest_first(tally)
   discoveries = list_discoveries(tally, order)
