@@ -105,3 +105,31 @@ test "a wrong limit is a usage error that names the option, before the screen op
   expect main() == 2 and Stdout.out.is_empty()
   expect Log.lines.any(line => line.contains("--limit") and line.contains("from 1m to 365d"))
 }
+
+test "a report that's written over the last is counted, with or without an empty line after it" {
+  run_as_written()
+  (ending, is_deleted) = (each("\n", "\n\n"), each(false, true))
+  Env.arguments = ["run"]
+  logs = [(9, "a1"), (10, "a2")].map(((number, branch)) => {
+    report = batch("ann", number, [("common", 60_000), (branch, 1)])
+    "{json.encode(Report { ..report, inputs: 60_000, ended: Clock.now() })}{ending}"
+  })
+
+  expect logs[1].size == logs[0].size + 1
+  Fs.write_file("run/ann.jsonl", logs[0])
+  Stdin.after(6s, "b")
+  Stdin.after(7s, "p")
+  Stdin.after(8s, "q")
+  (code, _) = tasks.all(
+    () => main(),
+    () => {
+      _ = tasks.sleep(3s)
+      if is_deleted { io.remove("run/ann.jsonl") }
+      file = io.open_to_write("run/ann.jsonl")
+      file.write_at(0, logs[1])
+    },
+  )
+
+  expect code == 0
+  for part in ["120k", "3 branches", "There are no problems."] { expect Stdout.out.contains(part) }
+}
