@@ -273,3 +273,46 @@ fn owns_no_memory<T: Plain>(_value: T) -> Bool { true }
 // A cursor is kept for every file that has ever been seen, and a folder may have one for each
 // batch.
 expect owns_no_memory(Cursor {})
+
+const blanks: [Str] = ["", "\n", "\n\n", "   \n", "\r\n"]
+
+// Writes each of these texts over the last, with a poll after it, and returns every line passed on.
+fn lines_from(versions: [Text]) -> Set<Text> {
+  var follower = Follower.new(["log"]), lines = Set<Text>()
+  for text in versions {
+    _ = tasks.sleep(1s)
+    io.open_to_write("log").resize(0)
+    append("log", text)
+    _ = follower.poll(1 << 20, (_, line) => lines.add(line.utf8_lossy()))
+  }
+
+  lines
+}
+
+// Each word is a line.
+fn spaced(words: Str, before: Str, after_each: Str) -> Text {
+  before + words.words().map(word => "{word}\n{after_each}").join("")
+}
+
+test "whatever is written over a log is read, wherever either has blank lines" {
+  first = each("", "[1]", "[1] [2]")
+  second = each("[3]", "[33]", "[1] [3]", "[3] [2]", "[3] [2] [4]", "[33] [2] [4]")
+  (before, then_before) = (each("", "\n"), each("", "\n"))
+  for after in blanks {
+    for then_after in blanks {
+      expect lines_from([spaced(first, before, after), spaced(second, then_before, then_after)])
+        == Set.of("{first} {second}".words().map(word => copy word))
+    }
+  }
+}
+
+test "the same goes for a long log, unless it gains a line and keeps its last one" {
+  long = "[{"1".repeat(300_000)}]"
+  (first, second) =
+    each(("[1]", "[3]"), ("[1]", "[33]"), ("[1]", "[1] [3]"), ("[1] [2]", "[3] [2]"))
+  (end, then_end) = (each(blanks), each(blanks))
+  expect lines_from([
+    spaced("{long} {first}", "", "") + end,
+    spaced("{long} {second}", "", "") + then_end,
+  ]).filter(line => line != long) == Set.of("{first} {second}".words().map(word => copy word))
+}
