@@ -97,7 +97,9 @@ None.
 - A compressed log, such as ann.jsonl.2.gz, is listed as a problem, even if its reports were counted
   before it was compressed.
 - A last line that's still unfinished at the next poll is listed as a problem until it's finished.
-- A file that's replaced or rewritten is read again. That's missed if it's rewritten in place and
-  also grows between two polls, and the last line that was read is still where it was.
+- Blank lines are skipped, and make no difference to which reports are read.
+- A file that's replaced or rewritten is read again. That's missed only in a log of over 256 KiB that's
+  rewritten in place and also gains a report between two polls, with the last report that was read
+  still where it was.
 - Reports stay counted, and bad lines stay listed, until the monitor is restarted. It saves nothing.
 - A path that's missing at the start is an error. One that goes missing later is listed as a problem.

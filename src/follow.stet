@@ -11,17 +11,25 @@ pub data Status { is_caught_up: Bool = true, troubles: List<Text> = [] }
 type Cursor {
   offset: Size = 0,
   lines_read: Size = 0,
-  // The line that ends at `offset`. If it's no longer there, the file has been rewritten.
-  last_line: Digest = Digest.of([]),
+  // These both end at `offset`. If either is no longer there, the file has been rewritten. The tail
+  // begins with the last line that wasn't blank, since one blank line is much like another.
+  whole: Digest = Digest {},
+  tail: Digest = Digest {},
   // The file as it was when it was last opened, and what another poll would find if it's the same.
   read_as: io.Stat? = none,
   progress: Progress = :behind,
 }
 
 // Stands for some bytes, which may be too many to keep.
-type Digest { size: Size, hash: u64 }
+type Digest { size: Size = 0, hash: xxh.Xxh64 = xxh.Xxh64.new() }
 
-fn Digest.of(bytes: [u8]) -> Digest { Digest { size: bytes.size, hash: xxh.xxh64(bytes) } }
+fn Digest.add(edit self, bytes: [u8]) {
+  @size += bytes.size
+  @hash.add(bytes)
+}
+
+// A log that's no longer than this is cheap enough to check whole, each time that it changes.
+const short_log_bytes = 256 << 10
 
 // A file is stuck if it ends in the same unfinished line at two polls, even if that line has grown.
 type Progress = caught_up | behind | stuck | compressed
@@ -138,8 +146,7 @@ fn Cursor.read_new_lines(
 
   stuck_at = if @progress is :stuck { some(@offset) } else { none }
   file = io.open(path)
-  is_replaced = @read_as is some(before) and not may_have_only_grown(before, stat)
-  if is_replaced or not @still_follows_last_line(file) { self = Cursor {} }
+  if @read_as is some(before) and @is_rewritten(file, before, stat) { self = Cursor {} }
 
   @read_as = stat
   @progress = :behind
@@ -158,11 +165,17 @@ fn Cursor.read_new_lines(
       break
     }
 
-    if not line.trim().is_empty() { pass_on(place, line, receive) }
+    if not line.trim().is_empty() {
+      pass_on(place, line, receive)
+      @tail = Digest {}
+    }
+
+    bytes = concat([line, "\n"])
+    @whole.add(bytes)
+    @tail.add(bytes)
     @offset = reader.position()
     @lines_read += 1
-    @last_line = Digest.of(concat([line, "\n"]))
-    budget -= @last_line.size
+    budget -= bytes.size
     if budget <= 0 { return :behind }
   }
 
@@ -170,9 +183,24 @@ fn Cursor.read_new_lines(
   if has_half_line and stuck_at == @offset { :stuck } else { :caught_up }
 }
 
-fn Cursor.still_follows_last_line(self, file: io.File) -> Bool {
-  file.read_exact(@offset - @last_line.size, @last_line.size) is some(bytes)
-    and Digest.of(bytes) == @last_line
+fn Cursor.is_rewritten(self, file: io.File, before: io.Stat, now: io.Stat) -> Bool {
+  if not may_have_only_grown(before, now) { return true }
+
+  // Blank lines can make a log grow that was otherwise rewritten at the same size.
+  is_padded = now.size > before.size and is_blank_from(file, before.size)
+  expected = if is_padded or @offset <= short_log_bytes { @whole } else { @tail }
+  var found = Digest {}, reader = file.reader(at: @offset - expected.size, max_bytes: expected.size)
+  while reader.next() is some(chunk) { found.add(chunk) }
+  (found.size, found.hash.digest()) != (expected.size, expected.hash.digest())
+}
+
+fn is_blank_from(file: io.File, at: Size) -> Bool {
+  var reader = file.reader(at: at)
+  while reader.next() is some(chunk) {
+    if not chunk.trim().is_empty() { return false }
+  }
+
+  true
 }
 
 // A claim can name a call of this function, but not one of `receive`.
