@@ -316,3 +316,21 @@ test "the same goes for a long log, unless it gains a line and keeps its last on
     spaced("{long} {second}", "", "") + then_end,
   ]).filter(line => line != long) == Set.of("{first} {second}".words().map(word => copy word))
 }
+
+type Logs = Int where 1 <= it <= 60
+
+test "a backlog takes a few lookups for each file and each line, however it's divided" (
+  logs: Logs,
+  lines: Few,
+  max_bytes: Few,
+  is_folder_named: Bool,
+) {
+  paths = List.filled_by(logs, number => log_path(number))
+  for number in 0..logs { Fs.write_file("run/{number}.jsonl", "[1]\n".repeat(lines)) }
+  var follower = Follower.new(if is_folder_named { ["run"] } else { paths }), count = 0
+  while not follower.poll(4 * max_bytes, (_, _) => count += 1).is_caught_up {}
+  expect count == logs * lines
+  expect Fs.list.calls.size <= 3 and Fs.stat_path.calls.size <= 6 * (logs + count)
+}
+
+fn log_path(number: Int) -> Path { "run/{number}.jsonl" }
