@@ -90,6 +90,8 @@ None.
 - While a backlog is being read, the figures stay as they were and the build can't be changed.
   The key r still works, and the advice then goes by the figures that are shown. A mark that a report
   in the backlog takes off is shown until the backlog has been read.
+- During a backlog in many files, the paths are looked at again less often, so a new problem may be
+  listed late. The backlog ends only with a look that leaves nothing unread.
 - A branch is dated by the end of the earliest batch that reached it. A count of 0 isn't a hit.
 - Hits are taken as given, even if they outnumber the inputs. Unknown fields are skipped.
 - A folder's rotated logs are read too, if just a number or a date follows `.jsonl`, as in

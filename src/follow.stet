@@ -4,7 +4,7 @@ import io
 import json
 import xxh
 
-// `troubles` lists what couldn't be read this time. It's all tried again at the next poll.
+// `troubles` lists what couldn't be read this time. It's all tried again at the next look.
 pub data Status { is_caught_up: Bool = true, troubles: List<Text> = [] }
 
 // How far one file has been read.
@@ -39,7 +39,18 @@ const compressed_endings: [Str] = ["gz", "bz2", "xz", "zst", "lz4", "zip"]
 // What a number or a date in a rotated log's name is made of.
 const stamp_characters = ascii_set("0123456789.-_:+TZ")
 
-pub type Follower { paths: List<Path>, cursors: Map<Text, Cursor> = Map() }
+// During a backlog, this much is read between two looks for each name that a look goes through. It
+// keeps looking to a small share of the time, however many files there are.
+const bytes_per_name = 32 << 10
+
+pub type Follower {
+  paths: List<Path>,
+  cursors: Map<Text, Cursor> = Map(),
+  // The files that the last look left unread, and what has been a trouble since that look began.
+  backlog: Deque<Path> = Deque(),
+  troubles: List<Text> = [],
+  bytes_until_look: Int = 0,
+}
 
 // Each path is a file of reports, or a folder of them.
 pub fn Follower.new(take paths: List<Path>) -> Follower { Follower { paths } }
@@ -47,63 +58,105 @@ pub fn Follower.new(take paths: List<Path>) -> Follower { Follower { paths } }
 // Passes each new line to `receive`, after its place, such as "run.jsonl:12". It begins no more
 // lines once it has read `max_bytes`, so that the keys still work during a long backlog.
 pub fn Follower.poll(edit self, max_bytes: Size, receive: fn(Str, [u8])) -> Status {
+  // Only a look at every path can show that nothing is left to read, and no trouble is left out.
+  claim if result.is_caught_up { Follower.look called and @backlog.is_empty() }
+  claim result.troubles == @troubles
+
+  var budget: Int = max_bytes
+  if @bytes_until_look > 0 { @read_backlog(edit budget, receive) }
+  if @bytes_until_look <= 0 or @backlog.is_empty() { @look(edit budget, receive) }
+  @bytes_until_look -= max_bytes - budget
+  Status { is_caught_up: @backlog.is_empty(), troubles: @troubles }
+}
+
+fn Follower.look(edit self, edit budget: Int, receive: fn(Str, [u8])) {
   // Each path and each file is tried. Any that fails, is stuck or is compressed is a trouble.
   claim every path in @paths { files_at(path) called }
   claim after files_at(_) returned found {
-    every file in found { Cursor.read_new_lines(path: file) called }
+    every file in found.files { Cursor.read_new_lines(path: file) called }
   }
 
-  claim result.troubles.size
+  claim @troubles.size
     == files_at.calls.count(call => call.result is none)
       + Cursor.read_new_lines.calls.count(call => call.result is none | some(:stuck | :compressed))
-  claim result.is_caught_up == not Cursor.read_new_lines returned :behind
+  claim @backlog.is_empty() == not Cursor.read_new_lines returned :behind
 
-  var status = Status {}, files = List<Path>(), budget: Int = max_bytes
+  (@backlog, @troubles, @bytes_until_look) = (Deque(), [], 0)
+  var files = List<Path>()
   for path in @paths {
     invariant every files_at(_) returned found {
-      every file in found {
+      every file in found.files {
         any each in files { identical(each, file) }
       }
     }
 
-    files += files_at(path) catch e {
-      status.troubles.push(e.unquoted())
+    found = files_at(path) catch e {
+      @troubles.push(e.unquoted())
       continue
     }
+
+    files += found.files
+    @bytes_until_look += found.names * bytes_per_name
   }
 
   for at, path in files {
     invariant every file in files[..at] { Cursor.read_new_lines(path: file) called }
 
-    name = path.display()
-    edit cursor = @cursors.get_or_insert(name, Cursor {})
-    progress = cursor.read_new_lines(path, edit budget, receive) catch e {
-      status.troubles.push(e.unquoted())
-      continue
-    }
-
-    match progress {
-      :caught_up => {}
-      :behind => status.is_caught_up = false
-      :stuck => status.troubles.push("{name}:{cursor.lines_read + 1}: the line isn't finished")
-      :compressed => status.troubles.push("{name}: a compressed log can't be read")
-    }
+    if @read_file(path, edit budget, receive) == :behind { @backlog.push_back(path) }
   }
-
-  status
 }
 
+fn Follower.read_backlog(edit self, edit budget: Int, receive: fn(Str, [u8])) {
+  // No trouble goes before the next look, and any file that can't be read is another.
+  claim (old @troubles).is_prefix_of(@troubles)
+  claim @troubles.size
+    == (old @troubles).size
+      + Cursor.read_new_lines.calls.count(call => call.result is none | some(:stuck | :compressed))
+
+  while @backlog.pop_front() is some(path) {
+    if @read_file(path, edit budget, receive) == :behind { return @backlog.push_front(path) }
+  }
+}
+
+// Returns none if the file can't be read. That's noted as a trouble, like being stuck or
+// compressed.
+fn Follower.read_file(
+  edit self,
+  path: Path,
+  edit budget: Int,
+  receive: fn(Str, [u8]),
+) -> Progress? {
+  name = path.display()
+  edit cursor = @cursors.get_or_insert(name, Cursor {})
+  progress = cursor.read_new_lines(path, edit budget, receive) catch e {
+    @troubles.push(e.unquoted())
+    return none
+  }
+
+  match progress {
+    :caught_up | :behind => {}
+    :stuck => @troubles.push("{name}:{cursor.lines_read + 1}: the line isn't finished")
+    :compressed => @troubles.push("{name}: a compressed log can't be read")
+  }
+
+  progress
+}
+
+// The logs at one path, and how many names had to be gone through to find them.
+pub data Listing { files: List<Path>, names: Size }
+
 // Fails if there's neither a file nor a folder at the path.
-pub fn files_at(path: Path) -> List<Path> {
+pub fn files_at(path: Path) -> Listing {
   claim if stat_of failed _ or io.list_names failed _ { fails }
 
-  if stat_of(path).kind is :file { return [path] }
+  if stat_of(path).kind is :file { return Listing { files: [path], names: 1 } }
+  names = io.list_names(path)
   var files = List<Path>()
-  for name in io.list_names(path) {
+  for name in names {
     if is_log_name(name) { files.push("{path}/{name}") }
   }
 
-  files
+  Listing { files, names: names.size }
 }
 
 // A log that has been rotated, such as ann.jsonl.1 or ann.jsonl-20270108.gz, may hold lines that

@@ -334,3 +334,33 @@ test "a backlog takes a few lookups for each file and each line, however it's di
 }
 
 fn log_path(number: Int) -> Path { "run/{number}.jsonl" }
+
+test "a backlog keeps its troubles listed, and ends only once what came meanwhile has been read" {
+  for name in ["ann", "bob", "cy"] { Fs.write_file("run/{name}.jsonl", "[1]\n[2]\n") }
+  Fs.denied = ["run/bob.jsonl"]
+  var follower = Follower.new(["gone", "run"]), places = Set<Text>(), troubles = List<List<Text>>()
+  loop {
+    status = follower.poll(1, (place, _) => places.add(place))
+    troubles.push(status.troubles)
+    if status.is_caught_up { break }
+    if troubles.size == 4 {
+      for name in ["ann", "di"] { append("run/{name}.jsonl", "[3]\n") }
+    }
+  }
+
+  expect places.size == 6 and places.has("run/ann.jsonl:3") and places.has("run/di.jsonl:1")
+  expect troubles.all(listed => listed.first() == "gone: no such file or folder")
+  for listed in [troubles[3], troubles[troubles.size - 1]] {
+    expect listed[1..] == ["run/bob.jsonl: access is denied"]
+  }
+}
+
+test "among a few files, one that's overwritten is still read at each poll of another's backlog" {
+  Fs.write_file("run/bob.jsonl", "[{"1".repeat(100_000)}]\n".repeat(5))
+  var follower = Follower.new(["run"]), lines = Set<Text>()
+  for number in 1..=4 {
+    io.save("run/ann.jsonl", "[{number}]\n")
+    expect not follower.poll(100_000, (_, line) => lines.add(line.utf8_lossy())).is_caught_up
+    expect lines.has("[{number}]")
+  }
+}
