@@ -30,6 +30,9 @@ None.
 15. Only I retire a worker. One that I haven't marked is never shown as "Retired".
 16. While the monitor stays open, if I stop every worker that I'm told to stop, the one report that
     each then sends never makes it stand in for another, whatever its date or build.
+17. From 60 by 16 up, the overview and the what-if page show the selected worker's row with its advice,
+    and the whole line that more may remain. No count, chance or time is cut, there or on the page of
+    branches.
 
 ## Other rules
 - A date is judged each time that its line is read. So a report that was too far ahead is counted if
@@ -84,8 +87,13 @@ None.
 - A name is shortened between whole characters, so a cell of under five columns may have no room for
   both of its ends.
 - Outside the tables, a name that doesn't fit is cut at the end.
-- The reason under the workers' table has two rows, so at 80 columns it cuts a name that's longer than
-  about 150 characters.
+- The reason under the workers' table has two rows, and drops the clauses that don't fit. At 80 columns
+  it cuts a name that's longer than about 150 characters.
+- With too few rows, the overview leaves out the reason. If that isn't enough, it leaves out the chances
+  and the counts instead, and then shortens a guess. The what-if page gives each wait and verdict in one
+  line, with the limit in its title and no time left, and then just the waits.
+- With too few columns, "Seen once" rounds the inputs beside it and then leaves them out, a time in the
+  future says "ahead" for "from now", and the workers' title drops its first counts.
 - The build that started last is shown, unless the user has gone back to an older one.
 - While a backlog is being read, the figures stay as they were and the build can't be changed.
   The key r still works, and the advice then goes by the figures that are shown. A mark that a report

@@ -1,6 +1,7 @@
 // The page that shows when branches were discovered, and who has reached them.
 import extra/term_ui as ui
 import extra/tui { Style }
+import ./fit { Room }
 import ./names
 import ./stopping { Ticks }
 import ./survey { Discovery, Survey }
@@ -8,33 +9,46 @@ import ./words
 
 // Shows just the branches that `worker` alone has reached, if there's one. Returns the row that's
 // selected now.
-pub fn show(survey: Survey, worker: Text?, selected: Size, now: Moment) -> Size {
+pub fn show(survey: Survey, worker: Text?, selected: Size, now: Moment, room: Room) -> Size {
   var shown = List<read Discovery>()
   for discovery in survey.discoveries {
     if worker is none or discovery.only_worker == worker { shown.push(discovery) }
   }
 
-  whose = if worker is some(name) { " that only {name} has reached" } else { "" }
-  list(survey, shown, whose, selected, now, age_width: 13)
+  endings: List<Text> = if worker is some(name) {
+    [" that only {name} has reached", " only from {name}"]
+  } else {
+    [""]
+  }
+
+  list(survey, shown, endings, selected, now, room, age_width: 13)
 }
 
 // The same, for the branches that stopping the ticked workers would leave behind.
-pub fn show_left_behind(survey: Survey, ticks: Ticks, selected: Size, now: Moment) -> Size {
+pub fn show_left_behind(
+  survey: Survey,
+  ticks: Ticks,
+  selected: Size,
+  now: Moment,
+  room: Room,
+) -> Size {
   var shown = List<read Discovery>()
   for at, is_left in stopping.left_behind(survey, ticks) {
     if is_left { shown.push(survey.discoveries[at]) }
   }
 
   // There's room for a time in the future, as long as "2.5 days from now".
-  list(survey, shown, " that would be left behind", selected, now, age_width: 17)
+  list(survey, shown, [" that would be left behind"], selected, now, room, age_width: 17)
 }
 
+// `endings` has the ways to say which branches these are, longest first.
 fn list(
   survey: Survey,
   shown: [read Discovery],
-  which: Str,
+  endings: [Text],
   selected: Size,
   now: Moment,
+  room: Room,
   age_width: Size,
 ) -> Size {
   var row = selected
@@ -45,9 +59,10 @@ fn list(
     ui.TableColumn { title: "Reached by" },
   ]
 
+  titles = endings.map(ending => "{words.branches(shown.size)}{ending}")
   chart(shown.map(discovery => discovery.at), survey.started, survey.as_of, now)
   ui.panel(
-    "{words.branches(shown.size)}{which}, newest first",
+    fit.first_within(room.panel_width(), ["{titles[0]}, newest first"] + titles),
     height: :fill,
     padding: (1, 0),
     () => {
@@ -56,7 +71,7 @@ fn list(
         columns,
         shown.size,
         selected,
-        (index, column) => cell(shown[index], column, now),
+        (index, column) => cell(shown[index], column, now, age_width),
       )
     },
   )
@@ -64,10 +79,15 @@ fn list(
   row
 }
 
-fn cell(discovery: Discovery, column: Size, now: Moment) {
+fn cell(discovery: Discovery, column: Size, now: Moment, age_width: Size) {
   match column {
     0 => names.show(discovery.branch)
-    1 => ui.label(words.age(discovery.at, now), align: :right)
+    1 => {
+      age = words.age(discovery.at, now)
+      ahead = age.replace("from now", "ahead")
+      shortest = ahead.replace("days", "d").replace("years", "y")
+      ui.label(fit.first_within(age_width, [age, ahead, shortest]), align: :right)
+    }
     2 => {
       style = Style { color: if discovery.hits <= 2 { :green } else { :usual } }
       ui.label(words.amount(F64(discovery.hits)), style: style, align: :right)
@@ -75,7 +95,8 @@ fn cell(discovery: Discovery, column: Size, now: Moment) {
     else => if discovery.only_worker is some(name) {
       names.show(name)
     } else {
-      ui.label("{discovery.workers} workers")
+      wordings = ["{discovery.workers} workers", "{discovery.workers}"]
+      ui.with_size(height: :fixed(1), (width, _) => ui.label(fit.first_within(width, wordings)))
     }
   }
 }

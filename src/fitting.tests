@@ -1,9 +1,13 @@
 // Checks that what matters is on the screen, and is whole, from 60 by 16 up.
 import extra/term_ui as ui
 import ./app { App }
+import ./fit { Room }
+import ./follow
+import ./outlook
 import ./report { Report }
-import ./samples { Few, batch, evening, long_run }
-import ./screens { app_with, limit_of, press }
+import ./samples { Few, batch, evening, long_run, moved_back, trio }
+import ./screens { app_with, between, limit_of, press }
+import ./survey { Survey }
 import ./workers
 
 const down = "\x1b[B"
@@ -31,7 +35,8 @@ test "a small screen shows the selected worker's advice, the wait, and that more
   for (keys, name, advice) in [("", "ann", "More time"), (down, "bob", "Stop: repeats")] {
     (text, selected) = drawn(app, size, "{page}{keys}")
     expect selected.contains(name) and selected.contains(advice)
-    expect text.contains(caveat) and text.contains("Even odds of a new branch within 3.5 h")
+    subject = if size.0 == 60 and page == "w" { "" } else { " of a new branch" }
+    expect text.contains(caveat) and text.contains("Even odds{subject} within 3.5 h")
     expect not text.contains("…")
   }
 }
@@ -43,6 +48,70 @@ test "a long count beside Seen once isn't cut, and nor is a time in the future" 
   (overview, _) = drawn(app, (80, 24), "")
   expect overview.contains("Seen once 123,456 ") and not overview.contains("…")
   expect drawn(app, (80, 24), "b").1 == "common 60 min ahead 60k ann"
+}
+
+test "a count beside Seen once loses digits, and then what it came from, as it grows" {
+  (once, finds, expected) = each(
+    (191, 186, "191 in ~186 inputs"),
+    (2468, 1235, "2,468 in ~1.2k inputs"),
+    (123_456, 60_000, "123,456 in ~60k tries"),
+    (123_456_789, 60_000, "123,456,789"),
+  )
+  app = app_with(ann_and_bob(), evening())
+  survey = Survey { ..app.survey else panic("there's a report"), once, finds }
+  room = Room { columns: each(60, 80), rows: 24 }
+  var session = ui.Session.new((room.columns, room.rows))
+  frame = session.render((edit provider) => with ui.View = edit provider {
+    outlook.show(survey, app.limit, evening(), room)
+  })
+
+  expect between(words_in(frame.text()), "Seen once", "Next day") == expected
+}
+
+// The keys for the older build take a third row at 60 columns.
+fn in_two_builds(reports: [Report]) -> App {
+  app_with([Report { ..batch("ann", 1, []), build: "b0" }] + reports, evening())
+}
+
+test "at 60 by 16, the what-if page gives each wait and verdict in a line, and the limit once" {
+  (text, _) = drawn(in_two_builds(trio()), (60, 16), "w- ")
+  expect text.contains("What it would change (limit 8 hours)")
+  expect between(text, "Now", "These are")
+    == "Even odds within 2.6 h, within limit. Unticked only Even odds within 10 h, past limit. Left behind 3 branches"
+}
+
+test "a guess that's shortened is still called one, and its chance still isn't zero" {
+  app = in_two_builds(moved_back(long_run("bob"), 24h))
+  expect drawn(app, (60, 16), "").0.contains(
+    "too small to measure, but isn't zero. At a guess, a new branch takes 10 h or more. Within your limit of 1 day, for about 14 h, if testing resumes (a guess)."
+  )
+  expect between(drawn(in_two_builds(long_run("bob")), (60, 16), "w").0, "Now", "Left behind")
+    == "At a guess, 10 h or more, within limit. Unticked only Too small a chance to measure, not zero."
+}
+
+test "the reason goes before the figures do, and the selection stays in sight as the screen shrinks" {
+  var app = app_with(trio(), evening()), session = ui.Session.new((80, 24))
+  _ = press(edit session, edit app, "{down}{down}")
+  for (rows, has_figures, has_reason) in [
+    (19, true, true),
+    (18, true, false),
+    (17, true, false),
+    (16, false, true),
+  ] {
+    session.resize((80, rows))
+    frame = press(edit session, edit app, "")
+    expect ui.highlighted_text(frame).contains("bob")
+    expect frame.text().contains("Seen twice") == has_figures
+    expect frame.text().contains("bob has only repeated") == has_reason
+  }
+}
+
+test "a header with long counts shortens its words" {
+  reports = List.filled_by(1000, number => Report { ..batch("ann", 1, []), build: "b{number}" })
+  var app = app_with(reports, evening())
+  app.finish_poll(follow.Status { troubles: List.filled(100_000, "denied") }, evening())
+  expect drawn(app, (60, 16), "").0
+    .starts_with("Build 1000 of 1000: b999 100,000 problems None running")
 }
 
 table Ending | offset: Duration {

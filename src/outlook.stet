@@ -1,6 +1,7 @@
 // The panel that says how likely a new branch is, and what that's based on.
 import extra/term_ui as ui
 import extra/tui { Style }
+import ./fit { Room }
 import ./forecast { Forecast }
 import ./limit { Limit }
 import ./survey { Survey }
@@ -11,11 +12,31 @@ pub const caveat = "These are estimates. However long it stays quiet, more may r
 const horizons: [(Str, Duration)] = [("Next hour", 1h), ("Next day", 24h), ("Next week", 168h)]
 const muted = Style { dim: true }
 
-pub fn show(survey: Survey, limit: Limit, now: Moment) {
+// The chances and the counts take this many rows, and the counts fit in this many columns.
+const figure_rows = 5
+const evidence_width = 31
+
+// It leaves room for a worker's row, by leaving out the figures and then by shortening a guess.
+pub fn show(survey: Survey, limit: Limit, now: Moment, room: Room) {
   claim ui.text(
     content: "These are estimates. However long it stays quiet, more may remain."
   ) called
+  claim before figures(shown, _, _) { identical(shown, survey) }
 
+  width = room.panel_width()
+  verdict = verdict_on(survey, limit)
+  full = headline(survey, is_brief: false)
+  rows = fit.rows_for(full, width) + fit.rows_for(verdict, width) + fit.rows_for(caveat, width)
+  opening = if room.holds_beside_table(rows) { full } else { headline(survey, is_brief: true) }
+  ui.panel("Is testing still finding anything?", height: :fit, padding: (1, 0), () => {
+    ui.text(opening, style: Style { bold: true })
+    ui.text(verdict)
+    if room.holds_beside_table(rows + figure_rows) { figures(survey, now, width) }
+    ui.text(caveat, style: muted)
+  })
+}
+
+fn figures(survey: Survey, now: Moment, width: Size) {
   // Each count stands beside its own name.
   claim fact("Branches reached", survey.discoveries.size.with_commas()) called
   claim fact("Seen twice", survey.twice.with_commas()) called
@@ -25,22 +46,28 @@ pub fn show(survey: Survey, limit: Limit, now: Moment) {
         or value.starts_with("{survey.once.with_commas()} in "))
   }
 
-  ui.panel("Is testing still finding anything?", height: :fit, padding: (1, 0), () => {
-    ui.text(headline(survey), style: Style { bold: true })
-    ui.text(verdict_on(survey, limit))
-    ui.row(gap: 4, () => {
-      ui.column(width: :weighted(4), () => chances(survey))
-      ui.column(width: :weighted(3), () => evidence(survey, now))
-    })
+  // The counts get three sevenths. If that's too little, the gap and the bars give way.
+  share = ((width - 4) * 3).ceil_div(7)
+  (gap, right) = if share >= evidence_width {
+    (4, share)
+  } else {
+    (2, min(evidence_width, width * 5 / 9))
+  }
 
-    ui.text(caveat, style: muted)
+  ui.row(gap: gap, () => {
+    ui.column(width: :fill, () => chances(survey, width - gap - right))
+    ui.column(width: :fixed(right), () => evidence(survey, now, right))
   })
 }
 
-fn headline(survey: Survey) -> Text {
+fn headline(survey: Survey, is_brief: Bool) -> Text {
   forecast = survey.forecast else return "No inputs have been tried yet."
   (even, likely) = (wait(survey, forecast, 0.5), wait(survey, forecast, 0.9))
   if not forecast.is_measured() {
+    if is_brief {
+      return "The chance is too small to measure, but isn't zero. At a guess, a new branch takes {even} or more."
+    }
+
     return "{why_a_guess(survey)}, so the chance is too small to measure. That doesn't make it zero. At a guess, the next one takes {even} or more."
   }
 
@@ -77,16 +104,18 @@ fn wait(survey: Survey, forecast: Forecast, chance: F64) -> Text {
   }
 }
 
-fn chances(survey: Survey) {
+fn chances(survey: Survey, width: Int) {
   forecast = survey.forecast else return
   title = if forecast.is_measured() {
     "Chance of a new branch"
   } else {
-    "Chance of a new branch (a guess)"
+    fit.first_within(width, ["Chance of a new branch (a guess)", "Chance (a guess)"])
   }
 
   ui.label(title, style: muted)
-  fact("Next input", "1 in {words.amount(1.0 / forecast.in_inputs().chance_within(1.0))}")
+  odds = 1.0 / forecast.in_inputs().chance_within(1.0)
+  wordings = ["1 in {words.amount(odds)}", "1 in 10^{odds.log10().to_fixed(0)}"]
+  fact("Next input", fit.first_within(width - "Next input ".size, wordings))
   if survey.pace == 0.0 { return }
 
   for (name, length) in horizons {
@@ -102,21 +131,27 @@ fn chances(survey: Survey) {
   }
 }
 
-fn evidence(survey: Survey, now: Moment) {
+fn evidence(survey: Survey, now: Moment, width: Int) {
   fact("Inputs tried", words.amount(F64(survey.inputs)))
   fact("Branches reached", survey.discoveries.size.with_commas())
-  source = if survey.finds < survey.once {
-    " in ~{survey.finds.with_noun("input", "inputs")}"
-  } else {
-    ""
-  }
-
-  fact("Seen once", "{survey.once.with_commas()}{source}")
+  fact("Seen once", seen_once(survey, width - "Seen once ".size))
   fact("Seen twice", survey.twice.with_commas())
   fact(
     "Last new one",
     if survey.discoveries.first()?.at is some(at) { words.age(at, now) } else { "none yet" },
   )
+}
+
+fn seen_once(survey: Survey, width: Int) -> Text {
+  once = survey.once.with_commas()
+  if survey.finds >= survey.once { return once }
+  rounded = words.amount(F64(survey.finds))
+  fit.first_within(width, [
+    "{once} in ~{survey.finds.with_noun("input", "inputs")}",
+    "{once} in ~{rounded} inputs",
+    "{once} in ~{rounded} tries",
+    once,
+  ])
 }
 
 fn fact(name: Str, value: Str) {

@@ -3,6 +3,7 @@ import extra/term_ui as ui
 import extra/tui { Style }
 import ./app { App, Page }
 import ./discoveries
+import ./fit { Room }
 import ./help
 import ./outlook
 import ./what_if
@@ -13,11 +14,14 @@ import ./workers
 pub fn show(edit app: App, now: Moment) {
   // The figures are those of the survey whose build the header names.
   claim header(app: old app) called
-  claim before outlook.show(survey, _, _) { identical(old app.survey, survey) }
-  claim before discoveries.show(survey, _, _, _) { identical(old app.survey, survey) }
-  claim before discoveries.show_left_behind(survey, _, _, _) { identical(old app.survey, survey) }
-  claim before what_if.show(survey, _, _, _) { identical(old app.survey, survey) }
-  claim before workers.show(ranked, _, _) {
+  claim before outlook.show(survey, _, _, _) { identical(old app.survey, survey) }
+  claim before discoveries.show(survey, _, _, _, _) { identical(old app.survey, survey) }
+  claim before discoveries.show_left_behind(survey, _, _, _, _) {
+    identical(old app.survey, survey)
+  }
+
+  claim before what_if.show(survey, _, _, _, _) { identical(old app.survey, survey) }
+  claim before workers.show(ranked, _, _, _) {
     old app.survey is some(survey) and identical(survey.workers, ranked)
   }
 
@@ -25,17 +29,26 @@ pub fn show(edit app: App, now: Moment) {
   match app.page {
     :overview => overview(edit app, now)
     :discoveries(worker) => if app.survey is some(survey) {
-      row = discoveries.show(survey, worker, app.discovery_row, now)
+      row = in_room(
+        app.discovery_row,
+        (room, selected) => discoveries.show(survey, worker, selected, now, room),
+      )
       app.select_discovery(row)
     } else {
       waiting(app)
     }
     :what_if => {
-      row = what_if.show(app.survey, app.ticks(), app.limit, app.candidate_row())
+      row = in_room(
+        app.candidate_row(),
+        (room, selected) => what_if.show(app.survey, app.ticks(), app.limit, selected, room),
+      )
       app.select_candidate(row)
     }
     :left_behind => if app.survey is some(survey) {
-      row = discoveries.show_left_behind(survey, app.ticks(), app.discovery_row, now)
+      row = in_room(
+        app.discovery_row,
+        (room, selected) => discoveries.show_left_behind(survey, app.ticks(), selected, now, room),
+      )
       app.select_discovery(row)
     }
     :problems => problems(app)
@@ -44,6 +57,13 @@ pub fn show(edit app: App, now: Moment) {
 
   ui.key_help()
   keys(edit app, now)
+}
+
+// Draws a page that has a list, and returns the row that's selected now.
+fn in_room(selected: Size, page: fn(Room, Size) -> Size) -> Size {
+  var row = selected
+  ui.with_size((columns, rows) => row = page(Room { columns, rows }, selected))
+  row
 }
 
 fn keys(edit app: App, now: Moment) {
@@ -95,6 +115,8 @@ fn header(app: App) {
     ui.label(content: app.problem_count().with_noun("problem", "problems")) called
   }
 
+  var columns = 0
+  ui.with_size(height: :fixed(0), (width, _) => columns = width)
   ui.row(gap: 2, padding: (1, 0), () => {
     ui.label(build_title(app), style: Style { bold: true }, width: :fill)
     if app.problem_count() > 0 {
@@ -110,10 +132,16 @@ fn header(app: App) {
       if survey.is_live {
         ui.label("{words.amount(survey.pace)} inputs/s", style: Style { color: :green })
       } else {
-        ui.label("No worker is running", style: Style { color: :yellow })
+        ui.label(ended_notice(app, columns), style: Style { color: :yellow })
       }
     }
   })
+}
+
+// Of the header, only the build's name may be cut.
+fn ended_notice(app: App, columns: Int) -> Text {
+  counts = " Build {app.builds.size} of {app.builds.size}:…  {app.problem_count().with_commas()} problems   "
+  fit.first_within(columns - counts.char_count(), ["No worker is running", "None running"])
 }
 
 // The position comes first, so that a long name can't push it off the screen.
@@ -133,8 +161,11 @@ fn build_title(app: App) -> Text {
 
 fn overview(edit app: App, now: Moment) {
   survey = app.survey else return waiting(app)
-  outlook.show(survey, app.limit, now)
-  row = workers.show(survey.workers, app.worker_row(), now)
+  row = in_room(app.worker_row(), (room, selected) => {
+    outlook.show(survey, app.limit, now, room)
+    workers.show(survey.workers, selected, now, room)
+  })
+
   app.select_worker(row)
 }
 

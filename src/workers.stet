@@ -2,6 +2,7 @@
 import extra/term_ui as ui
 import extra/tui { Style }
 import ./advice { Advice }
+import ./fit { Room }
 import ./names
 import ./ranking { Ranking }
 import ./words
@@ -19,6 +20,8 @@ table Column | title: Str | width: ui.Length | align: ui.Align {
 // Below this width, some columns give up their room to the workers' names.
 const full_width = 72
 
+const reason_rows = 2
+
 pub table badge(advice: Advice) -> (Str, tui.Color) {
   :promising => ("More time", :green)
   :untried   => ("More time: new", :cyan)
@@ -30,10 +33,10 @@ pub table badge(advice: Advice) -> (Str, tui.Color) {
 }
 
 // Returns the row that's selected now.
-pub fn show(workers: [Ranking], selected: Size, now: Moment) -> Size {
+pub fn show(workers: [Ranking], selected: Size, now: Moment, room: Room) -> Size {
   var row = selected
-  ui.panel(title(workers), height: :fill, padding: (1, 0), () => {
-    ui.with_size((width, _) => {
+  ui.panel(title(workers, room.panel_width()), height: :fill, padding: (1, 0), () => {
+    ui.with_size((width, rows) => {
       columns =
         Column.all.filter(column => width >= full_width or column is not :time | :pace | :once)
       headings = columns.map(column => ui.TableColumn {
@@ -49,27 +52,27 @@ pub fn show(workers: [Ranking], selected: Size, now: Moment) -> Size {
         selected,
         (index, at) => cell(workers[index], columns[at]),
       )
+      if rows >= fit.least_table_rows + reason_rows and workers.get(row) is some(worker) {
+        text = abridged(worker.standing.name, reason(worker, now), width)
+        ui.column(height: :fixed(reason_rows), () => ui.text(text))
+      }
     })
-
-    if workers.get(row) is some(worker) {
-      ui.column(height: :fixed(2), () => ui.text("{worker.standing.name} {reason(worker, now)}"))
-    }
   })
 
   row
 }
 
 // The workers to stop are near the end of the list, which may be out of sight.
-fn title(workers: [Ranking]) -> Text {
+fn title(workers: [Ranking], width: Size) -> Text {
   more = workers.count(worker => worker.advice is :promising | :untried)
   stop = workers.count(worker => worker.advice is :repeating)
   silent = workers.count(worker => worker.advice is :silent)
   retired = workers.count(worker => worker.advice is :retired)
-  var summary =
-    "{workers.size.with_noun("worker", "workers")}: {more} to give more time, {stop} to stop"
-  if silent > 0 { summary.add(", {silent} to check") }
-  if retired > 0 { summary.add(", {retired} retired") }
-  summary
+  var rest = "{stop} to stop"
+  if silent > 0 { rest.add(", {silent} to check") }
+  if retired > 0 { rest.add(", {retired} retired") }
+  all = workers.size.with_noun("worker", "workers")
+  fit.first_within(width, ["{all}: {more} to give more time, {rest}", "{all}: {rest}", rest])
 }
 
 fn cell(worker: Ranking, column: Column) {
@@ -123,6 +126,18 @@ fn count_in(column: Column, count: Size) -> Text {
 }
 
 fn Column.has_room_for(self, figure: Str) -> Bool { @width is :fixed(room) and figure.size <= room }
+
+// The name, and as many whole clauses of the reason as fit.
+fn abridged(name: Str, reason: Str, width: Size) -> Text {
+  var clauses = reason.trim_suffix(".")
+  while fit.rows_for("{name} {clauses}.", width) > reason_rows {
+    shorter =
+      [". ", ", but "].map(joint => clauses.cut_last_text(joint)).filter(cut => cut.1 is not none)
+    clauses = shorter.map(cut => cut.0).max_by(start => start.size) else return name
+  }
+
+  "{name} {clauses}."
+}
 
 // This follows the worker's name.
 fn reason(worker: Ranking, now: Moment) -> Text {

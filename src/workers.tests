@@ -6,7 +6,7 @@ fn row_of(standing: Standing, columns: Int = 80) -> List<Text> {
   worker = Ranking { standing, advice: :distinct }
   var session = ui.Session.new((columns, 24))
   frame = session.render((edit provider) => with ui.View = edit provider {
-    _ = show([worker], 0, minute(0))
+    _ = show([worker], 0, minute(0), Room { columns, rows: 24 })
   })
 
   frame.text().lines()[2].replace("│", " ").words().map(word => copy word)
