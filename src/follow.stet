@@ -46,8 +46,10 @@ const bytes_per_name = 32 << 10
 pub type Follower {
   paths: List<Path>,
   cursors: Map<Text, Cursor> = Map(),
-  // The files that the last look left unread, and what has been a trouble since that look began.
-  backlog: Deque<Path> = Deque(),
+  // The files that the last look left unread, and how many of those have been dealt with since.
+  backlog: List<Path> = [],
+  done: Size = 0,
+  // What has been a trouble since that look began.
   troubles: List<Text> = [],
   bytes_until_look: Int = 0,
 }
@@ -55,38 +57,83 @@ pub type Follower {
 // Each path is a file of reports, or a folder of them.
 pub fn Follower.new(take paths: List<Path>) -> Follower { Follower { paths } }
 
+// A look tries every path and every file. Any other poll only goes on with the backlog.
+pub fn Follower.is_look_due(self) -> Bool { @done >= @backlog.size or @bytes_until_look <= 0 }
+
 // Passes each new line to `receive`, after its place, such as "run.jsonl:12". It begins no more
 // lines once it has read `max_bytes`, so that the keys still work during a long backlog.
 pub fn Follower.poll(edit self, max_bytes: Size, receive: fn(Str, [u8])) -> Status {
-  // Only a look at every path can show that nothing is left to read, and no trouble is left out.
-  claim if result.is_caught_up { Follower.look called and @backlog.is_empty() }
-  claim result.troubles == @troubles
+  // At a look, each path and each file is tried.
+  claim if (old self).is_look_due() {
+    every path in @paths { files_at(path) called }
+  }
 
-  var budget: Int = max_bytes
-  if @bytes_until_look > 0 { @read_backlog(edit budget, receive) }
-  if @bytes_until_look <= 0 or @backlog.is_empty() { @look(edit budget, receive) }
-  @bytes_until_look -= max_bytes - budget
-  Status { is_caught_up: @backlog.is_empty(), troubles: @troubles }
-}
-
-fn Follower.look(edit self, edit budget: Int, receive: fn(Str, [u8])) {
-  // Each path and each file is tried. Any that fails, is stuck or is compressed is a trouble.
-  claim every path in @paths { files_at(path) called }
   claim after files_at(_) returned found {
     every file in found.files { Cursor.read_new_lines(path: file) called }
   }
 
+  // Any that fails, is stuck or is compressed is a trouble until the next look.
+  claim result.troubles == @troubles
   claim @troubles.size
-    == files_at.calls.count(call => call.result is none)
+    == (if (old self).is_look_due() { 0 } else { (old @troubles).size })
+      + files_at.calls.count(call => call.result is none)
       + Cursor.read_new_lines.calls.count(call => call.result is none | some(:stuck | :compressed))
-  claim @backlog.is_empty() == not Cursor.read_new_lines returned :behind
 
-  (@backlog, @troubles, @bytes_until_look) = (Deque(), [], 0)
-  var files = List<Path>()
+  // Only a look can show that nothing is left to read.
+  claim result.is_caught_up
+    == ((old self).is_look_due() and not Cursor.read_new_lines returned :behind)
+
+  is_look = @is_look_due()
+  if is_look { @list_files() }
+
+  var budget: Int = max_bytes, behind = List<Path>()
+  for at in @done..@backlog.size {
+    invariant every file in @backlog[..at] {
+      not is_look or Cursor.read_new_lines(path: file) called
+    }
+
+    path = @backlog[at]
+    name = path.display()
+    edit cursor = @cursors.get_or_insert(name, Cursor {})
+    @done = at + 1
+    progress = cursor.read_new_lines(path, edit budget, receive) catch e {
+      @troubles.push(e.unquoted())
+      continue
+    }
+
+    match progress {
+      :caught_up => {}
+      :behind if is_look => behind.push(path)
+      :behind => {
+        @done = at
+        break
+      }
+      :stuck => @troubles.push("{name}:{cursor.lines_read + 1}: the line isn't finished")
+      :compressed => @troubles.push("{name}: a compressed log can't be read")
+    }
+  }
+
+  if is_look { (@backlog, @done) = (behind, 0) }
+  @bytes_until_look -= max_bytes - budget
+  Status { is_caught_up: is_look and @backlog.is_empty(), troubles: @troubles }
+}
+
+// Begins a look, with every file in the backlog.
+fn Follower.list_files(edit self) {
+  claim @done == 0 and identical(@paths, old @paths)
+  claim every path in @paths { files_at(path) called }
+  claim @troubles.size == files_at.calls.count(call => call.result is none)
+  claim every files_at(_) returned found {
+    every file in found.files {
+      any each in @backlog { identical(each, file) }
+    }
+  }
+
+  (@backlog, @done, @troubles, @bytes_until_look) = ([], 0, [], 0)
   for path in @paths {
     invariant every files_at(_) returned found {
       every file in found.files {
-        any each in files { identical(each, file) }
+        any each in @backlog { identical(each, file) }
       }
     }
 
@@ -95,51 +142,9 @@ fn Follower.look(edit self, edit budget: Int, receive: fn(Str, [u8])) {
       continue
     }
 
-    files += found.files
+    @backlog += found.files
     @bytes_until_look += found.names * bytes_per_name
   }
-
-  for at, path in files {
-    invariant every file in files[..at] { Cursor.read_new_lines(path: file) called }
-
-    if @read_file(path, edit budget, receive) == :behind { @backlog.push_back(path) }
-  }
-}
-
-fn Follower.read_backlog(edit self, edit budget: Int, receive: fn(Str, [u8])) {
-  // No trouble goes before the next look, and any file that can't be read is another.
-  claim (old @troubles).is_prefix_of(@troubles)
-  claim @troubles.size
-    == (old @troubles).size
-      + Cursor.read_new_lines.calls.count(call => call.result is none | some(:stuck | :compressed))
-
-  while @backlog.pop_front() is some(path) {
-    if @read_file(path, edit budget, receive) == :behind { return @backlog.push_front(path) }
-  }
-}
-
-// Returns none if the file can't be read. That's noted as a trouble, like being stuck or
-// compressed.
-fn Follower.read_file(
-  edit self,
-  path: Path,
-  edit budget: Int,
-  receive: fn(Str, [u8]),
-) -> Progress? {
-  name = path.display()
-  edit cursor = @cursors.get_or_insert(name, Cursor {})
-  progress = cursor.read_new_lines(path, edit budget, receive) catch e {
-    @troubles.push(e.unquoted())
-    return none
-  }
-
-  match progress {
-    :caught_up | :behind => {}
-    :stuck => @troubles.push("{name}:{cursor.lines_read + 1}: the line isn't finished")
-    :compressed => @troubles.push("{name}: a compressed log can't be read")
-  }
-
-  progress
 }
 
 // The logs at one path, and how many names had to be gone through to find them.

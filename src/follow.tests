@@ -192,6 +192,11 @@ test "whatever the disk does, a poll that leaves a line unread says so" {
     }
   })
 
+  // One poll may go to finishing the backlog, before a look tries the troubles again.
+  if not follower.is_look_due() {
+    _ = follower.poll(1000, (_, line) => lines.add(line.utf8_lossy()))
+  }
+
   lines.extend(follower.news().map(line => "{line.last_bytes(3)}"))
   expect lines.keys().sorted() == ["[1]", "[2]", "[3]", "[4]"]
 }
