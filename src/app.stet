@@ -1,6 +1,6 @@
 // What the monitor knows, and what the user is looking at. There are no ports here.
 import ./campaign { Campaign }
-import ./doubts { Doubt, Retirement, Retirements, Stops }
+import ./doubts { Doubt, Retirement, Retirements, Stops, is_in_doubt, retirement_of }
 import ./follow
 import ./history { has_credible_dates }
 import ./limit { Limit, usual_limit }
@@ -59,6 +59,14 @@ pub type App {
       if is_marked { worker.advice is :retired } else { worker.advice is not :retired or @has_news }
     }
   }
+  // Nobody stands in who may have been stopped on advice or retired, in whichever build that was.
+  claim if @survey is some(shown) {
+    every worker in shown.workers {
+      if is_in_doubt(@stops, @retirements, shown.build, worker.standing.name) {
+        worker.standing.may_be_stopped
+      }
+    }
+  }
   // Nothing but the user's key makes a mark.
   claim every method except [toggle_retired] {
     every build: Text, worker: Text {
@@ -92,7 +100,7 @@ pub spec fn notes_stops(stops: Stops, shown: Survey, until: Moment) -> Bool {
 }
 
 pub spec fn retired_at(by_build: Map<Text, Retirements>, build: Text, worker: Text) -> Moment? {
-  if by_build.get(build) is some(retirements) { retirements.get(worker)?.mark.since } else { none }
+  retirement_of(by_build, build, worker)?.mark.since
 }
 
 pub fn App.new(limit: Limit = usual_limit) -> App {
@@ -148,6 +156,16 @@ pub fn App.receive(edit self, place: Str, line: [u8], now: Moment) {
     retired_at(@retirements, build, worker) == if is_restarted { none } else { before }
   }
 
+  // Whatever its date or build, the first report after a "Stop" or a mark leaves its worker in
+  // doubt.
+  claim every worker, doubt in old @stops { doubt.has_reported or @stops.has(worker) }
+  claim every build: Text, worker: Text {
+    if retirement_of(old @retirements, build, worker) is some(before)
+        and before == Retirement(before.mark.since) {
+      retirement_of(@retirements, build, worker)?.elsewhere is not none
+    }
+  }
+
   batch = report.parse(line) catch e {
     @refusals.add("{place}: {e}")
     return
@@ -162,7 +180,8 @@ pub fn App.receive(edit self, place: Str, line: [u8], now: Moment) {
   match @campaign.add(batch) {
     :counted => {
       @has_news = true
-      doubts.note_report(edit @stops, edit @retirements, batch)
+      doubts.update_stops(edit @stops, batch)
+      doubts.update_retirements(edit @retirements, batch)
     }
     :repeated => {}
     :conflicting => @refusals.add(conflict_note(batch))
@@ -253,6 +272,14 @@ pub fn App.toggle_retired(edit self, now: Moment) {
           }
   }
 
+  // A new mark has had no report yet.
+  claim every build: Text, name: Text {
+    retirement = retirement_of(@retirements, build, name)
+    retirement is none
+      or retirement == retirement_of(old @retirements, build, name)
+      or retirement == Retirement(now)
+  }
+
   row = @worker_row()
   edit shown = @survey else return
   standing = shown.workers.get(row)?.standing else return
@@ -267,7 +294,8 @@ pub fn App.toggle_retired(edit self, now: Moment) {
   @chosen_worker = standing.name
   note_stops(edit @stops, shown, now)
   spec before = shown
-  shown.set_retired(standing.name, not standing.is_retired, now)
+  in_doubt = doubts.in_doubt(@stops, @retirements, shown.build)
+  shown.set_retired(standing.name, not standing.is_retired, in_doubt, now)
   proof survey.stays_true(before, shown, @campaign.builds[shown.build])
 }
 

@@ -31,21 +31,57 @@ pub fn Doubt.after(self, report: Report) -> Doubt? {
   Doubt { ..self, has_reported: true }
 }
 
-fn Retirement.after(self, report: Report, build: Str) -> Retirement? {
+pub fn Retirement.after(self, report: Report, build: Str) -> Retirement? {
   Retirement {
     mark: if report.build == build { try @mark.after(report) } else { @mark },
     elsewhere: if @elsewhere is some(doubt) { doubt.after(report) } else { none },
   }
 }
 
-// Call this once for each report that's counted.
-pub fn note_report(edit stops: Stops, edit by_build: Map<Text, Retirements>, report: Report) {
-  name = report.worker
-  if stops.get(name) is some(doubt) { put_or_remove(edit stops, name, doubt.after(report)) }
-  for build, edit retirements in by_build {
-    if retirements.get(name) is some(retirement) {
-      put_or_remove(edit retirements, name, retirement.after(report, build))
+// Call these two once for each report that's counted.
+pub fn update_stops(edit stops: Stops, report: Report) {
+  claim every worker: Text { (old stops).has(worker) or not stops.has(worker) }
+  claim every worker, doubt in old stops { doubt.has_reported or stops.has(worker) }
+
+  if stops.get(report.worker) is some(doubt) {
+    put_or_remove(edit stops, report.worker, doubt.after(report))
+  }
+}
+
+pub fn update_retirements(edit by_build: Map<Text, Retirements>, report: Report) {
+  claim every build: Text, worker: Text {
+    retirement_of(by_build, build, worker)
+      == updated(retirement_of(old by_build, build, worker), build, worker, report)
+  }
+
+  claim every build: Text, worker: Text {
+    retirement_of(by_build, build, worker)?.elsewhere is none
+      or retirement_of(old by_build, build, worker)?.elsewhere is not none
+  }
+
+  for at in 0..by_build.size {
+    invariant by_build.keys() == (old by_build).keys()
+    invariant every build: Text, worker: Text {
+      before = retirement_of(old by_build, build, worker)
+      retirement_of(by_build, build, worker)
+        == if by_build.keys()[..at].has(build) {
+          updated(before, build, worker, report)
+        } else {
+          before
+        }
     }
+
+    retirement = by_build.value_at(at).get(report.worker) else continue
+    left = retirement.after(report, by_build.key_at(at))
+    put_or_remove(edit by_build.value_at(at), report.worker, left)
+  }
+}
+
+pub spec fn updated(before: Retirement?, build: Text, worker: Text, report: Report) -> Retirement? {
+  if worker == report.worker and before is some(retirement) {
+    retirement.after(report, build)
+  } else {
+    before
   }
 }
 
@@ -58,14 +94,48 @@ fn put_or_remove<T>(edit by_name: Map<Text, T>, name: Str, take value: T?) {
 
 // Those that stand in for nobody in this build, apart from any mark that they have there. That's
 // left out so that they stand in as before if the user takes it off.
-pub fn in_doubt(stops: Stops, by_build: Map<Text, Retirements>, shown: Str) -> Set<Text> {
+pub fn in_doubt(stops: Stops, by_build: Map<Text, Retirements>, shown: Text) -> Set<Text> {
+  claim every worker: Text {
+    if is_in_doubt(stops, by_build, shown, worker) { result.has(worker) }
+  }
+
   var names = Set.of(stops.keys())
   for build, retirements in by_build {
-    if build == shown { continue }
-    for name, retirement in retirements {
-      if retirement.elsewhere is not none { names.add(name) }
+    invariant every worker: Text {
+      if stops.has(worker) { names.has(worker) }
+    }
+
+    invariant every other: Text, worker: Text {
+      if not _rest.has(other)
+          and other != shown
+          and retirement_of(by_build, other, worker)?.elsewhere is not none {
+        names.has(worker)
+      }
+    }
+
+    if build != shown {
+      names.extend(retirements.filter((_, each) => each.elsewhere is not none).keys())
     }
   }
 
   names
+}
+
+pub spec fn retirement_of(
+  by_build: Map<Text, Retirements>,
+  build: Text,
+  worker: Text,
+) -> Retirement? {
+  if by_build.get(build) is some(retirements) { retirements.get(worker) } else { none }
+}
+
+pub spec fn is_in_doubt(
+  stops: Stops,
+  by_build: Map<Text, Retirements>,
+  shown: Text,
+  worker: Text,
+) -> Bool {
+  stops.has(worker) or any build: Text {
+    build != shown and retirement_of(by_build, build, worker)?.elsewhere is not none
+  }
 }

@@ -31,7 +31,10 @@ pub fn of_each_worker(
   as_of: Moment,
 ) -> List<Standing> {
   claim are_from(result, tally, as_of)
-  claim every standing in result { standing.is_retired == retirements.has(standing.name) }
+  claim every standing in result {
+    standing.is_retired == retirements.has(standing.name)
+      and standing.may_be_stopped == in_doubt.has(standing.name)
+  }
 
   var standings = tally.workers.map((name, worker) => Standing {
     name,
@@ -52,6 +55,7 @@ pub fn of_each_worker(
     invariant every id, standing in standings {
       standing.name == workers[id]
         and standing.is_retired == retirements.has(standing.name)
+        and standing.may_be_stopped == in_doubt.has(standing.name)
         and standing.is_running == history.is_running(tally.reports, standing.name, as_of)
     }
 
@@ -113,6 +117,7 @@ spec fn Standing.has_gained(self, before: Standing, branch: Branch, is_reached: 
   @name == before.name
     and @is_running == before.is_running
     and @is_retired == before.is_retired
+    and @may_be_stopped == before.may_be_stopped
     and @reached == before.reached + Int(is_reached)
     and @alone == before.alone + Int(is_reached and branch.reached_by.size == 1)
     and @once == before.once + Int(is_reached and branch.hits == 1)

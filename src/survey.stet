@@ -52,6 +52,7 @@ pub fn Survey.of(
   claim result.is_true_to(tally) and result.is_well_advised()
   claim every worker in result.workers {
     (worker.advice is :retired) == retirements.has(worker.standing.name)
+      and worker.standing.may_be_stopped == in_doubt.has(worker.standing.name)
   }
 
   proof running_is_as_reported(tally, now)
@@ -92,7 +93,13 @@ pub fn Survey.of(
 
 // The others may have been told to stop because this worker carries on, so they're all advised
 // again. That needs no tally, which may have moved on during a backlog.
-pub fn Survey.set_retired(edit self, name: Str, is_retired: Bool, now: Moment) {
+pub fn Survey.set_retired(
+  edit self,
+  name: Str,
+  is_retired: Bool,
+  in_doubt: Set<Text>,
+  now: Moment,
+) {
   proved require @is_well_advised()
   claim @is_well_advised() and @has_figures_of(old self) and @advised == now
   claim every worker in @workers {
@@ -100,12 +107,14 @@ pub fn Survey.set_retired(edit self, name: Str, is_retired: Bool, now: Moment) {
       worker.standing.name == before.standing.name
         and (worker.advice is :retired)
           == if worker.standing.name == name { is_retired } else { before.advice is :retired }
+        and worker.standing.may_be_stopped
+          == (before.standing.may_be_stopped or in_doubt.has(before.standing.name))
     }
   }
 
   revised = @workers.map(worker => Standing {
     ..worker.standing,
-    may_be_stopped: worker.standing.may_be_stopped or worker.advice is :repeating,
+    may_be_stopped: worker.standing.may_be_stopped or in_doubt.has(worker.standing.name),
     is_retired: if worker.standing.name == name { is_retired } else { worker.standing.is_retired },
   })
 
