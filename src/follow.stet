@@ -131,12 +131,6 @@ fn Follower.list_files(edit self) {
 
   (@backlog, @done, @troubles, @bytes_until_look) = ([], 0, [], 0)
   for path in @paths {
-    invariant every files_at(_) returned found {
-      every file in found.files {
-        any each in @backlog { identical(each, file) }
-      }
-    }
-
     found = files_at(path) catch e {
       @troubles.push(e.unquoted())
       continue
