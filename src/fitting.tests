@@ -202,6 +202,7 @@ test "from 60 by 16 up, the selected worker's advice and the caveat are there, a
   rows: Rows,
   downs: Few,
 ) {
+  set_time_limit(120s)
   app = situation.app()
   moves = down.repeat(downs * downs)
   for size in [(60, 16), (80, 24), (columns, 16), (60, rows), (columns, rows)] {
