@@ -155,10 +155,10 @@ data Team {
 
 data Situation { teams: [Team; 3], has_older_build: Bool, has_odd_limit: Bool, retires_one: Bool }
 
-// A worker's name begins with @, so that one that's shortened can be told from a figure that's cut.
+// A worker's name is mostly @, so that any part of it that's cut can be told from a figure that is.
 fn Team.reports(self, team: Int) -> List<Report> {
   List.filled_by((@size + 1).pow(2), member => {
-    name = "@{"n".repeat(if @has_long_names { 40 + 9 * member } else { 0 })}{team}{member}"
+    name = "@{"@".repeat(if @has_long_names { 40 + 9 * member } else { 0 })}{team}{member}"
     var report = Report {
       ..batch(name, 1, []),
       ended: evening() + @ending.offset,
