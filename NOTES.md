@@ -11,28 +11,26 @@ None.
    zero, or told that nothing remains. That covers the verdict, the time left and the what-if page.
 5. If I stop every worker that I'm told to stop, each branch that they reached has also been reached
    by a worker that's still running. That includes following the advice again as it changes, while
-   the monitor stays open.
+   the monitor stays open. So the one report that a stopped worker then sends never makes it stand in
+   for another, whatever its date or build.
 6. No report is dropped without my being told. That covers the reports that are still at the given
-   paths when the monitor looks.
+   paths when the monitor looks. One that's refused for its date is always listed, and changes nothing
+   else on any page.
 7. While a running worker has a branch that was seen once, starting, stopping or speeding up a worker
    that reaches only branches which the others have seen three times or more changes neither wait,
    nor the chance for the next hour, day or week. Nor does it change the verdict or the time left,
    or another worker's wait, or any of these on the what-if page.
-8. A report that's refused for its date is always listed, and changes nothing else on any page.
-9. A name that's shortened in a table shows its own start and its own end.
-10. At 80 columns or more, no count in the workers' table is cut.
-11. Each chance is for the time that its label names.
-12. A wait or time left that's shown for the unticked workers is the one that the overview would give
-    if the ticked ones were silent. Ticking another never shortens that wait, or leaves fewer branches
-    behind.
-13. Neither ticks nor the limit change any count, chance or advice on the other pages.
-14. Retiring a worker changes no count of branches or inputs, and no wait, chance or verdict.
-15. Only I retire a worker. One that I haven't marked is never shown as "Retired".
-16. While the monitor stays open, if I stop every worker that I'm told to stop, the one report that
-    each then sends never makes it stand in for another, whatever its date or build.
-17. From 60 by 16 up, the overview and the what-if page show the selected worker's row with its advice,
+8. Each chance is for the time that its label names.
+9. A wait or time left that's shown for the unticked workers is the one that the overview would give
+   if the ticked ones were silent. Ticking another never shortens that wait, or leaves fewer branches
+   behind.
+10. Neither ticks nor the limit change any count, chance or advice on the other pages.
+11. Only I retire a worker, so one that I haven't marked is never shown as "Retired". Retiring it
+    changes no count of branches or inputs, and no wait, chance or verdict.
+12. From 60 by 16 up, the overview and the what-if page show the selected worker's row with its advice,
     and the whole line that more may remain. No count, chance or time is cut, there or on the page of
-    branches.
+    branches. From 80 columns up, no count in the workers' table is cut, at any height.
+13. A name that's shortened in a table shows its own start and its own end.
 
 ## Other rules
 - A date is judged each time that its line is read. So a report that was too far ahead is counted if
