@@ -6,7 +6,7 @@ import ./app { App }
 import ./follow
 import ./report { Report }
 import ./samples { BranchName, BuildName, Sketch, WorkerName, minute }
-import ./screens { render }
+import ./screens { render, words_in }
 
 type Step = arrive(Sketch) | garbage | older | newer
 type Steps = List<Step> where it.size <= 16
@@ -31,8 +31,7 @@ fn Model.add(edit self, report: Report) {
 // Returns each line of the screen, with one space between its words and one at each end.
 fn lines_after(edit session: ui.Session, edit app: App, keys: Str) -> List<Text> {
   session.send_keys(keys)
-  text = render(edit session, edit app, minute(45)).text().replace("│", " ")
-  text.lines().map(line => " {line.words().list().join(" ")} ")
+  render(edit session, edit app, minute(45)).text().lines().map(line => " {words_in(line)} ")
 }
 
 fn check_counts(lines: [Text], reports: [Report]) {

@@ -5,15 +5,10 @@ import ./fit { Room }
 import ./follow
 import ./outlook
 import ./report { Report }
-import ./samples { Few, batch, evening, long_run, moved_back, trio }
-import ./screens { app_with, between, limit_of, press }
+import ./samples { Few, batch, evening, finding_two, long_run, moved_back, trio }
+import ./screens { app_with, between, caveat, down, home, limit_of, press, words_in }
 import ./survey { Survey }
 import ./workers
-
-const down = "\x1b[B"
-const caveat = "These are estimates. However long it stays quiet, more may remain."
-
-fn words_in(text: Str) -> Text { text.replace("│", " ").words().list().join(" ") }
 
 // Returns the words on the screen after these keys, and those in the selected row.
 fn drawn(take app: App, size: (Int, Int), keys: Str) -> (Text, Text) {
@@ -22,12 +17,7 @@ fn drawn(take app: App, size: (Int, Int), keys: Str) -> (Text, Text) {
   (words_in(frame.text()), words_in(ui.highlighted_text(frame)))
 }
 
-fn ann_and_bob() -> List<Report> {
-  var ann = long_run("ann")
-  ann[99].hits["a1"] = 1
-  ann[199].hits["a2"] = 1
-  ann + long_run("bob")
-}
+fn ann_and_bob() -> List<Report> { finding_two("ann") + long_run("bob") }
 
 test "a small screen shows the selected worker's advice, the wait, and that more may remain" {
   app = app_with(ann_and_bob(), evening())
@@ -211,7 +201,7 @@ test "from 60 by 16 up, the selected worker's advice and the caveat are there, a
       ("w", app.candidates()),
       ("w ", app.candidates()),
     ] {
-      (text, selected) = drawn(app, size, "{page}{if page == "" { "\x1b[H" } else { "" }}{moves}")
+      (text, selected) = drawn(app, size, "{page}{if page == "" { home } else { "" }}{moves}")
       expect text.contains(caveat) and not has_cut(text)
       if listed.get(min(downs * downs, listed.size - 1)) is some(worker) {
         expect selected.contains("{worker.standing.name.last_bytes(2)} ")

@@ -7,10 +7,7 @@ import ./follow
 import ./ranking { Ranking }
 import ./report { Report }
 import ./samples { BranchName, BuildName, Few, WorkerName, batch, minute }
-import ./screens { between, render, screen_of }
-
-const down = "\x1b[B"
-const home = "\x1b[H"
+import ./screens { between, down, home, render, screen_of }
 
 // A batch of ten minutes. It begins `lag` - 1 minutes before it's read, so it may be dated ahead.
 data Arrival {

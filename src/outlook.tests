@@ -1,15 +1,13 @@
 import ./report { Count, Report }
-import ./samples { Effort, Few, Stints, batch, minute, reports_of }
+import ./samples { Effort, Few, Stints, batch, evening, minute, reports_of }
 import ./screens { screen }
 
-fn noon() -> Moment { minute(10_000) }
-
-// Batches of ten minutes, back to back, of which the last ended this long before noon. Every input
-// reaches `main`.
+// Batches of ten minutes, back to back, of which the last ended this long before evening. Every
+// input reaches `main`.
 fn repeater(worker: Str, batches: Int, inputs: Count, ago: Duration) -> List<Report> {
   List.filled_by(batches, index => Report {
     ..batch(worker, index + 1, [("main", inputs)]),
-    ended: noon() - ago - 10m * (batches - 1 - index),
+    ended: evening() - ago - 10m * (batches - 1 - index),
     took: 10m,
     inputs,
   })
@@ -34,9 +32,9 @@ fn bytes(ago: Duration = 0s, batches: Int = 100) -> List<Report> {
   repeater("bytes", batches, 6_000_000, ago)
 }
 
-// Returns the screen's text at noon, without the bars.
+// Returns the screen's text in the evening, without the bars.
 fn shown(reports: [Report]) -> Text {
-  screen(reports, noon()).words().filter(word => word.is_ascii()).join(" ")
+  screen(reports, evening()).words().filter(word => word.is_ascii()).join(" ")
 }
 
 const grammars_odds = "Even odds of a new branch within 72 min, and 9 in 10 within 4.3 h."
@@ -103,7 +101,7 @@ fn labeled_chances(reports: [Report]) -> List<Text> {
 test "after four quiet days, the guess is 1% for an hour, 20% for a day and 64% for a week" {
   reports = List.filled_by(96, index => Report {
     ..batch("ann", index + 1, [("common", 1000)]),
-    ended: noon() - 1h * (95 - index),
+    ended: evening() - 1h * (95 - index),
     took: 1h,
     inputs: 1000,
   })
@@ -114,7 +112,7 @@ test "after four quiet days, the guess is 1% for an hour, 20% for a day and 64% 
 // The guess is that a find is as likely to come at any time, of that spent and that to come.
 test "each chance is for the time that its label names, however long the run has been" {
   for minutes in 7..20_000 by 53 {
-    quiet = Report { ..batch("ann", 1, [("common", 6000)]), ended: noon(), took: 1m * minutes }
+    quiet = Report { ..batch("ann", 1, [("common", 6000)]), ended: evening(), took: 1m * minutes }
     expect labeled_chances([quiet])
       == [60, 24 * 60, 7 * 24 * 60].map(more => words.percent(F64(more) / F64(minutes + more)))
   }
@@ -145,7 +143,7 @@ test "a worker that died days ago doesn't take the place of one that signed off 
   expect text.contains("2 to check")
 
   // The chart of discoveries goes on to the end of the run.
-  expect screen(reports, noon(), "b").contains("3.7 days ago 60 min ago")
+  expect screen(reports, evening(), "b").contains("3.7 days ago 60 min ago")
 }
 
 // Returns the headline, the verdict with its time left, and the chances for the next hour, day and

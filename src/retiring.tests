@@ -4,29 +4,15 @@ import extra/term_ui as ui
 import ./app { App }
 import ./follow
 import ./report { Report }
-import ./samples { batch, evening, long_run, moved_back }
+import ./samples { batch, evening, finding_two, long_run, moved_back, steady_run }
 import ./screens {
-  app_with, between, deliver, lines_of, press, press_r_on, rows, screen, screen_of,
-}
-
-const escape = "\x1b"
-
-// It reaches each of these branches 9 times in every batch.
-fn steady_run(worker: Str, branches: [Str]) -> List<Report> {
-  var reports = long_run(worker)
-  for edit each in reports {
-    for branch in branches { each.hits[branch] = 9 }
-  }
-
-  reports
+  app_with, between, deliver, escape, lines_of, press, press_r_on, rows, screen, screen_of,
+  words_in,
 }
 
 fn four_workers(cy_ended: Duration = 1h) -> List<Report> {
-  var ann = long_run("ann")
-  ann[99].hits["a1"] = 1
-  ann[199].hits["a2"] = 1
   cy = moved_back(steady_run("cy", ["c1", "c2", "c3"]), cy_ended)
-  ann + long_run("bob") + cy + steady_run("di", ["d1"])
+  finding_two("ann") + long_run("bob") + cy + steady_run("di", ["d1"])
 }
 
 // A batch like this worker's others, which begins so long after the evening.
@@ -55,7 +41,7 @@ test "r retires the selected worker, which goes to the end and stays selected, a
 
   frame = press(edit session, edit app, "r")
   expect rows(app) == "ann More time, di Keep, bob Stop: repeats, cy Retired"
-  expect ui.highlighted_text(frame).words().list().join(" ") == "cy 10 h - 4 3 0 Retired"
+  expect words_in(ui.highlighted_text(frame)) == "cy 10 h - 4 3 0 Retired"
   expect title(app) == "4 workers: 1 to give more time, 1 to stop, 1 retired"
   text = screen_of(app, evening())
   expect text.contains("cy is a worker that you retired.")

@@ -77,10 +77,27 @@ pub fn long_run(worker: Str, batches: Int = 600) -> List<Report> {
   })
 }
 
+// It also reaches each of these branches 9 times in every batch.
+pub fn steady_run(worker: Str, branches: [Str]) -> List<Report> {
+  var reports = long_run(worker)
+  for edit each in reports {
+    for branch in branches { each.hits[branch] = 9 }
+  }
+
+  reports
+}
+
+// It also reaches a1 once in batch 100, and a2 once in batch 200.
+pub fn finding_two(worker: Str) -> List<Report> {
+  var reports = long_run(worker)
+  reports[99].hits["a1"] = 1
+  reports[199].hits["a2"] = 1
+  reports
+}
+
 // It also reaches `deep` all the time, and each rare branch once in the batch with that number.
 pub fn deep_run(worker: Str, rare: [(Str, Int)]) -> List<Report> {
-  var reports = long_run(worker)
-  for edit each in reports { each.hits["deep"] = 9 }
+  var reports = steady_run(worker, ["deep"])
   for (branch, number) in rare { reports[number - 1].hits[branch] = 1 }
   reports
 }

@@ -9,8 +9,18 @@ import ./report { Report }
 import ./samples { evening }
 import ./view
 
-const up = "\x1b[A"
-const down = "\x1b[B"
+// What a terminal sends for each of these keys.
+pub const up = "\x1b[A"
+pub const down = "\x1b[B"
+pub const home = "\x1b[H"
+pub const end_key = "\x1b[F"
+pub const escape = "\x1b"
+
+// This is spelled out again, so that a slip in the program's own copy would be noticed.
+pub const caveat = "These are estimates. However long it stays quiet, more may remain."
+
+// Leaves out the panels' sides, and puts one space between the words.
+pub fn words_in(text: Str) -> Text { text.replace("│", " ").words().list().join(" ") }
 
 pub fn app_with(reports: [Report], now: Moment) -> App {
   var app = App.new()
@@ -42,7 +52,7 @@ pub fn screen(reports: [Report], now: Moment, keys: Str = "", columns: Int = 80)
 pub fn screen_of(take app: App, now: Moment, keys: Str = "", columns: Int = 80) -> Text {
   var session = ui.Session.new((columns, 24))
   session.send_keys(keys)
-  render(edit session, edit app, now).text().replace("│", " ").words().list().join(" ")
+  words_in(render(edit session, edit app, now).text())
 }
 
 pub fn limit_of(text: Str) -> Limit { Limit.read(text) else panic("it's a valid limit") }
@@ -75,7 +85,7 @@ pub fn lines_of(take app: App) -> List<Text> {
 // Each worker's name and advice, from the top of the table down.
 pub fn rows(app: App) -> Text {
   lines_of(app)
-    .map(line => line.replace("│", " ").words().map(word => copy word))
+    .map(line => words_in(line).words().map(word => copy word))
     .filter(cells => cells is [_, _, "h" | "min", _, _, _, _, _, ..])
     .map(cells => "{cells[0]} {cells[7..].join(" ")}")
     .join(", ")

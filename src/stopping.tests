@@ -1,9 +1,7 @@
 // Checks the what-if page on drawn runs, against the overview and against the reports themselves.
 import ./report { Report }
 import ./samples { Effort, Few, Stints, WorkerName, batch, minute, reports_of }
-import ./screens { app_with, between, limit_of, screen_of }
-
-const down = "\x1b[B"
+import ./screens { app_with, between, down, limit_of, screen_of }
 
 type LimitMinutes = Int where 1 <= it <= 200
 

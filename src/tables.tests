@@ -3,10 +3,7 @@ import extra/term_ui as ui
 import extra/tui
 import ./report { Report }
 import ./samples { batch, evening, minute }
-import ./screens { app_with, render, screen, screen_with_limit }
-
-const down = "\x1b[B"
-const end_key = "\x1b[F"
+import ./screens { app_with, down, end_key, render, screen, screen_with_limit }
 
 const source_file = "third_party/libjson/src/parser/expression.c"
 

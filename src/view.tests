@@ -2,7 +2,7 @@ import json
 import ./follow
 import ./report { Report }
 import ./samples { Sketch, batch, minute }
-import ./screens { app_with, render, screen }
+import ./screens { app_with, caveat, down, escape, render, screen }
 
 // An hour's testing, in which `a` was seen once and `b` twice.
 fn an_hour() -> List<Report> {
@@ -31,7 +31,7 @@ test "years of quiet aren't called the end" {
   expect text.contains(
     "That doesn't make it zero. At a guess, the next one takes 9.5 years or more."
   )
-  expect text.contains("However long it stays quiet, more may remain.")
+  expect text.contains(caveat)
   expect text.contains("<1%") and not text.contains(" 0%")
 }
 
@@ -42,8 +42,6 @@ test "[ and ] move between builds, which keep their own counts" {
   older = screen(reports, minute(61), each("[", "[["))
   expect older.contains("Build 1 of 2: b1") and older.contains("Branches reached 3")
 }
-
-const down = "\x1b[B"
 
 fn two_workers() -> List<Report> {
   an_hour() + [Report { ..batch("bob", 60, [("c", 9)]), took: 1h, inputs: 7200 }]
@@ -87,8 +85,6 @@ test "the selection stays on its worker when the ranking changes" {
   frame = render(edit session, edit app, minute(61))
   expect app.worker_row() == 0 and ui.highlighted_text(frame).contains("bob")
 }
-
-const escape = "\x1b"
 
 test "a problem is flagged on the overview, and p lists it" {
   reports = an_hour() + [batch("ann", 60, [])]

@@ -3,11 +3,9 @@ import ./app { App }
 import ./follow
 import ./report { Report }
 import ./samples { ann, bob, cy, evening, long_run, moved_back, trio }
-import ./screens { app_with, between, deliver, press, screen, screen_of, screen_with_limit }
-
-const up = "\x1b[A"
-const down = "\x1b[B"
-const escape = "\x1b"
+import ./screens {
+  app_with, between, deliver, down, escape, press, screen, screen_of, screen_with_limit, up,
+}
 
 test "w lists the running workers in the overview's order, each with its advice and its own wait" {
   text = screen_with_limit(trio(), "8h", "w")

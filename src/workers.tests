@@ -1,4 +1,5 @@
 import ./samples { minute }
+import ./screens { words_in }
 import ./standings { Standing }
 
 // Returns the words in a worker's row.
@@ -9,7 +10,7 @@ fn row_of(standing: Standing, columns: Int = 80) -> List<Text> {
     _ = show([worker], 0, minute(0), Room { columns, rows: 24 })
   })
 
-  frame.text().lines()[2].replace("│", " ").words().map(word => copy word)
+  words_in(frame.text().lines()[2]).words().map(word => copy word)
 }
 
 fn ann(reached: Size, alone: Size, once: Size) -> Standing {
