@@ -1,25 +1,12 @@
 // Follows the advice as a run goes on. A worker that has just been stopped still looks as if it's
 // running, until its next reports are overdue.
-import json
-import ./app { App }
-import ./follow
 import ./report { Report }
-import ./samples { BranchName, WorkerName, batch, minute }
-import ./screens { app_with }
+import ./samples { BranchName, WorkerName, batch, minute, reached_by }
+import ./screens { app_with, deliver_on_time, told_to_stop }
 
 // Ten minutes' work that reaches each of these branches often.
 fn work(worker: Str, ended: Int, branches: [Str]) -> Report {
   Report { ..batch(worker, ended, branches.map(branch => (branch, 9))), took: 10m }
-}
-
-fn told_to_stop(app: App) -> List<Text> {
-  shown = app.survey else return []
-  shown.workers.filter(worker => worker.advice is :repeating).map(worker => worker.standing.name)
-}
-
-fn deliver(edit app: App, report: Report) {
-  app.receive("log", json.encode(report), report.ended)
-  app.finish_poll(follow.Status {}, report.ended)
 }
 
 test "once one of two twins is stopped, the other isn't told to stop, even by a new monitor" {
@@ -40,7 +27,7 @@ test "a worker that was told to stop doesn't stand in for one that loses its onl
   expect told_to_stop(app) == ["bob"]
 
   // With Bob stopped, only Ann can reach b.
-  deliver(edit app, work("cy", 20, ["a"]))
+  deliver_on_time(edit app, work("cy", 20, ["a"]))
   expect told_to_stop(app) == ["bob"]
 }
 
@@ -48,11 +35,11 @@ test "a worker that was told to stop stands in again once it has shown that it c
   var app = app_with([work("ann", 10, ["a"]), work("bob", 10, ["a"])], minute(10))
 
   // This may be the batch that Bob was stopped in.
-  deliver(edit app, work("bob", 20, ["b"]))
+  deliver_on_time(edit app, work("bob", 20, ["b"]))
   expect told_to_stop(app).is_empty()
-  deliver(edit app, work("bob", 31, []))
+  deliver_on_time(edit app, work("bob", 31, []))
   expect told_to_stop(app).is_empty()
-  deliver(edit app, work("bob", 32, []))
+  deliver_on_time(edit app, work("bob", 32, []))
   expect told_to_stop(app) == ["ann"]
 }
 
@@ -61,18 +48,18 @@ test "a batch that began while its worker was still marked Stop doesn't show tha
   expect told_to_stop(app) == ["bob"]
 
   // It began after the mark was made, but Bob may have been stopped at any time until it arrived.
-  deliver(edit app, Report { ..work("bob", 11, ["b"]), ended: minute(10) + 5s, took: 2s })
+  deliver_on_time(edit app, Report { ..work("bob", 11, ["b"]), ended: minute(10) + 5s, took: 2s })
   expect app.survey?.workers.map(worker => (worker.standing.name, worker.advice))
     == [("bob", :distinct), ("ann", :needed)]
 }
 
 test "a Stop is remembered while another build is shown, and holds in that one too" {
   var app = app_with([work("ann", 10, ["a"]), work("bob", 10, ["a"])], minute(10))
-  deliver(edit app, Report { ..work("ann", 11, ["a"]), build: "b2" })
-  deliver(edit app, Report { ..work("bob", 11, ["a", "b"]), build: "b2" })
+  deliver_on_time(edit app, Report { ..work("ann", 11, ["a"]), build: "b2" })
+  deliver_on_time(edit app, Report { ..work("bob", 11, ["a", "b"]), build: "b2" })
   expect told_to_stop(app).is_empty()
 
-  deliver(edit app, work("bob", 12, ["b"]))
+  deliver_on_time(edit app, work("bob", 12, ["b"]))
   app.change_build(-1, minute(12))
   expect app.survey?.build == "b1" and told_to_stop(app).is_empty()
 }
@@ -83,10 +70,6 @@ data Turn { worker: WorkerName, reaches: BranchName?, begins_late: Bool, is_obey
 
 // A turn takes a minute, so none of these workers has the time to fall silent.
 type Turns = List<Turn> where it.size <= 25
-
-fn reached_by(reports: [Report], workers: [Text]) -> Set<Text> {
-  Set.of(reports.filter(each => workers.has(each.worker)).flat_map(each => each.hits.keys()))
-}
 
 test "whenever I stop those that I'm told to, workers that I haven't stopped have their branches" (
   at_first: List<(WorkerName, BranchName)>,
@@ -112,7 +95,7 @@ test "whenever I stop those that I'm told to, workers that I haven't stopped hav
       }
 
       reports.push(Report { ..next, took: next.ended - began })
-      deliver(edit app, reports[reports.size - 1])
+      deliver_on_time(edit app, reports[reports.size - 1])
     }
 
     if not turn.is_obeyed { continue }

@@ -4,10 +4,9 @@ import json
 import extra/term_ui as ui
 import ./app { App }
 import ./follow
-import ./ranking { Ranking }
 import ./report { Report }
-import ./samples { BranchName, BuildName, Few, WorkerName, batch, minute }
-import ./screens { between, down, home, render, screen_of }
+import ./samples { BranchName, BuildName, Few, WorkerName, batch, minute, reached_by }
+import ./screens { between, down, home, ranked, render, screen_of, told_to_stop }
 
 // A batch of ten minutes. It begins `lag` - 1 minutes before it's read, so it may be dated ahead.
 data Arrival {
@@ -65,8 +64,6 @@ fn Run.poll(edit self, status: follow.Status) {
   @plain.finish_poll(status, @now)
 }
 
-fn Run.workers(self) -> List<Ranking> { @app.survey?.workers else panic("there's a report") }
-
 fn Run.build(self) -> Text { @app.survey?.build else panic("there's a report") }
 
 fn Run.take_step(edit self, step: Step) {
@@ -92,7 +89,7 @@ fn Run.take_step(edit self, step: Step) {
       @poll(follow.Status {})
     }
     :press_r(row) => {
-      worker = @workers().get(row) else return
+      worker = ranked(@app).get(row) else return
       mark = (@build(), copy worker.standing.name)
       if worker.advice is :retired {
         _ = @marks.swap_remove(mark)
@@ -119,7 +116,7 @@ test "the workers shown as retired are those that I marked and haven't restarted
   for step in steps {
     run.take_step(step)
     if not run.app.status.is_caught_up { continue }
-    order = run.workers().map(worker => {
+    order = ranked(run.app).map(worker => {
       name = worker.standing.name
       is_marked = run.marks.has((run.build(), name))
       expect (worker.advice is :retired) == is_marked
@@ -132,8 +129,7 @@ test "the workers shown as retired are those that I marked and haven't restarted
 }
 
 fn figures_of_each(app: App) -> Set<(Text, Bool, Size, Size, Size)> {
-  workers = app.survey?.workers else panic("there's a report")
-  Set.of(workers.map(worker => {
+  Set.of(ranked(app).map(worker => {
     standing = worker.standing
     (standing.name, standing.is_running, standing.reached, standing.alone, standing.once)
   }))
@@ -154,11 +150,6 @@ test "retiring changes no count, wait, chance or verdict" (steps: Steps) {
   }
 }
 
-fn reached_by(reports: [Report], workers: [Ranking]) -> Set<Text> {
-  own = reports.filter(each => workers.any(worker => worker.standing.name == each.worker))
-  Set.of(own.flat_map(each => each.hits.filter((_, count) => count > 0).keys()))
-}
-
 test "I'm never told to stop a worker whose branches only stopped or retired workers have" (
   steps: Steps,
 ) {
@@ -167,13 +158,11 @@ test "I'm never told to stop a worker whose branches only stopped or retired wor
     run.take_step(step)
     if run.app.status.is_caught_up { surveyed = run.reports }
     reports = surveyed.filter(each => each.build == run.build())
-    stopping = run.workers().filter(worker => worker.advice is :repeating)
-    staying = run.workers().filter(worker => {
-      worker.standing.is_running
-        and worker.advice is not :repeating
-        and not run.marks.has((run.build(), worker.standing.name))
-    })
-
+    stopping = told_to_stop(run.app)
+    staying = ranked(run.app)
+      .filter(worker => worker.standing.is_running and worker.advice is not :repeating)
+      .map(worker => worker.standing.name)
+      .filter(name => not run.marks.has((run.build(), name)))
     expect stopping.is_empty() or staying.size > 0
     expect reached_by(reports, staying).has_all(reached_by(reports, stopping))
   }
@@ -184,7 +173,7 @@ test "a second r puts back the advice and the order as they were" (steps: Steps,
   for step in steps { run.take_step(step) }
 
   // Taking a mark off can bring a new Stop, which may then have been followed.
-  if run.workers().get(row)?.advice is none | some(:retired) { return }
+  if ranked(run.app).get(row)?.advice is none | some(:retired) { return }
   var session = ui.Session.new((80, 24))
   session.send_keys("{home}{down.repeat(row)}")
   before = render(edit session, edit run.app, run.now)

@@ -115,3 +115,12 @@ pub fn trio() -> List<Report> { ann() + bob() + cy() }
 pub fn moved_back(reports: [Report], by: Duration) -> List<Report> {
   reports.map(each => Report { ..each, ended: each.ended - by })
 }
+
+// The branches that these reports have hits on.
+pub fn reached_in(reports: [Report]) -> Set<Text> {
+  Set.of(reports.flat_map(each => each.hits.filter((_, count) => count > 0).keys()))
+}
+
+pub fn reached_by(reports: [Report], workers: [Text]) -> Set<Text> {
+  reached_in(reports.filter(each => workers.has(each.worker)))
+}

@@ -5,6 +5,7 @@ import extra/tui
 import ./app { App }
 import ./follow
 import ./limit { Limit }
+import ./ranking { Ranking }
 import ./report { Report }
 import ./samples { evening }
 import ./view
@@ -44,6 +45,16 @@ pub fn deliver(edit app: App, reports: [Report], now: Moment) {
   app.finish_poll(follow.Status {}, now)
 }
 
+// The report is read at the moment that its batch ends.
+pub fn deliver_on_time(edit app: App, report: Report) { deliver(edit app, [report], report.ended) }
+
+// The workers in the build that's shown, from the top of the table down.
+pub fn ranked(app: App) -> List<Ranking> { app.survey?.workers else panic("there's a report") }
+
+pub fn told_to_stop(app: App) -> List<Text> {
+  ranked(app).filter(worker => worker.advice is :repeating).map(worker => worker.standing.name)
+}
+
 // Returns the text on the screen after these keys, with one space between its words.
 pub fn screen(reports: [Report], now: Moment, keys: Str = "", columns: Int = 80) -> Text {
   screen_of(app_with(reports, now), now, keys, columns)
@@ -72,7 +83,7 @@ pub fn between(text: Str, start: Str, end: Str) -> Text {
 
 // Moves the selection to this worker, and presses r.
 pub fn press_r_on(edit app: App, worker: Str) {
-  row = app.survey?.workers.find_where(each => each.standing.name == worker)
+  row = ranked(app).find_where(each => each.standing.name == worker)
   var session = ui.Session.new((80, 24))
   _ = press(edit session, edit app, "{up.repeat(3)}{down.repeat(row else panic("it's listed"))}r")
 }

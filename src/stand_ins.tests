@@ -3,10 +3,13 @@
 import json
 import ./app { App }
 import ./follow
-import ./ranking { Ranking }
 import ./report { Report }
-import ./samples { BranchName, BuildName, Few, WorkerName, batch, evening, long_run, moved_back }
-import ./screens { app_with, deliver, press_r_on, rows, screen_of }
+import ./samples {
+  BranchName, BuildName, Few, WorkerName, batch, evening, long_run, moved_back, reached_by,
+}
+import ./screens {
+  app_with, deliver, deliver_on_time, press_r_on, ranked, rows, screen_of, told_to_stop,
+}
 
 // A batch at the usual pace, which ends so long after the evening by its worker's clock.
 fn work(worker: Str, number: Int, ends: Duration, took: Duration = 1m) -> Report {
@@ -40,8 +43,6 @@ fn work_on_b2(worker: Str, number: Int) -> Report {
   ends = 10m * (number - 1) + if worker == "ann" { 1s } else { 2s }
   Report { ..work(worker, number, ends, 10m), build: "b2" }
 }
-
-fn deliver_on_time(edit app: App, report: Report) { deliver(edit app, [report], report.ended) }
 
 test "a stopped worker whose last batch is for a new build stands in for nobody there" {
   var app = before_a_new_build()
@@ -126,16 +127,6 @@ fn Turn.report(self, number: Int, now: Moment) -> Report {
     took: 10m,
     inputs: if @is_idle and @reaches is none { 0 } else { 6000 },
   }
-}
-
-fn ranked(app: App) -> List<Ranking> { app.survey?.workers else panic("there's a report") }
-
-fn told_to_stop(app: App) -> List<Text> {
-  ranked(app).filter(worker => worker.advice is :repeating).map(worker => worker.standing.name)
-}
-
-fn reached_by(reports: [Report], workers: [Text]) -> Set<Text> {
-  Set.of(reports.filter(each => workers.has(each.worker)).flat_map(each => each.hits.keys()))
 }
 
 fn expect_stand_ins(app: App, reports: [Report], stopped: Set<Text>) {

@@ -1,6 +1,6 @@
 // Checks the what-if page on drawn runs, against the overview and against the reports themselves.
 import ./report { Report }
-import ./samples { Effort, Few, Stints, WorkerName, batch, minute, reports_of }
+import ./samples { Effort, Few, Stints, WorkerName, batch, minute, reached_in, reports_of }
 import ./screens { app_with, between, down, limit_of, screen_of }
 
 type LimitMinutes = Int where 1 <= it <= 200
@@ -96,8 +96,6 @@ test "ticking another never shortens the wait, or saves a branch" (
     expect names_left_behind(survey, more).has_all(names_left_behind(survey, fewer))
   }
 }
-
-fn reached_in(reports: [Report]) -> Set<Text> { Set.of(reports.flat_map(each => each.hits.keys())) }
 
 test "the branches left behind are those in the reports of ticked workers and of no other that runs" (
   stints: Stints,

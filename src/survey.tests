@@ -1,6 +1,6 @@
 import ./advice { Advice }
 import ./report { Count, Report }
-import ./samples { Sketch, Stints, batch, minute, reports_of }
+import ./samples { Sketch, Stints, batch, minute, reached_by, reports_of }
 import ./screens { limit_of }
 import ./standings { Standing }
 import ./verdict { Verdict }
@@ -129,11 +129,6 @@ type Sketches = List<Sketch> where it.size > 0
 fn distinct_reports(sketches: [Sketch]) -> List<Report> {
   var seen = Set<(Text, Int)>()
   sketches.map(sketch => sketch.report()).filter(next => seen.add((next.worker, next.batch)))
-}
-
-fn reached_by(reports: [Report], workers: [Text]) -> Set<Text> {
-  own = reports.filter(each => workers.has(each.worker))
-  Set.of(own.flat_map(each => each.hits.filter((_, count) => count > 0).keys()))
 }
 
 test "the order that reports arrive in makes no difference, and nor do repeats" (
