@@ -1,21 +1,16 @@
 #!/usr/bin/env python3
 """Gives the built program a worker that has reached 1,234,567 branches with long names, at 80 columns."""
-from datetime import datetime, timezone
-
+from reports import encode_hits, now, report_line
 from terminal import Monitor
 
 BRANCHES, SEEN_ONCE = 1_234_567, 123_456
 
-hits = ",".join(
-    f'"third_party/libjson/src/parser/expression.c:{line}":{1 if line < SEEN_ONCE else 9}'
+hits = encode_hits({
+    f"third_party/libjson/src/parser/expression.c:{line}": 1 if line < SEEN_ONCE else 9
     for line in range(BRANCHES)
-)
-now = datetime.now(timezone.utc).isoformat()
+})
 with open("run.jsonl", "w") as log:
-    log.write(
-        f'{{"build":"b1","worker":"fuzz-parser-grammar-02","batch":1,"ended":"{now}",'
-        f'"seconds":60,"inputs":1000000,"hits":{{{hits}}}}}\n'
-    )
+    log.write(report_line("fuzz-parser-grammar-02", 1, now(), hits, inputs=1_000_000))
 
 with Monitor("run.jsonl", columns=80, rows=24) as monitor:
     monitor.wait_for(r"fuzz-par…ammar-02 60 s 17k 1\.2M 1\.2M 123k More time", seconds=120)

@@ -2,8 +2,9 @@
 """Gives the built program three days of 8 workers' reports, in 8 files and then in one for each batch."""
 import os
 import shutil
-from datetime import datetime, timedelta, timezone
+from datetime import timedelta
 
+from reports import encode_hits, now, report_line
 from terminal import Monitor
 
 WORKERS, BATCHES, BRANCHES = 8, 4320, 1000
@@ -13,7 +14,7 @@ OVERVIEW = (
     r".* w1 3 days 1k 1,001 0 0 Stop: repeats "
 )
 
-hits = ",".join(['"common":60000'] + [f'"parser.c:{line}":9' for line in range(BRANCHES)])
+hits = encode_hits({"common": 60_000} | {f"parser.c:{line}": 9 for line in range(BRANCHES)})
 
 
 def processor_seconds():
@@ -25,15 +26,12 @@ def processor_seconds():
 def open_run(file_name):
     """Returns how long the program worked to show the overview."""
     os.mkdir("run")
-    now = datetime.now(timezone.utc)
+    last_ended = now()
     for worker in range(WORKERS):
         for batch in range(BATCHES):
-            ended = (now - timedelta(minutes=BATCHES - 1 - batch)).isoformat()
+            ended = last_ended - timedelta(minutes=BATCHES - 1 - batch)
             with open(f"run/{file_name(worker, batch)}.jsonl", "a") as log:
-                log.write(
-                    f'{{"build":"b1","worker":"w{worker}","batch":{batch},"ended":"{ended}",'
-                    f'"seconds":60,"inputs":60000,"hits":{{{hits}}}}}\n'
-                )
+                log.write(report_line(f"w{worker}", batch, ended, hits, inputs=60_000))
 
     before = processor_seconds()
     with Monitor("run", columns=80, rows=24) as monitor:

@@ -1,18 +1,19 @@
 #!/usr/bin/env python3
 """Gives the built program 1,000 workers that each find something, of which half stopped early."""
+from datetime import datetime, timezone
+
+from reports import encode_hits, report_line
 from terminal import Monitor
 
 WORKERS, BATCHES = 1000, 100
 
 with open("run.jsonl", "w") as log:
     for worker in range(WORKERS):
-        day = 1 + worker % 2
+        ended = datetime(2020, 1, 1 + worker % 2, tzinfo=timezone.utc)
         for batch in range(BATCHES):
-            rare = f',"once {worker}":1,"twice {worker}":2' if batch == 0 else ""
-            log.write(
-                f'{{"build":"b1","worker":"w{worker}","batch":{batch},"ended":"2020-01-0{day}T00:00:00Z",'
-                f'"seconds":3600,"inputs":1000,"hits":{{"main":1000{rare}}}}}\n'
-            )
+            rare = {f"once {worker}": 1, f"twice {worker}": 2} if batch == 0 else {}
+            hits = encode_hits({"main": 1000} | rare)
+            log.write(report_line(f"w{worker}", batch, ended, hits, seconds=3600))
 
 # The 500 that ran to the end each found one in 100 hours, which makes one every 12 minutes.
 with Monitor("run.jsonl") as monitor:

@@ -1,11 +1,10 @@
 #!/usr/bin/env python3
 """Has several workers report to the built program at once, and checks what it draws."""
-import json
 import os
 import threading
 import time
-from datetime import datetime, timezone
 
+from reports import encode_hits, now, report_line
 from terminal import Monitor
 
 WORKERS, BATCHES = 4, 50
@@ -15,16 +14,8 @@ def work(number):
     """Writes each report twice: in halves to the worker's own log, and whole to a shared one."""
     with open(f"run/{number}.jsonl", "ab", 0) as own, open("run/all.jsonl", "ab", 0) as shared:
         for batch in range(BATCHES):
-            report = {
-                "build": "b1",
-                "worker": f"w{number}",
-                "batch": batch,
-                "ended": datetime.now(timezone.utc).isoformat(),
-                "seconds": 60,
-                "inputs": 1000,
-                "hits": {"main": 1000, f"rare {number} {batch}": 1},
-            }
-            line = json.dumps(report).encode() + b"\n"
+            hits = encode_hits({"main": 1000, f"rare {number} {batch}": 1})
+            line = report_line(f"w{number}", batch, now(), hits).encode()
             own.write(line[:40])
             time.sleep(0.05)
             own.write(line[40:])

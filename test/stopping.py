@@ -1,19 +1,16 @@
 #!/usr/bin/env python3
 """Ticks and retires some of 1,000 running workers that each find something, and share 3,000 branches."""
-from datetime import datetime, timezone
-
+from reports import encode_hits, now, report_line
 from terminal import Monitor
 
 WORKERS, SHARED = 1000, 3000
 
-now = datetime.now(timezone.utc).isoformat()
-shared = ",".join(f'"src/parser.c:{line}":7' for line in range(SHARED))
+ended = now()
+shared = {f"src/parser.c:{line}": 7 for line in range(SHARED)}
 with open("run.jsonl", "w") as log:
     for worker in range(WORKERS):
-        log.write(
-            f'{{"build":"b1","worker":"w{worker:03}","batch":1,"ended":"{now}","seconds":3600000,'
-            f'"inputs":1000000,"hits":{{{shared},"once {worker}":1,"twice {worker}":2}}}}\n'
-        )
+        hits = encode_hits(shared | {f"once {worker}": 1, f"twice {worker}": 2})
+        log.write(report_line(f"w{worker:03}", 1, ended, hits, seconds=3_600_000, inputs=1_000_000))
 
 # Each found one in 1,000 hours. Between them that's one an hour, and even odds in 41.6 minutes.
 with Monitor("--limit", "42m", "run.jsonl", columns=80, rows=24) as monitor:
