@@ -1,18 +1,14 @@
-// Marks workers as retired, and reads back what the screen then shows.
+// Marks workers as retired, and reads back what the screen then shows. Who stands in for whom
+// afterward is in stand_ins.tests.
 import json
 import extra/term_ui as ui
 import ./app { App }
 import ./follow
 import ./report { Report }
-import ./samples { batch, evening, finding_two, long_run, moved_back, steady_run }
+import ./samples { batch, evening, four_workers, long_run, moved_back, steady_run }
 import ./screens {
   app_with, between, deliver, escape, lines_of, press, press_r_on, rows, screen, screen_of,
   words_in,
-}
-
-fn four_workers(cy_ended: Duration = 1h) -> List<Report> {
-  cy = moved_back(steady_run("cy", ["c1", "c2", "c3"]), cy_ended)
-  finding_two("ann") + long_run("bob") + cy + steady_run("di", ["d1"])
 }
 
 // A batch like this worker's others, which begins so long after the evening.
@@ -102,28 +98,6 @@ test "r does nothing before the first report" {
   expect press(edit session, edit app, "").text() == press(edit session, edit app, "r").text()
   deliver(edit app, four_workers(), evening())
   expect rows(app) == at_first
-}
-
-test "a retired worker stands in for no other, from the moment of the key, even during a backlog" {
-  var app = app_retiring(["ann"])
-  expect rows(app) == "cy Check: silent, di Keep, bob Stop: repeats, ann Retired"
-  if each(false, true) {
-    app.receive("log", json.encode(batch("ed", 10_000, [("e1", 1)])), evening())
-    app.finish_poll(follow.Status { is_caught_up: false }, evening())
-  }
-
-  press_r_on(edit app, "di")
-  expect rows(app) == "cy Check: silent, bob Keep: needed, ann Retired, di Retired"
-  expect screen_of(app, evening()).contains("Branches reached 7")
-
-  press_r_on(edit app, "di")
-  expect rows(app) == "cy Check: silent, di Keep, bob Stop: repeats, ann Retired"
-}
-
-test "of two workers that were told to stop, neither stands in for the other when a third retires" {
-  var app = app_retiring(["ann"], long_run("ann") + long_run("bob") + long_run("cy"))
-  if each(false, true) { deliver(edit app, [], evening() + 1m) }
-  expect rows(app) == "bob Keep: needed, cy Keep: needed, ann Retired"
 }
 
 test "in a long table the selection follows its worker to the end, and the keys take two rows" {

@@ -16,6 +16,11 @@ pub fn batch(worker: Str, number: Int, hits: [(Str, Count)]) -> Report {
   }
 }
 
+// The same, but it takes ten minutes, and reaches each of these branches often.
+pub fn long_batch(worker: Str, number: Int, branches: [Str]) -> Report {
+  Report { ..batch(worker, number, branches.map(branch => (branch, 9))), took: 10m }
+}
+
 // These have few values, so that generated reports often overlap.
 pub type BuildName = b1 | b2
 pub type WorkerName = ann | bob | cy | di
@@ -77,6 +82,16 @@ pub fn long_run(worker: Str, batches: Int = 600) -> List<Report> {
   })
 }
 
+// A batch at that pace, which ends so long after the evening by its worker's clock.
+pub fn work(worker: Str, number: Int, ends: Duration, took: Duration = 1m) -> Report {
+  Report {
+    ..batch(worker, number, [("common", took.ms())]),
+    ended: evening() + ends,
+    took,
+    inputs: took.ms(),
+  }
+}
+
 // It also reaches each of these branches 9 times in every batch.
 pub fn steady_run(worker: Str, branches: [Str]) -> List<Report> {
   var reports = long_run(worker)
@@ -111,6 +126,12 @@ pub fn bob() -> List<Report> { long_run("bob") }
 pub fn cy() -> List<Report> { deep_run("cy", [("c1", 100), ("c2", 300), ("c2", 400)]) }
 
 pub fn trio() -> List<Report> { ann() + bob() + cy() }
+
+// Ann finds two, Bob only repeats, Cy has fallen silent, and Di has a branch of her own.
+pub fn four_workers(cy_ended: Duration = 1h) -> List<Report> {
+  cy = moved_back(steady_run("cy", ["c1", "c2", "c3"]), cy_ended)
+  finding_two("ann") + long_run("bob") + cy + steady_run("di", ["d1"])
+}
 
 pub fn moved_back(reports: [Report], by: Duration) -> List<Report> {
   reports.map(each => Report { ..each, ended: each.ended - by })

@@ -1,26 +1,94 @@
-// Stops workers and lets them send a last report, to see who is then counted on in place of
-// another.
+// Examples of rule 5 in NOTES.md: who stands in for a worker that I'm told to stop, as I follow the
+// advice, retire workers and let each send a last report. stand_ins_drawn.tests has drawn runs.
 import json
 import ./app { App }
 import ./follow
 import ./report { Report }
-import ./samples {
-  BranchName, BuildName, Few, WorkerName, batch, evening, long_run, moved_back, reached_by,
-}
-import ./screens {
-  app_with, deliver, deliver_on_time, press_r_on, ranked, rows, screen_of, told_to_stop,
+import ./samples { batch, evening, four_workers, long_batch, long_run, minute, moved_back, work }
+import ./screens { app_with, deliver, deliver_on_time, press_r_on, rows, screen_of, told_to_stop }
+
+test "once one of two twins is stopped, the other isn't told to stop, even by a new monitor" {
+  reports = [long_batch("ann", 10, ["a"]), long_batch("bob", 10, ["a"])]
+  expect told_to_stop(app_with(reports, minute(10))) == ["bob"]
+  expect told_to_stop(app_with(reports + [long_batch("ann", 20, ["a"])], minute(20))) == ["bob"]
 }
 
-// A batch at the usual pace, which ends so long after the evening by its worker's clock.
-fn work(worker: Str, number: Int, ends: Duration, took: Duration = 1m) -> Report {
-  Report {
-    ..long_run(worker, 1)[0],
-    batch: number,
-    ended: evening() + ends,
-    took,
-    inputs: took.ms(),
-    hits: Map.of_pairs([("common", took.ms())]),
+test "a worker that was told to stop doesn't stand in for one that loses its only own branch" {
+  var app = app_with(
+    [
+      long_batch("ann", 10, ["a", "b"]),
+      long_batch("bob", 10, ["b", "c", "d"]),
+      long_batch("cy", 10, ["c", "d", "e"]),
+    ],
+    minute(10),
+  )
+  expect told_to_stop(app) == ["bob"]
+
+  // With Bob stopped, only Ann can reach b.
+  deliver_on_time(edit app, long_batch("cy", 20, ["a"]))
+  expect told_to_stop(app) == ["bob"]
+}
+
+test "a worker that was told to stop stands in again once it has shown that it carries on" {
+  var app = app_with([long_batch("ann", 10, ["a"]), long_batch("bob", 10, ["a"])], minute(10))
+
+  // This may be the batch that Bob was stopped in.
+  deliver_on_time(edit app, long_batch("bob", 20, ["b"]))
+  expect told_to_stop(app).is_empty()
+  deliver_on_time(edit app, long_batch("bob", 31, []))
+  expect told_to_stop(app).is_empty()
+  deliver_on_time(edit app, long_batch("bob", 32, []))
+  expect told_to_stop(app) == ["ann"]
+}
+
+test "a batch that began while its worker was still marked Stop doesn't show that it carries on" {
+  var app = app_with([long_batch("ann", 10, ["a"]), long_batch("bob", 10, ["a"])], minute(10))
+  expect told_to_stop(app) == ["bob"]
+
+  // It began after the mark was made, but Bob may have been stopped at any time until it arrived.
+  deliver_on_time(edit app, Report {
+    ..long_batch("bob", 11, ["b"]),
+    ended: minute(10) + 5s,
+    took: 2s,
+  })
+
+  expect app.survey?.workers.map(worker => (worker.standing.name, worker.advice))
+    == [("bob", :distinct), ("ann", :needed)]
+}
+
+test "a Stop is remembered while another build is shown, and holds in that one too" {
+  var app = app_with([long_batch("ann", 10, ["a"]), long_batch("bob", 10, ["a"])], minute(10))
+  deliver_on_time(edit app, Report { ..long_batch("ann", 11, ["a"]), build: "b2" })
+  deliver_on_time(edit app, Report { ..long_batch("bob", 11, ["a", "b"]), build: "b2" })
+  expect told_to_stop(app).is_empty()
+
+  deliver_on_time(edit app, long_batch("bob", 12, ["b"]))
+  app.change_build(-1, minute(12))
+  expect app.survey?.build == "b1" and told_to_stop(app).is_empty()
+}
+
+test "a retired worker stands in for no other, from the moment of the key, even during a backlog" {
+  var app = app_with(four_workers(), evening())
+  press_r_on(edit app, "ann")
+  expect rows(app) == "cy Check: silent, di Keep, bob Stop: repeats, ann Retired"
+  if each(false, true) {
+    app.receive("log", json.encode(batch("ed", 10_000, [("e1", 1)])), evening())
+    app.finish_poll(follow.Status { is_caught_up: false }, evening())
   }
+
+  press_r_on(edit app, "di")
+  expect rows(app) == "cy Check: silent, bob Keep: needed, ann Retired, di Retired"
+  expect screen_of(app, evening()).contains("Branches reached 7")
+
+  press_r_on(edit app, "di")
+  expect rows(app) == "cy Check: silent, di Keep, bob Stop: repeats, ann Retired"
+}
+
+test "of two workers that were told to stop, neither stands in for the other when a third retires" {
+  var app = app_with(long_run("ann") + long_run("bob") + long_run("cy"), evening())
+  press_r_on(edit app, "ann")
+  if each(false, true) { deliver(edit app, [], evening() + 1m) }
+  expect rows(app) == "bob Keep: needed, cy Keep: needed, ann Retired"
 }
 
 fn reaching_x(take report: Report, times: Int = 1) -> Report {
@@ -93,137 +161,6 @@ test "a retired worker whose clock is ahead keeps its mark at its last batch, ev
   expect rows(app) == "ann Keep: needed, bob Retired"
   deliver(edit app, [work("ann", 601, 1m), reaching_x(work("bob", 602, 70s), 9)], evening() + 1m)
   expect rows(app) == "bob Keep, ann Stop: repeats"
-}
-
-// When a batch began, by its worker's clock, counting from when it's read.
-table Dating | begins: Duration {
-  on_time    | -10m
-  late       | -25m
-  just_now   | 0s
-  ahead      | 1s
-  far_ahead  | 20m
-}
-
-// A batch arrives, perhaps in a backlog, which lasts until the next one that isn't. Then I act.
-data Turn {
-  build: BuildName,
-  worker: WorkerName,
-  dating: Dating,
-  reaches: BranchName?,
-  is_idle: Bool,
-  is_backlog: Bool,
-  action: Action,
-}
-
-type Action = obey | stop_and_retire(row: Few) | other_build | wait
-type Turns = List<Turn> where 8 <= it.size <= 20
-
-// It takes ten minutes, so nobody has the time to fall silent.
-fn Turn.report(self, number: Int, now: Moment) -> Report {
-  Report {
-    ..batch(@worker.name, number, if @reaches is some(branch) { [(branch.name, 9)] } else { [] }),
-    build: @build.name,
-    ended: now + @dating.begins + 10m,
-    took: 10m,
-    inputs: if @is_idle and @reaches is none { 0 } else { 6000 },
-  }
-}
-
-fn expect_stand_ins(app: App, reports: [Report], stopped: Set<Text>) {
-  stopping = told_to_stop(app)
-  staying = ranked(app)
-    .map(worker => worker.standing.name)
-    .filter(name => not stopping.has(name) and not stopped.has(name))
-  in_build = reports.filter(each => each.build == app.survey?.build)
-  expect stopping.is_empty() or staying.size > 0
-  expect reached_by(in_build, staying).has_all(reached_by(in_build, stopping))
-}
-
-test "whatever a stopped worker's last report says, those that I haven't stopped stand in for each Stop" (
-  turns: Turns,
-) {
-  var reports = WorkerName.all.map(worker => work(worker.name, 0, 0s, 10m))
-  var app = app_with(reports, evening()), surveyed = copy reports
-  var stopped = Set.of(told_to_stop(app).first_items(each(0, 3))), gone = Set<Text>()
-  for turn in turns {
-    // A worker that has been stopped sends one more report.
-    if not stopped.has(turn.worker.name) or gone.add(turn.worker.name) {
-      reports.push(turn.report(reports.size, evening()))
-      app.receive("log", json.encode(reports[reports.size - 1]), evening())
-    }
-
-    app.finish_poll(follow.Status { is_caught_up: not turn.is_backlog }, evening())
-    if not turn.is_backlog { surveyed = reports }
-    expect_stand_ins(app, surveyed, stopped)
-    match turn.action {
-      :obey => stopped.extend(told_to_stop(app))
-      :stop_and_retire(row) => if ranked(app).get(row) is some(worker)
-          and worker.advice is not :retired {
-        stopped.add(worker.standing.name)
-        press_r_on(edit app, worker.standing.name)
-      }
-      :other_build => app.change_build(if app.build_position() == 0 { 1 } else { -1 }, evening())
-      :wait => {}
-    }
-
-    expect_stand_ins(app, surveyed, stopped)
-  }
-}
-
-// A moment at which I may have stopped a worker, and how many reports had been read by then.
-data Occasion { worker: Text, at: Moment, already_read: Size }
-
-fn carries_on(since: Occasion, reports: [Report], build: Text? = none) -> Bool {
-  work = reports[since.already_read..].filter(each => {
-    each.worker == since.worker and each.inputs > 0 and (build is none or each.build == build)
-  })
-
-  work.size >= 2 and work[1..].any(each => each.ended - each.took > since.at)
-}
-
-test "who stands in and who is retired agree with a model that looks back over every report" (
-  turns: Turns,
-) {
-  var reports = WorkerName.all.map(worker => work(worker.name, 0, 0s, 10m))
-  var app = app_with(reports, evening())
-  var stops = List<Occasion>(), marks = Map<(Text, Text), Occasion>()
-  for seconds, turn in turns {
-    now = evening() + 1s * seconds
-    told_before = told_to_stop(app)
-    reports.push(turn.report(reports.size, now))
-    app.receive("log", json.encode(reports[reports.size - 1]), now)
-    app.finish_poll(follow.Status { is_caught_up: not turn.is_backlog }, now)
-    for worker in told_before + told_to_stop(app) {
-      stops.push(Occasion { worker, at: now, already_read: reports.size })
-    }
-
-    if turn.action is :other_build {
-      app.change_build(if app.build_position() == 0 { 1 } else { -1 }, now)
-    }
-
-    build = copy app.survey?.build else panic("there's a report")
-    if turn.action is :stop_and_retire(row) and ranked(app).get(row) is some(chosen) {
-      worker = copy chosen.standing.name
-      if chosen.advice is :retired {
-        _ = marks.swap_remove((build, worker))
-      } else {
-        marks[(build, worker)] = Occasion { worker, at: now, already_read: reports.size }
-      }
-
-      app.select_worker(row)
-      app.toggle_retired(now)
-    }
-
-    if turn.is_backlog { continue }
-    for worker in ranked(app).filter(each => each.advice is not :repeating) {
-      name = worker.standing.name
-      is_retired = marks.get((build, name)) is some(mark) and not carries_on(mark, reports, build)
-      expect (worker.advice is :retired) == is_retired
-      occasions = (stops + marks.values()).filter(each => each.worker == name)
-      expect is_retired
-        or worker.standing.may_be_stopped == occasions.any(each => not carries_on(each, reports))
-    }
-  }
 }
 
 test "a mark stays in its own build, though reports for another show that its worker carries on" {

@@ -1,15 +1,15 @@
 // Checks retiring on drawn runs, against a model of the marks and a monitor where r is never
-// pressed.
+// pressed. retiring.tests has examples, and stand_ins_drawn.tests checks who then stands in.
 import json
 import extra/term_ui as ui
 import ./app { App }
 import ./follow
 import ./report { Report }
-import ./samples { BranchName, BuildName, Few, WorkerName, batch, minute, reached_by }
-import ./screens { between, down, home, ranked, render, screen_of, told_to_stop }
+import ./samples { BranchName, BuildName, Few, WorkerName, batch, minute }
+import ./screens { between, down, home, ranked, render, screen_of }
 
 // A batch of ten minutes. It begins `lag` - 1 minutes before it's read, so it may be dated ahead.
-data Arrival {
+pub data Arrival {
   build: BuildName,
   worker: WorkerName,
   lag: Few,
@@ -18,16 +18,16 @@ data Arrival {
 }
 
 // A backlog lasts until the next poll.
-type Step =
+pub type Step =
   | arrive(Arrival)
   | backlog(Arrival)
   | poll(minutes: Few)
   | press_r(row: Few)
   | other_build
 
-type Steps = List<Step> where it.size <= 20
+pub type Steps = List<Step> where it.size <= 20
 
-type Run {
+pub data Run {
   app: App = App.new(),
   // This one gets the same reports, but r is never pressed.
   plain: App = App.new(),
@@ -38,7 +38,7 @@ type Run {
 }
 
 // Each worker begins with one batch in the build b2, which reaches `main`.
-fn Run.new() -> Run {
+pub fn Run.new() -> Run {
   var run = Run {}
   for worker in WorkerName.all {
     run.receive(Report { ..batch(worker.name, 60, [("main", 9)]), build: "b2", took: 10m })
@@ -64,9 +64,9 @@ fn Run.poll(edit self, status: follow.Status) {
   @plain.finish_poll(status, @now)
 }
 
-fn Run.build(self) -> Text { @app.survey?.build else panic("there's a report") }
+pub fn Run.build(self) -> Text { @app.survey?.build else panic("there's a report") }
 
-fn Run.take_step(edit self, step: Step) {
+pub fn Run.take_step(edit self, step: Step) {
   match step {
     :arrive(arrival) | :backlog(arrival) => {
       (branch, count) = arrival.hit
@@ -147,24 +147,6 @@ test "retiring changes no count, wait, chance or verdict" (steps: Steps) {
 
     expect between(screen_of(run.app, run.now, "w"), "What it would change", "q quit")
       == between(screen_of(run.plain, run.now, "w"), "What it would change", "q quit")
-  }
-}
-
-test "I'm never told to stop a worker whose branches only stopped or retired workers have" (
-  steps: Steps,
-) {
-  var run = Run.new(), surveyed = copy run.reports
-  for step in steps {
-    run.take_step(step)
-    if run.app.status.is_caught_up { surveyed = run.reports }
-    reports = surveyed.filter(each => each.build == run.build())
-    stopping = told_to_stop(run.app)
-    staying = ranked(run.app)
-      .filter(worker => worker.standing.is_running and worker.advice is not :repeating)
-      .map(worker => worker.standing.name)
-      .filter(name => not run.marks.has((run.build(), name)))
-    expect stopping.is_empty() or staying.size > 0
-    expect reached_by(reports, staying).has_all(reached_by(reports, stopping))
   }
 }
 
