@@ -1,11 +1,14 @@
 // Examples of rule 5 in NOTES.md: who stands in for a worker that I'm told to stop, as I follow the
 // advice, retire workers and let each send a last report. stand_ins_drawn.tests has drawn runs.
 import json
+import ./advice { Advice }
 import ./app { App }
 import ./follow
 import ./report { Report }
 import ./samples { batch, evening, four_workers, long_batch, long_run, minute, moved_back, work }
-import ./screens { app_with, deliver, deliver_on_time, press_r_on, rows, screen_of, told_to_stop }
+import ./screens {
+  app_with, deliver, deliver_on_time, press_r_on, ranked, rows, screen_of, told_to_stop,
+}
 
 test "once one of two twins is stopped, the other isn't told to stop, even by a new monitor" {
   reports = [long_batch("ann", 10, ["a"]), long_batch("bob", 10, ["a"])]
@@ -41,19 +44,30 @@ test "a worker that was told to stop stands in again once it has shown that it c
   expect told_to_stop(app) == ["ann"]
 }
 
+fn advice_in(app: App) -> List<(Text, Advice)> {
+  ranked(app).map(worker => (worker.standing.name, worker.advice))
+}
+
 test "a batch that began while its worker was still marked Stop doesn't show that it carries on" {
+  (began, ann) =
+    each((1s, Advice.needed), (4s, Advice.needed), (5s, Advice.needed), (6s, Advice.repeating))
   var app = app_with([long_batch("ann", 10, ["a"]), long_batch("bob", 10, ["a"])], minute(10))
   expect told_to_stop(app) == ["bob"]
 
-  // It began after the mark was made, but Bob may have been stopped at any time until it arrived.
+  // The "Stop" lasts for 5 seconds, and Bob may have been stopped at any time until it's gone.
   deliver_on_time(edit app, Report {
     ..long_batch("bob", 11, ["b"]),
     ended: minute(10) + 5s,
     took: 2s,
   })
 
-  expect app.survey?.workers.map(worker => (worker.standing.name, worker.advice))
-    == [("bob", :distinct), ("ann", :needed)]
+  expect advice_in(app) == [("bob", :distinct), ("ann", :needed)]
+
+  // Two more reports follow, so it all depends on when the second began.
+  ended = minute(11)
+  deliver_on_time(edit app, Report { ..long_batch("bob", 12, []), ended, took: 1s })
+  deliver_on_time(edit app, Report { ..long_batch("bob", 13, []), ended, took: 1m - began })
+  expect advice_in(app) == [("bob", :distinct), ("ann", ann)]
 }
 
 test "a Stop is remembered while another build is shown, and holds in that one too" {
