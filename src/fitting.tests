@@ -5,8 +5,10 @@ import ./fit { Room }
 import ./follow
 import ./outlook
 import ./report { Report }
-import ./samples { Few, batch, evening, finding_two, long_run, moved_back, trio }
-import ./screens { app_with, between, caveat, down, home, limit_of, press, words_in }
+import ./samples {
+  Few, batch, evening, finding_two, four_workers, long_run, moved_back, trio, work,
+}
+import ./screens { app_with, between, caveat, down, home, limit_of, press, press_r_on, words_in }
 import ./survey { Survey }
 import ./workers
 
@@ -102,6 +104,31 @@ test "a header with long counts shortens its words" {
   app.finish_poll(follow.Status { troubles: List.filled(100_000, "denied") }, evening())
   expect drawn(app, (60, 16), "").0
     .starts_with("Build 1000 of 1000: b999 100,000 problems None running")
+}
+
+test "on a narrow screen, the workers' title drops its first count" {
+  var app = app_with(four_workers(), evening())
+  press_r_on(edit app, "di")
+  (columns, first) = each((80, "1 to give more time, "), (60, ""))
+  expect drawn(app, (columns, 24), "").0
+    .contains("╭ 4 workers: {first}1 to stop, 1 to check, 1 retired ─")
+}
+
+test "on a narrow screen, the title of a worker's own branches drops their order" {
+  name = "fuzz-parser-grammar-02"
+  app = app_with(finding_two(name) + long_run("bob"), evening())
+  (columns, order) = each((80, ", newest first"), (60, ""))
+  expect drawn(app, (columns, 24), "\r").0
+    .contains("╭ 2 branches that only {name} has reached{order} ─")
+}
+
+test "a time in the future is shortened on the page of branches, but not among those left behind" {
+  var ahead = work("ann", 1, 1h, took: 1h)
+  ahead.hits["x"] = 1
+  app = app_with([ahead, work("bob", 1, 0s, took: 1h)], evening())
+  expect drawn(app, (80, 24), "").0.contains("Last new one 60 min from now")
+  expect drawn(app, (80, 24), "b").1 == "x 60 min ahead 1 ann"
+  expect drawn(app, (80, 24), "w \r").0.contains("Reached by x 60 min from now 1 ann ╰")
 }
 
 table Ending | offset: Duration {

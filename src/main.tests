@@ -5,7 +5,7 @@ import system { FakeDisk, FakeEnv, FakeLog, FakeStdin, FakeStdout }
 import tasks
 import unix { FakeTerminal }
 import ./report { Report }
-import ./samples { batch }
+import ./samples { batch, evening, long_run, moved_back }
 
 fn disk_with_empty_log() -> FakeDisk {
   var disk = FakeDisk.new()
@@ -132,4 +132,20 @@ test "a report that's written over the last is counted, with or without an empty
 
   expect code == 0
   for part in ["120k", "3 branches", "There are no problems."] { expect Stdout.out.contains(part) }
+}
+
+test "a subfolder, or a log with another ending, is read only if it's named" {
+  run_as_written()
+  (paths, workers, inputs) =
+    each((List<Text>(), "1 worker:", "600k"), (["run/sub", "run/cy.ndjson"], "3 workers:", "1.8M"))
+  Env.arguments = ["run"] + paths
+  for (worker, file) in [("ann", "ann.jsonl"), ("bob", "sub/bob.jsonl"), ("cy", "cy.ndjson")] {
+    reports = moved_back(long_run(worker, 10), evening() - Clock.now())
+    Fs.write_file("run/{file}", reports.map(each => "{json.encode(each)}\n").join(""))
+  }
+
+  Stdin.after(3s, "p")
+  Stdin.after(4s, "q")
+  expect main() == 0
+  for part in [workers, inputs, "There are no problems."] { expect Stdout.out.contains(part) }
 }

@@ -5,9 +5,9 @@ import extra/term_ui as ui
 import ./app { App }
 import ./follow
 import ./report { Report }
-import ./samples { batch, evening, four_workers, long_run, moved_back, steady_run }
+import ./samples { batch, evening, finding_two, four_workers, long_run, moved_back, steady_run }
 import ./screens {
-  app_with, between, deliver, escape, lines_of, press, press_r_on, rows, screen, screen_of,
+  app_with, between, deliver, down, escape, lines_of, press, press_r_on, rows, screen, screen_of,
   words_in,
 }
 
@@ -201,4 +201,15 @@ test "once a retired worker is silent it isn't listed, and s takes its tick off 
   deliver(edit app, ["ann", "bob"].map(worker => further_batch(worker, 601, 4m)), evening() + 5m)
   expect not press(edit session, edit app, "s").text().contains(" di ")
   expect app.ticks().keys() == ["bob"]
+}
+
+test "on the what-if page, a retired worker saves a branch until it's ticked" {
+  reports = finding_two("ann") + steady_run("bob", ["x"]) + steady_run("cy", ["x"])
+  expect rows(app_with(reports, evening())).ends_with("cy Stop: repeats")
+  app = app_retiring(["bob"], reports)
+  expect rows(app) == "ann More time, cy Keep: needed, bob Retired"
+  expect screen_of(app, evening(), "w{down} ").contains("Left behind 0 branches")
+  expect screen_of(app, evening(), "w{down} {down} ").contains("Left behind 1 branch ")
+  expect screen_of(app, evening(), "w{down} {down} \r")
+    .contains("Reached by x 10 h ago 11k 2 workers ╰")
 }

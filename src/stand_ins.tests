@@ -5,7 +5,9 @@ import ./advice { Advice }
 import ./app { App }
 import ./follow
 import ./report { Report }
-import ./samples { batch, evening, four_workers, long_batch, long_run, minute, moved_back, work }
+import ./samples {
+  batch, evening, four_workers, long_batch, long_run, minute, moved_back, steady_run, work,
+}
 import ./screens {
   app_with, deliver, deliver_on_time, press_r_on, ranked, rows, screen_of, told_to_stop,
 }
@@ -188,4 +190,40 @@ test "a mark stays in its own build, though reports for another show that its wo
   expect rows(app) == "bob Keep, ann Stop: repeats"
   app.change_build(-1, evening() + 11m)
   expect rows(app) == "ann Keep: needed, bob Retired"
+}
+
+test "a mark keeps its worker from standing in elsewhere, until that very mark is taken off" {
+  in_b1 = long_run("ann") + steady_run("bob", ["x"])
+  in_b2 = in_b1.map(each => Report { ..each, build: "b2" })
+  var app = app_with(moved_back(in_b1, 30s) + in_b2, evening())
+  expect rows(app) == "bob Keep, ann Stop: repeats"
+  press_r_on(edit app, "bob")
+  expect rows(app) == "ann Keep: needed, bob Retired"
+
+  app.change_build(-1, evening())
+  expect rows(app) == "bob Keep, ann Keep: needed"
+  for _ in 0..2 { press_r_on(edit app, "bob") }
+  expect rows(app) == "bob Keep, ann Keep: needed"
+
+  app.change_build(1, evening())
+  press_r_on(edit app, "bob")
+  expect rows(app) == "bob Keep, ann Stop: repeats"
+  app.change_build(-1, evening())
+  expect app.survey?.build == "b1" and rows(app) == "bob Keep, ann Stop: repeats"
+}
+
+test "r during a backlog doesn't count on a worker that only the backlog shows to carry on" {
+  reports = ["ann", "bob", "cy"].map(worker => long_batch(worker, 10, ["a"]))
+  var app = app_with(reports, minute(10))
+  expect told_to_stop(app) == ["bob", "cy"]
+  deliver_on_time(edit app, long_batch("bob", 11, ["b"]))
+  for number in [22, 23] {
+    app.receive("log", json.encode(long_batch("bob", number, [])), minute(23))
+  }
+
+  app.finish_poll(follow.Status { is_caught_up: false }, minute(23))
+  press_r_on(edit app, "cy")
+  expect rows(app) == "bob Keep, ann Keep: needed, cy Retired"
+  deliver(edit app, [], minute(23))
+  expect rows(app) == "bob Keep, ann Stop: repeats, cy Retired"
 }

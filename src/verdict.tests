@@ -1,6 +1,7 @@
+import ./app { App }
 import ./report { Report }
-import ./samples { ann, bob, cy, deep_run, evening, long_run, moved_back, trio }
-import ./screens { limit_of, screen, screen_with_limit }
+import ./samples { ann, bob, cy, deep_run, evening, finding_two, long_run, moved_back, trio, work }
+import ./screens { app_with, deliver_on_time, limit_of, screen, screen_of, screen_with_limit }
 
 // Returns the overview without its verdict.
 fn figures(text: Str) -> Text {
@@ -86,4 +87,21 @@ test "a time left that's exactly as far as it looks isn't called more" {
       and left.is_near(64_800.0, 0.001)
     expect Verdict.of(steady, limit_of("1441m")) == :within(:more_than(64_800.0))
   }
+}
+
+test "one slow batch turns the verdict, and the next usual one turns it back" {
+  var app = app_with(moved_back(finding_two("ann"), 1m), evening())
+  expect_outlook(app, evening(), "1k", "3.5 h", "Within")
+  slow = Report { ..work("ann", 601, 0s), inputs: 3000, hits: Map.of_pairs([("common", 3000)]) }
+  deliver_on_time(edit app, slow)
+  expect_outlook(app, evening(), "50", "2.9 days", "Past")
+  deliver_on_time(edit app, work("ann", 602, 1m))
+  expect_outlook(app, evening() + 1m, "1k", "3.5 h", "Within")
+}
+
+fn expect_outlook(app: App, now: Moment, pace: Str, wait: Str, verdict: Str) {
+  text = screen_of(app, now)
+  expect text.contains("Build b1 {pace} inputs/s")
+  expect text.contains("Even odds of a new branch within {wait},")
+  expect text.contains("{verdict} your limit of 1 day")
 }
