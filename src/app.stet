@@ -1,6 +1,6 @@
 // What the monitor knows, and what the user is looking at. There are no ports here.
 import ./campaign { Campaign }
-import ./doubts { Doubt, Retirement, Retirements, Stops, is_in_doubt, retirement_of }
+import ./doubts { Doubts, Retirement }
 import ./follow
 import ./history { has_credible_dates }
 import ./limit { Limit, usual_limit }
@@ -28,9 +28,7 @@ pub type App {
   chosen_build: Text? = none,
   pub readonly survey: Survey? = none,
   has_news: Bool = false,
-  stops: Stops = Map(),
-  // By build.
-  retirements: Map<Text, Retirements> = Map(),
+  doubts: Doubts = Doubts.new(),
   // This is a name, so that the selection stays on its worker when the ranking changes.
   chosen_worker: Text? = none,
   // The same, for the what-if page.
@@ -55,30 +53,26 @@ pub type App {
   // Those that are shown as retired are those with a mark, unless a report has just taken it off.
   claim if @survey is some(shown) {
     every worker in shown.workers {
-      is_marked = retired_at(@retirements, shown.build, worker.standing.name) is not none
+      is_marked = @doubts.retired_at(shown.build, worker.standing.name) is not none
       if is_marked { worker.advice is :retired } else { worker.advice is not :retired or @has_news }
     }
   }
   // Nobody stands in who may have been stopped on advice or retired, in whichever build that was.
   claim if @survey is some(shown) {
     every worker in shown.workers {
-      if is_in_doubt(@stops, @retirements, shown.build, worker.standing.name) {
-        worker.standing.may_be_stopped
-      }
+      if @doubts.is_in_doubt(shown.build, worker.standing.name) { worker.standing.may_be_stopped }
     }
   }
   // Nothing but the user's key makes a mark.
   claim every method except [toggle_retired] {
     every build: Text, worker: Text {
-      mark = retired_at(@retirements, build, worker)
-      mark is none or mark == retired_at(old @retirements, build, worker)
+      mark = @doubts.retired_at(build, worker)
+      mark is none or mark == (old @doubts).retired_at(build, worker)
     }
   }
-  // Whoever a survey marks "Stop" is noted as marked until the moment that it's replaced.
-  claim every method {
-    if old @survey is some(last) and @survey is some(shown) and not identical(shown, last) {
-      notes_stops(@stops, last, shown.advised)
-    }
+  // Only these replace the advice, and each claims to note whoever it had marked "Stop".
+  claim every method except [finish_poll, take_survey, change_build, toggle_retired] {
+    identical(@survey, old @survey)
   }
   // What's been counted stays counted, and what's been refused stays listed.
   claim every method { @refusals.has_all(old @refusals) }
@@ -93,18 +87,15 @@ pub spec fn App.is_up_to_date(self) -> Bool {
   @campaign.builds.get(shown.build) is some(tally) and shown.is_true_to(tally)
 }
 
-pub spec fn notes_stops(stops: Stops, shown: Survey, until: Moment) -> Bool {
-  every worker in shown.workers {
-    if worker.advice is :repeating { stops.get(worker.standing.name) == Doubt { since: until } }
+// If that survey has been replaced, whoever it marked "Stop" is noted as marked until this moment.
+pub spec fn App.has_noted_stops_of(self, before: Survey?, until: Moment) -> Bool {
+  if before is some(last) and not identical(@survey, before) {
+    @doubts.has_noted_stops(last.workers, until)
   }
 }
 
-pub spec fn retired_at(by_build: Map<Text, Retirements>, build: Text, worker: Text) -> Moment? {
-  retirement_of(by_build, build, worker)?.mark.since
-}
-
 pub fn App.new(limit: Limit = usual_limit) -> App {
-  claim result.retirements.is_empty()
+  claim every build: Text, worker: Text { result.doubts.retirement_of(build, worker) is none }
 
   App { limit }
 }
@@ -144,25 +135,30 @@ pub fn App.receive(edit self, place: Str, line: [u8], now: Moment) {
   // A report retires nobody. It takes a mark off just if it's counted, and shows work by that
   // worker in that build that began after the mark was made, and isn't the first since then.
   claim every build: Text, worker: Text {
-    before = retired_at(old @retirements, build, worker)
+    before = (old @doubts).retired_at(build, worker)
     is_restarted = report.parse(line) returns batch
       and has_credible_dates(batch, now)
       and not (old @campaign).has_counted(batch)
       and (batch.build, batch.worker) == (build, worker)
       and batch.inputs > 0
       and before is some(pressed)
-      and (old @retirements)[build][worker].mark.has_reported
+      and (old @doubts).retirement_of(build, worker)?.mark.has_reported == true
       and batch.ended.micros() - batch.took.micros() > pressed.micros()
-    retired_at(@retirements, build, worker) == if is_restarted { none } else { before }
+    @doubts.retired_at(build, worker) == if is_restarted { none } else { before }
   }
 
   // Whatever its date or build, the first report after a "Stop" or a mark leaves its worker in
   // doubt.
-  claim every worker, doubt in old @stops { doubt.has_reported or @stops.has(worker) }
+  claim every worker: Text {
+    if (old @doubts).stop_of(worker) is some(doubt) and not doubt.has_reported {
+      @doubts.stop_of(worker) is not none
+    }
+  }
+
   claim every build: Text, worker: Text {
-    if retirement_of(old @retirements, build, worker) is some(before)
+    if (old @doubts).retirement_of(build, worker) is some(before)
         and before == Retirement(before.mark.since) {
-      retirement_of(@retirements, build, worker)?.elsewhere is not none
+      @doubts.retirement_of(build, worker)?.elsewhere is not none
     }
   }
 
@@ -180,8 +176,7 @@ pub fn App.receive(edit self, place: Str, line: [u8], now: Moment) {
   match @campaign.add(batch) {
     :counted => {
       @has_news = true
-      doubts.update_stops(edit @stops, batch)
-      doubts.update_retirements(edit @retirements, batch)
+      @doubts.note_report(batch)
     }
     :repeated => {}
     :conflicting => @refusals.add(conflict_note(batch))
@@ -199,6 +194,7 @@ pub fn App.finish_poll(edit self, take status: follow.Status, now: Moment) {
   claim @status == old status
   claim if @status.is_caught_up { @is_up_to_date() } else { identical(@survey, old @survey) }
   claim if @status.is_caught_up and @survey is some(shown) { (now - shown.taken).abs() < 10s }
+  claim @has_noted_stops_of(old @survey, now)
 
   @status = status
   is_old = @survey is some(last) and (now - last.taken).abs() >= survey_lifetime
@@ -206,30 +202,21 @@ pub fn App.finish_poll(edit self, take status: follow.Status, now: Moment) {
 }
 
 fn App.take_survey(edit self, now: Moment) {
-  // The user could follow the last survey's advice until now.
-  if @survey is some(last) { note_stops(edit @stops, last, now) }
+  claim @has_noted_stops_of(old @survey, now)
+
+  if @survey is some(last) { @doubts.note_stops(last.workers, now) }
   @has_news = false
   @builds = @campaign.builds_by_age()
   build = @chosen_build else @builds.last() else return
-  @survey = Survey.of(
-    build,
-    @campaign.builds[build],
-    doubts.in_doubt(@stops, @retirements, build),
-    @retirements.get(build) else Map(),
-    now,
-  )
-}
-
-fn note_stops(edit stops: Stops, shown: Survey, until: Moment) {
-  for worker in shown.workers {
-    if worker.advice is :repeating { stops[worker.standing.name] = Doubt { since: until } }
-  }
+  @survey = Survey.of(build, @campaign.builds[build], @doubts, now)
 }
 
 pub fn App.build_position(self) -> Size? { @builds.find(try @survey?.build) }
 
 // Moves to a newer build, or to an older one if `step` is negative.
 pub fn App.change_build(edit self, step: Int, now: Moment) {
+  claim @has_noted_stops_of(old @survey, now)
+
   position = (@build_position() else return) + step
   build = @builds.get(position) else return
   if not @status.is_caught_up { return }
@@ -259,43 +246,42 @@ pub fn App.toggle_retired(edit self, now: Moment) {
   claim if old @survey is some(last) { @survey is some(next) and next.has_figures_of(last) }
   claim identical(@campaign, old @campaign) and @limit == old @limit
   claim identical(@ticks_by_build, old @ticks_by_build)
+  claim @has_noted_stops_of(old @survey, now)
 
   // Only the selected worker's mark changes, in the build that's shown.
   claim every build: Text, name: Text {
-    retired_at(@retirements, build, name)
+    @doubts.retired_at(build, name)
       == if old @survey is some(last)
           and last.workers.get((old self).worker_row()) is some(selected)
           and (last.build, selected.standing.name) == (build, name) {
             if selected.advice is :retired { none } else { some(now) }
           } else {
-            retired_at(old @retirements, build, name)
+            (old @doubts).retired_at(build, name)
           }
   }
 
   // A new mark has had no report yet.
   claim every build: Text, name: Text {
-    retirement = retirement_of(@retirements, build, name)
+    retirement = @doubts.retirement_of(build, name)
     retirement is none
-      or retirement == retirement_of(old @retirements, build, name)
+      or retirement == (old @doubts).retirement_of(build, name)
       or retirement == Retirement(now)
   }
 
   row = @worker_row()
   edit shown = @survey else return
   standing = shown.workers.get(row)?.standing else return
-  edit retirements = @retirements.get_or_insert(shown.build, Map())
   if standing.is_retired {
-    _ = retirements.swap_remove(standing.name)
+    @doubts.unretire(shown.build, standing.name)
   } else {
-    retirements[standing.name] = Retirement(now)
+    @doubts.retire(shown.build, standing.name, now)
   }
 
   // The worker is about to move, and may only have been selected because its row is the first.
   @chosen_worker = standing.name
-  note_stops(edit @stops, shown, now)
+  @doubts.note_stops(shown.workers, now)
   spec before = shown
-  in_doubt = doubts.in_doubt(@stops, @retirements, shown.build)
-  shown.set_retired(standing.name, not standing.is_retired, in_doubt, now)
+  shown.set_retired(standing.name, not standing.is_retired, @doubts)
   proof survey.stays_true(before, shown, @campaign.builds[shown.build])
 }
 

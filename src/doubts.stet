@@ -1,8 +1,17 @@
-// Keeps track of the workers that the user may have stopped, until they're seen to carry on.
+// Keeps track of the workers that the user may have stopped, on the monitor's advice or by retiring
+// them. Such a worker is in doubt, and stands in for no other, until it's seen to carry on.
 //
 // A worker that's being stopped may still report the batch that it was in. Its clock may be wrong
 // and that batch may be for any build, so no single report can show that it carries on.
+import ./ranking { Ranking }
 import ./report { Report }
+
+pub type Doubts {
+  // The workers that have been marked "Stop" in any build, by name.
+  stops: Map<Text, Doubt> = Map(),
+  // By the worker's name, and then by the build in which the user retired it.
+  retirements: Map<Text, Map<Text, Retirement>> = Map(),
+}
 
 pub data Doubt {
   // When its "Stop" was gone, or the user retired it.
@@ -11,70 +20,109 @@ pub data Doubt {
   has_reported: Bool = false,
 }
 
-// The workers that have been marked "Stop" in any build, by name.
-pub type Stops = Map<Text, Doubt>
-
 // Only reports for the mark's own build take it off, but those for any build settle `elsewhere`.
 pub data Retirement { mark: Doubt, elsewhere: Doubt? }
-
-// The workers that are retired in one build, by name.
-pub type Retirements = Map<Text, Retirement>
 
 pub fn Retirement.new(now: Moment) -> Retirement {
   Retirement { mark: Doubt { since: now }, elsewhere: Doubt { since: now } }
 }
 
-// What's left of the doubt once this report from its worker has been counted.
-pub fn Doubt.after(self, report: Report) -> Doubt? {
+// What's left of the doubt once this report from its worker has been counted. The worker carries on
+// if this is at least its second report with inputs, and the batch began after the doubt did.
+fn Doubt.after(self, report: Report) -> Doubt? {
   if report.inputs == 0 { return self }
   if @has_reported and report.ended - report.took > @since { return none }
   Doubt { ..self, has_reported: true }
 }
 
-pub fn Retirement.after(self, report: Report, build: Str) -> Retirement? {
+fn Retirement.after(self, report: Report, build: Str) -> Retirement? {
   Retirement {
     mark: if report.build == build { try @mark.after(report) } else { @mark },
     elsewhere: if @elsewhere is some(doubt) { doubt.after(report) } else { none },
   }
 }
 
-// Call these two once for each report that's counted.
-pub fn update_stops(edit stops: Stops, report: Report) {
-  claim every worker: Text { (old stops).has(worker) or not stops.has(worker) }
-  claim every worker, doubt in old stops { doubt.has_reported or stops.has(worker) }
+pub fn Doubts.new() -> Doubts { Doubts {} }
 
-  if stops.get(report.worker) is some(doubt) {
-    put_or_remove(edit stops, report.worker, doubt.after(report))
+pub fn Doubts.is_retired(self, build: Text, worker: Text) -> Bool {
+  claim result == (@retired_at(build, worker) is not none)
+
+  @retirements.get(worker) is some(by_build) and by_build.has(build)
+}
+
+// A mark in this very build is left out, so that the worker stands in as before if the user takes
+// it off.
+pub fn Doubts.may_be_stopped(self, build: Text, worker: Text) -> Bool {
+  claim result == @is_in_doubt(build, worker)
+
+  if @stops.has(worker) { return true }
+  by_build = @retirements.get(worker) else return false
+  by_build.any((other, retirement) => other != build and retirement.elsewhere is not none)
+}
+
+// Call this whenever advice is replaced, since the user could have followed it until then.
+pub fn Doubts.note_stops(edit self, advised: [Ranking], until: Moment) {
+  claim @has_noted_stops(advised, until)
+  claim identical(@retirements, old @retirements)
+
+  for worker in advised {
+    if worker.advice is :repeating { @stops[worker.standing.name] = Doubt { since: until } }
   }
 }
 
-pub fn update_retirements(edit by_build: Map<Text, Retirements>, report: Report) {
-  claim every build: Text, worker: Text {
-    retirement_of(by_build, build, worker)
-      == updated(retirement_of(old by_build, build, worker), build, worker, report)
+pub fn Doubts.retire(edit self, build: Text, worker: Text, now: Moment) {
+  @retirements.get_or_insert(worker, Map())[build] = Retirement(now)
+}
+
+pub fn Doubts.unretire(edit self, build: Text, worker: Text) {
+  if edit @retirements.get(worker) is some(by_build) { _ = by_build.swap_remove(build) }
+}
+
+// Call this once for each report that's counted.
+pub fn Doubts.note_report(edit self, report: Report) {
+  // A report raises no doubt, and the first one after a "Stop" doesn't settle it.
+  claim every worker: Text {
+    (old self).stop_of(worker) is not none or @stop_of(worker) is none
+  }
+
+  claim every worker: Text {
+    (old self).stop_of(worker)?.has_reported != false or @stop_of(worker) is not none
   }
 
   claim every build: Text, worker: Text {
-    retirement_of(by_build, build, worker)?.elsewhere is none
-      or retirement_of(old by_build, build, worker)?.elsewhere is not none
+    @retirement_of(build, worker)?.elsewhere is none
+      or (old self).retirement_of(build, worker)?.elsewhere is not none
   }
 
-  for at in 0..by_build.size {
-    invariant by_build.keys() == (old by_build).keys()
-    invariant every build: Text, worker: Text {
-      before = retirement_of(old by_build, build, worker)
-      retirement_of(by_build, build, worker)
-        == if by_build.keys()[..at].has(build) {
-          updated(before, build, worker, report)
-        } else {
-          before
-        }
+  // It changes only its own worker's retirements, in every build.
+  claim every build: Text, worker: Text {
+    @retirement_of(build, worker)
+      == updated((old self).retirement_of(build, worker), build, worker, report)
+  }
+
+  if @stops.get(report.worker) is some(doubt) {
+    match doubt.after(report) {
+      some(left) => @stops[report.worker] = left
+      none => _ = @stops.swap_remove(report.worker)
     }
-
-    retirement = by_build.value_at(at).get(report.worker) else continue
-    left = retirement.after(report, by_build.key_at(at))
-    put_or_remove(edit by_build.value_at(at), report.worker, left)
   }
+
+  if edit @retirements.get(report.worker) is some(by_build) {
+    by_build = retirements_after(by_build, report)
+  }
+}
+
+fn retirements_after(by_build: Map<Text, Retirement>, report: Report) -> Map<Text, Retirement> {
+  claim every build: Text {
+    result.get(build) == updated(by_build.get(build), build, report.worker, report)
+  }
+
+  var kept = Map<Text, Retirement>()
+  for build, retirement in by_build {
+    if retirement.after(report, build) is some(left) { kept[build] = left }
+  }
+
+  kept
 }
 
 pub spec fn updated(before: Retirement?, build: Text, worker: Text, report: Report) -> Retirement? {
@@ -85,57 +133,26 @@ pub spec fn updated(before: Retirement?, build: Text, worker: Text, report: Repo
   }
 }
 
-fn put_or_remove<T>(edit by_name: Map<Text, T>, name: Str, take value: T?) {
-  match take value {
-    some(kept) => by_name[name] = kept
-    none => _ = by_name.swap_remove(name)
+pub spec fn Doubts.stop_of(self, worker: Text) -> Doubt? { @stops.get(worker) }
+
+pub spec fn Doubts.retirement_of(self, build: Text, worker: Text) -> Retirement? {
+  if @retirements.get(worker) is some(by_build) { by_build.get(build) } else { none }
+}
+
+pub spec fn Doubts.retired_at(self, build: Text, worker: Text) -> Moment? {
+  @retirement_of(build, worker)?.mark.since
+}
+
+// It has been marked "Stop", or retired in a build other than this one, and hasn't carried on.
+pub spec fn Doubts.is_in_doubt(self, build: Text, worker: Text) -> Bool {
+  @stop_of(worker) is not none or any other: Text {
+    other != build and @retirement_of(other, worker)?.elsewhere is not none
   }
 }
 
-// Those that stand in for nobody in this build, apart from any mark that they have there. That's
-// left out so that they stand in as before if the user takes it off.
-pub fn in_doubt(stops: Stops, by_build: Map<Text, Retirements>, shown: Text) -> Set<Text> {
-  claim every worker: Text {
-    if is_in_doubt(stops, by_build, shown, worker) { result.has(worker) }
-  }
-
-  var names = Set.of(stops.keys())
-  for build, retirements in by_build {
-    invariant every worker: Text {
-      if stops.has(worker) { names.has(worker) }
-    }
-
-    invariant every other: Text, worker: Text {
-      if not _rest.has(other)
-          and other != shown
-          and retirement_of(by_build, other, worker)?.elsewhere is not none {
-        names.has(worker)
-      }
-    }
-
-    if build != shown {
-      names.extend(retirements.filter((_, each) => each.elsewhere is not none).keys())
-    }
-  }
-
-  names
-}
-
-pub spec fn retirement_of(
-  by_build: Map<Text, Retirements>,
-  build: Text,
-  worker: Text,
-) -> Retirement? {
-  if by_build.get(build) is some(retirements) { retirements.get(worker) } else { none }
-}
-
-pub spec fn is_in_doubt(
-  stops: Stops,
-  by_build: Map<Text, Retirements>,
-  shown: Text,
-  worker: Text,
-) -> Bool {
-  stops.has(worker) or any build: Text {
-    build != shown and retirement_of(by_build, build, worker)?.elsewhere is not none
+// Each of these workers that's marked "Stop" is in doubt from that moment, with no report yet.
+pub spec fn Doubts.has_noted_stops(self, advised: [Ranking], until: Moment) -> Bool {
+  every worker in advised {
+    if worker.advice is :repeating { @stop_of(worker.standing.name) == Doubt { since: until } }
   }
 }

@@ -1,5 +1,5 @@
 // Counts what each worker has reached.
-import ./doubts { Retirements }
+import ./doubts { Doubts }
 import ./history { alone_has_reached, has_reached, seen_once_by }
 import ./report { Report }
 import ./tally { Branch, Tally, WorkerId, are_distinct_ids, running_is_as_reported }
@@ -7,10 +7,9 @@ import ./tally { Branch, Tally, WorkerId, are_distinct_ids, running_is_as_report
 pub data Standing {
   name: Text,
   is_running: Bool,
-  // It was marked "Stop", or retired in another build, and hasn't been seen to carry on. A worker
-  // that has just been stopped still looks as if it's running.
+  // A worker that has just been stopped still looks as if it's running. These two are what Doubts
+  // said of it, in this build, and either keeps it from standing in for another.
   may_be_stopped: Bool,
-  // The user says that they've stopped it. It may still look as if it's running, too.
   is_retired: Bool = false,
   started: Moment,
   time_spent: Duration,
@@ -24,23 +23,18 @@ pub data Standing {
 }
 
 // The result is indexed by WorkerId.
-pub fn of_each_worker(
-  tally: Tally,
-  in_doubt: Set<Text>,
-  retirements: Retirements,
-  as_of: Moment,
-) -> List<Standing> {
+pub fn of_each_worker(build: Text, tally: Tally, doubts: Doubts, as_of: Moment) -> List<Standing> {
   claim are_from(result, tally, as_of)
   claim every standing in result {
-    standing.is_retired == retirements.has(standing.name)
-      and standing.may_be_stopped == in_doubt.has(standing.name)
+    standing.is_retired == doubts.is_retired(build, standing.name)
+      and standing.may_be_stopped == doubts.may_be_stopped(build, standing.name)
   }
 
   var standings = tally.workers.map((name, worker) => Standing {
     name,
     is_running: worker.is_running(as_of),
-    may_be_stopped: in_doubt.has(name),
-    is_retired: retirements.has(name),
+    may_be_stopped: doubts.may_be_stopped(build, name),
+    is_retired: doubts.is_retired(build, name),
     started: worker.started,
     time_spent: worker.time_spent,
     pace: worker.pace(),
@@ -54,8 +48,8 @@ pub fn of_each_worker(
     invariant standings.size == workers.size
     invariant every id, standing in standings {
       standing.name == workers[id]
-        and standing.is_retired == retirements.has(standing.name)
-        and standing.may_be_stopped == in_doubt.has(standing.name)
+        and standing.is_retired == doubts.is_retired(build, standing.name)
+        and standing.may_be_stopped == doubts.may_be_stopped(build, standing.name)
         and standing.is_running == history.is_running(tally.reports, standing.name, as_of)
     }
 

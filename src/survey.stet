@@ -1,7 +1,7 @@
 // What one build's tally says at one moment. The screen is drawn from this, so that a key doesn't
 // have to wait for a pass over every branch.
 import ./advice { Reached }
-import ./doubts { Retirements }
+import ./doubts { Doubts }
 import ./finds
 import ./forecast { Forecast, Record }
 import ./history { has_reached, is_running, times_seen }
@@ -13,8 +13,6 @@ import ./tally { Tally, Total, WorkerId, are_distinct_ids, running_is_as_reporte
 pub data Survey {
   build: Text,
   taken: Moment,
-  // When the advice was last worked out, which is later if a worker has been retired since.
-  advised: Moment,
   // False if no worker is running. The pace, the forecast and the advice are then as of the end of
   // the run.
   is_live: Bool,
@@ -41,18 +39,12 @@ pub data Survey {
 
 pub data Discovery { branch: Text, at: Moment, hits: Total, workers: Size, only_worker: Text? }
 
-pub fn Survey.of(
-  build: Str,
-  tally: Tally,
-  in_doubt: Set<Text>,
-  retirements: Retirements,
-  now: Moment,
-) -> Survey {
-  claim result.build == build and result.taken == now and result.advised == now
+pub fn Survey.of(build: Text, tally: Tally, doubts: Doubts, now: Moment) -> Survey {
+  claim result.build == build and result.taken == now
   claim result.is_true_to(tally) and result.is_well_advised()
   claim every worker in result.workers {
-    (worker.advice is :retired) == retirements.has(worker.standing.name)
-      and worker.standing.may_be_stopped == in_doubt.has(worker.standing.name)
+    (worker.advice is :retired) == doubts.is_retired(build, worker.standing.name)
+      and worker.standing.may_be_stopped == doubts.may_be_stopped(build, worker.standing.name)
   }
 
   proof running_is_as_reported(tally, now)
@@ -63,7 +55,7 @@ pub fn Survey.of(
   once = tally.branches.count((_, branch) => branch.hits == 1)
   twice = tally.branches.count((_, branch) => branch.hits == 2)
   lone_finds = finds.estimate(tally)
-  by_id = standings.of_each_worker(tally, in_doubt, retirements, as_of)
+  by_id = standings.of_each_worker(build, tally, doubts, as_of)
   records = running.records(tally, by_id, lone_finds, as_of, is_live)
   order = newest_first(tally)
   discoveries = list_discoveries(tally, order)
@@ -74,7 +66,6 @@ pub fn Survey.of(
   Survey {
     build,
     taken: now,
-    advised: now,
     is_live,
     started: tally.started(),
     as_of,
@@ -91,35 +82,33 @@ pub fn Survey.of(
   }
 }
 
-// The others may have been told to stop because this worker carries on, so they're all advised
-// again. That needs no tally, which may have moved on during a backlog.
-pub fn Survey.set_retired(
-  edit self,
-  name: Str,
-  is_retired: Bool,
-  in_doubt: Set<Text>,
-  now: Moment,
-) {
+// The others may have been told to stop because this worker stood in for them, so they're all
+// advised again. That needs no tally, which may have moved on during a backlog.
+//
+// So may `doubts`, if the backlog shows that a worker carries on. But the advice goes by the
+// figures that are shown, so every doubt and every other mark stays until the next survey. New
+// doubts are added, since the advice that's being replaced may have been followed.
+pub fn Survey.set_retired(edit self, name: Str, is_retired: Bool, doubts: Doubts) {
   proved require @is_well_advised()
-  claim @is_well_advised() and @has_figures_of(old self) and @advised == now
+  claim @is_well_advised() and @has_figures_of(old self)
   claim every worker in @workers {
     any before in old @workers {
       worker.standing.name == before.standing.name
         and (worker.advice is :retired)
           == if worker.standing.name == name { is_retired } else { before.advice is :retired }
         and worker.standing.may_be_stopped
-          == (before.standing.may_be_stopped or in_doubt.has(before.standing.name))
+          == (before.standing.may_be_stopped or doubts.may_be_stopped(@build, before.standing.name))
     }
   }
 
   revised = @workers.map(worker => Standing {
     ..worker.standing,
-    may_be_stopped: worker.standing.may_be_stopped or in_doubt.has(worker.standing.name),
+    may_be_stopped: worker.standing.may_be_stopped
+      or doubts.may_be_stopped(@build, worker.standing.name),
     is_retired: if worker.standing.name == name { is_retired } else { worker.standing.is_retired },
   })
 
   @workers = ranking.rank_workers(revised, @reached, @discoveries.size)
-  @advised = now
 }
 
 pub spec fn Survey.is_true_to(self, tally: Tally) -> Bool {
@@ -190,7 +179,7 @@ pub proof fn stays_true(before: Survey, after: Survey, tally: Tally) {
 
 // It differs only in the advice and its order, and in who's retired or may have been stopped.
 pub spec fn Survey.has_figures_of(self, other: Survey) -> Bool {
-  identical(self, Survey { ..other, workers: @workers, advised: @advised })
+  identical(self, Survey { ..other, workers: @workers })
     and ranking.have_same_figures(@workers, other.workers)
 }
 

@@ -8,7 +8,7 @@ import ./verdict { Verdict }
 fn survey_of(reports: [Report], now: Moment) -> Survey {
   var counted = Tally.new()
   for each in reports { _ = counted.add(each) }
-  Survey.of("b1", counted, Set(), Map(), now)
+  Survey.of("b1", counted, Doubts.new(), now)
 }
 
 test "a branch that two workers each reached once has been seen twice" {
