@@ -12,7 +12,7 @@ pub type Advice =
   | promising
   | untried    // Give it more time, since it's too new to judge.
   | distinct   // Keep it, since it has branches of its own.
-  | needed     // Keep it, since the other workers that carry on can't stand in for it.
+  | needed     // Keep it, since the other workers can't stand in for it.
   | repeating  // Stop it.
   | silent     // Check on it.
   | retired    // There's nothing to do, since the user has stopped it.
@@ -34,13 +34,13 @@ pub fn advise(standings: [Standing], reached: Reached, branches: Size) -> List<A
   // Following all of the advice at once abandons no branch, and leaves somebody testing.
   claim abandons_nothing(reached, standings, result)
   claim if result.has(:repeating) {
-    any id in 0..result.size { carries_on(standings, result, id) }
+    any id in 0..result.size { is_stand_in(standings, result, id) }
   }
 
   field = Field.of(standings.filter(standing => standing.is_running))
   var advice = standings.map(standing => on_its_own_merits(standing, field))
 
-  // How many workers can be counted on, in all and for each branch.
+  // How many workers can stand in, in all and for each branch.
   everyone = List.filled_by(standings.size, id => WorkerId(id))
   var in_all: Int = everyone.count(id => can_stand_in(standings, advice, id))
   var by_branch = List.filled(branches, 0)
@@ -102,7 +102,7 @@ pub spec fn has_row(reached: Reached, worker: Text, row: Size) -> Bool {
 }
 
 spec fn stand_ins(ids: [WorkerId], standings: [Standing], advice: [Advice]) -> Int {
-  ids.count(id => carries_on(standings, advice, id))
+  ids.count(id => is_stand_in(standings, advice, id))
 }
 
 proof fn one_leaves(ids: [WorkerId], standings: [Standing], advice: [Advice], id: WorkerId) {
@@ -110,7 +110,7 @@ proof fn one_leaves(ids: [WorkerId], standings: [Standing], advice: [Advice], id
 
   spec after = advice.with_item_at(id, :repeating)
   claim stand_ins(ids, standings, after)
-    == stand_ins(ids, standings, advice) - Int(ids.has(id) and carries_on(standings, advice, id))
+    == stand_ins(ids, standings, advice) - Int(ids.has(id) and is_stand_in(standings, advice, id))
 }
 
 spec fn stand_ins_for(
@@ -120,7 +120,7 @@ spec fn stand_ins_for(
   reached: Reached,
   advice: [Advice],
 ) -> Int {
-  ids.count(id => carries_on(standings, advice, id) and has_row(reached, standings[id].name, row))
+  ids.count(id => is_stand_in(standings, advice, id) and has_row(reached, standings[id].name, row))
 }
 
 proof fn one_leaves_branch(
@@ -135,7 +135,7 @@ proof fn one_leaves_branch(
 
   spec after = advice.with_item_at(id, :repeating)
   spec leaves =
-    ids.has(id) and carries_on(standings, advice, id) and has_row(reached, standings[id].name, row)
+    ids.has(id) and is_stand_in(standings, advice, id) and has_row(reached, standings[id].name, row)
   claim stand_ins_for(row, ids, standings, reached, after)
     == stand_ins_for(row, ids, standings, reached, advice) - Int(leaves)
 }
@@ -145,7 +145,8 @@ pub spec fn agrees_with(advice: Advice, standing: Standing) -> Bool {
     and (advice is :silent) == (not standing.is_running and not standing.is_retired)
 }
 
-pub spec fn carries_on(standings: [Standing], advice: [Advice], id: WorkerId) -> Bool {
+// The claims' own account of `can_stand_in`.
+pub spec fn is_stand_in(standings: [Standing], advice: [Advice], id: WorkerId) -> Bool {
   advice.get(id) is some(given)
     and given is not :repeating | :silent | :retired
     and standings.get(id) is some(standing)
@@ -157,7 +158,7 @@ pub spec fn abandons_nothing(reached: Reached, standings: [Standing], advice: [A
     every row: Size {
       if advice.get(id) == :repeating and has_row(reached, standing.name, row) {
         any other, stand_in in standings {
-          carries_on(standings, advice, other) and has_row(reached, stand_in.name, row)
+          is_stand_in(standings, advice, other) and has_row(reached, stand_in.name, row)
         }
       }
     }

@@ -40,16 +40,17 @@ pub spec fn are_well_advised(workers: [Ranking], reached: Reached, branches: Int
 }
 
 pub spec fn can_be_spared(worker: Ranking, workers: [Ranking], reached: Reached) -> Bool {
-  (any other in workers { other.is_counted_on() }) and every row: Size {
+  (any other in workers { other.is_stand_in() }) and every row: Size {
     if advice.has_row(reached, worker.standing.name, row) {
       any other in workers {
-        other.is_counted_on() and advice.has_row(reached, other.standing.name, row)
+        other.is_stand_in() and advice.has_row(reached, other.standing.name, row)
       }
     }
   }
 }
 
-pub spec fn Ranking.is_counted_on(self) -> Bool {
+// This goes by its advice.
+pub spec fn Ranking.is_stand_in(self) -> Bool {
   @advice is not :repeating | :silent | :retired and not @standing.may_be_stopped
 }
 
@@ -79,22 +80,23 @@ pub spec fn have_same_figures(workers: [Ranking], others: [Ranking]) -> Bool {
 pub spec fn is_safe_to_follow(workers: [Ranking], reports: [Report], at: Moment) -> Bool {
   every worker in workers {
     if worker.advice is :repeating {
-      (any other in workers { other.carries_on(reports, at) }) and every branch: Text {
+      (any other in workers { other.is_running_stand_in(reports, at) }) and every branch: Text {
         if has_reached(reports, worker.standing.name, branch) {
-          any other in workers { other.stands_in(reports, at, branch) }
+          any other in workers { other.stands_in_for(reports, at, branch) }
         }
       }
     }
   }
 }
 
-pub spec fn Ranking.carries_on(self, reports: [Report], at: Moment) -> Bool {
+// The same as `is_stand_in`, but whether it's running goes by the reports themselves.
+pub spec fn Ranking.is_running_stand_in(self, reports: [Report], at: Moment) -> Bool {
   @advice is not :repeating
     and not @standing.may_be_stopped
     and not @standing.is_retired
     and is_running(reports, @standing.name, at)
 }
 
-pub spec fn Ranking.stands_in(self, reports: [Report], at: Moment, branch: Text) -> Bool {
-  @carries_on(reports, at) and has_reached(reports, @standing.name, branch)
+pub spec fn Ranking.stands_in_for(self, reports: [Report], at: Moment, branch: Text) -> Bool {
+  @is_running_stand_in(reports, at) and has_reached(reports, @standing.name, branch)
 }

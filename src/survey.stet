@@ -149,13 +149,13 @@ proof fn advice_is_safe(
   prove every worker in workers { tally.workers.keys().has(worker.standing.name) }
 
   prove every worker in workers {
-    if worker.is_counted_on() { worker.carries_on(reports, at) }
+    if worker.is_stand_in() { worker.is_running_stand_in(reports, at) }
   }
 
   prove every worker in workers {
     every branch: Text {
       if worker.advice is :repeating and has_reached(reports, worker.standing.name, branch) {
-        any other in workers { other.stands_in(reports, at, branch) }
+        any other in workers { other.stands_in_for(reports, at, branch) }
       }
     }
   } by {
