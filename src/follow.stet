@@ -46,9 +46,8 @@ const bytes_per_name = 32 << 10
 pub type Follower {
   paths: List<Path>,
   cursors: Map<Text, Cursor> = Map(),
-  // The files that the last look left unread, and how many of those have been dealt with since.
-  backlog: List<Path> = [],
-  done: Size = 0,
+  // The files that the last look left unread, and that no poll has finished since.
+  backlog: Deque<Path> = Deque(),
   // What has been a trouble since that look began.
   troubles: List<Text> = [],
   bytes_until_look: Int = 0,
@@ -58,7 +57,7 @@ pub type Follower {
 pub fn Follower.new(take paths: List<Path>) -> Follower { Follower { paths } }
 
 // A look tries every path and every file. Any other poll only goes on with the backlog.
-pub fn Follower.is_look_due(self) -> Bool { @done >= @backlog.size or @bytes_until_look <= 0 }
+pub fn Follower.is_look_due(self) -> Bool { @backlog.is_empty() or @bytes_until_look <= 0 }
 
 // Passes each new line to `receive`, after its place, such as "run.jsonl:12". It begins no more
 // lines once it has read `max_bytes`, so that the keys still work during a long backlog.
@@ -83,62 +82,82 @@ pub fn Follower.poll(edit self, max_bytes: Size, receive: fn(Str, [u8])) -> Stat
   claim result.is_caught_up
     == ((old self).is_look_due() and not Cursor.read_new_lines returned :behind)
 
+  var budget: Int = max_bytes
   is_look = @is_look_due()
-  if is_look { @list_files() }
-
-  var budget: Int = max_bytes, behind = List<Path>()
-  for at in @done..@backlog.size {
-    invariant every file in @backlog[..at] {
-      not is_look or Cursor.read_new_lines(path: file) called
-    }
-
-    path = @backlog[at]
-    name = path.display()
-    edit cursor = @cursors.get_or_insert(name, Cursor {})
-    @done = at + 1
-    progress = cursor.read_new_lines(path, edit budget, receive) catch e {
-      @troubles.push(e.unquoted())
-      continue
-    }
-
-    match progress {
-      :caught_up => {}
-      :behind if is_look => behind.push(path)
-      :behind => {
-        @done = at
-        break
-      }
-      :stuck => @troubles.push("{name}:{cursor.lines_read + 1}: the line isn't finished")
-      :compressed => @troubles.push("{name}: a compressed log can't be read")
-    }
-  }
-
-  if is_look { (@backlog, @done) = (behind, 0) }
+  if is_look { @look(edit budget, receive) } else { @read_backlog(edit budget, receive) }
   @bytes_until_look -= max_bytes - budget
   Status { is_caught_up: is_look and @backlog.is_empty(), troubles: @troubles }
 }
 
-// Begins a look, with every file in the backlog.
-fn Follower.list_files(edit self) {
-  claim @done == 0 and identical(@paths, old @paths)
+// Tries every file, even once the budget is spent, and makes a backlog of those that are behind.
+fn Follower.look(edit self, edit budget: Int, receive: fn(Str, [u8])) {
+  (@backlog, @troubles, @bytes_until_look) = (Deque(), [], 0)
+  files = @list_files()
+  for at, path in files {
+    invariant every file in files[..at] { Cursor.read_new_lines(path: file) called }
+
+    if @read_file(path, edit budget, receive) == :behind { @backlog.push_back(path) }
+  }
+}
+
+// Stops at the first file that the budget doesn't cover, and so doesn't touch the rest.
+//
+// The proof of `keep_reading` in main.stet goes through this loop, and is sensitive to its shape.
+// It wasn't found when the loop took a file off first, and returned after putting it back.
+fn Follower.read_backlog(edit self, edit budget: Int, receive: fn(Str, [u8])) {
+  while @backlog.first() is some(path) {
+    if @read_file(path, edit budget, receive) == :behind { break }
+    _ = @backlog.pop_front()
+  }
+}
+
+// Returns the logs at every path. Each name that it goes through puts off the next look.
+fn Follower.list_files(edit self) -> List<Path> {
+  claim identical(@paths, old @paths) and identical(@backlog, old @backlog)
   claim every path in @paths { files_at(path) called }
-  claim @troubles.size == files_at.calls.count(call => call.result is none)
+  claim @troubles.size == (old @troubles).size + files_at.calls.count(call => call.result is none)
   claim every files_at(_) returned found {
     every file in found.files {
-      any each in @backlog { identical(each, file) }
+      any each in result { identical(each, file) }
     }
   }
 
-  (@backlog, @done, @troubles, @bytes_until_look) = ([], 0, [], 0)
+  var files = List<Path>()
   for path in @paths {
     found = files_at(path) catch e {
       @troubles.push(e.unquoted())
       continue
     }
 
-    @backlog += found.files
+    files += found.files
     @bytes_until_look += found.names * bytes_per_name
   }
+
+  files
+}
+
+// Returns none if the file can't be read. That's noted as a trouble, like being stuck or
+// compressed.
+fn Follower.read_file(
+  edit self,
+  path: Path,
+  edit budget: Int,
+  receive: fn(Str, [u8]),
+) -> Progress? {
+  name = path.display()
+  edit cursor = @cursors.get_or_insert(name, Cursor {})
+  progress = cursor.read_new_lines(path, edit budget, receive) catch e {
+    @troubles.push(e.unquoted())
+    return none
+  }
+
+  match progress {
+    :caught_up | :behind => {}
+    :stuck => @troubles.push("{name}:{cursor.lines_read + 1}: the line isn't finished")
+    :compressed => @troubles.push("{name}: a compressed log can't be read")
+  }
+
+  progress
 }
 
 // The logs at one path, and how many names had to be gone through to find them.
