@@ -11,14 +11,16 @@ pub data Status { is_caught_up: Bool = true, troubles: List<Text> = [] }
 type Cursor {
   offset: Size = 0,
   lines_read: Size = 0,
-  // These both end at `offset`. If either is no longer there, the file has been rewritten. The tail
-  // begins with the last line that wasn't blank, since one blank line is much like another.
+  // What was read, for `is_rewritten`. Both end at `offset`. The tail begins with the last line
+  // that wasn't blank, since one blank line is much like another.
   whole: Digest = Digest {},
   tail: Digest = Digest {},
-  // The file as it was when it was last opened, and what another poll would find if it's the same.
+  // The file as it was when it was last opened, and where that reading stopped.
   read_as: io.Stat? = none,
-  progress: Progress = :behind,
+  stopped: Stop = :partway,
 }
+
+type Stop = at_end | before_half_line | partway
 
 // Stands for some bytes, which may be too many to keep.
 type Digest { size: Size = 0, hash: xxh.Xxh64 = xxh.Xxh64.new() }
@@ -31,7 +33,8 @@ fn Digest.add(edit self, bytes: [u8]) {
 // A log that's no longer than this is cheap enough to check whole, each time that it changes.
 const short_log_bytes = 256 << 10
 
-// A file is stuck if it ends in the same unfinished line at two polls, even if that line has grown.
+// What a poll has to say of a file. A half line is usually being written, so a file is only stuck
+// if it ends in the same one at two polls, even if that line has grown.
 type Progress = caught_up | behind | stuck | compressed
 
 const compressed_endings: [Str] = ["gz", "bz2", "xz", "zst", "lz4", "zip"]
@@ -212,15 +215,22 @@ fn Cursor.read_new_lines(
 
   stat = stat_of(path)
   if is_compressed(path.display()) { return :compressed }
-  if stat == @read_as and @progress is not :behind { return @progress }
+  if stat == @read_as {
+    match @stopped {
+      :at_end => return :caught_up
+      :before_half_line => return :stuck
+      :partway => {}
+    }
+  }
+
   if budget <= 0 { return :behind }
 
-  stuck_at = if @progress is :stuck { some(@offset) } else { none }
+  last_half_line_at = if @stopped is :before_half_line { some(@offset) } else { none }
   file = io.open(path)
   if @read_as is some(before) and @is_rewritten(file, before, stat) { self = Cursor {} }
 
   @read_as = stat
-  @progress = :behind
+  @stopped = :partway
   var reader = file.reader(at: @offset), has_half_line = false
   while reader.read_until('\n') is some(line) {
     place = "{path.display()}:{@lines_read + 1}"
@@ -250,19 +260,33 @@ fn Cursor.read_new_lines(
     if budget <= 0 { return :behind }
   }
 
-  @progress = if has_half_line { :stuck } else { :caught_up }
-  if has_half_line and stuck_at == @offset { :stuck } else { :caught_up }
+  @stopped = if has_half_line { :before_half_line } else { :at_end }
+  if has_half_line and last_half_line_at == @offset { :stuck } else { :caught_up }
 }
 
+// Whether the file has changed other than by being added to, so that it has to be read from its
+// start. Checking all that was read at each change would take too long in a long log, so this does
+// the cheapest check that will do:
+//
+// 1. If it's another file, or it changed without growing, it can't just have been added to.
+// 2. Otherwise a short log is checked whole.
+// 3. So is a long one that grew only by blank lines, which could hide a rewrite at the same size.
+// 4. Any other has gained a report, as it does after each batch, and only its tail is checked.
+//
+// So a rewrite is missed only in the last case, and only if it leaves the tail where it was.
 fn Cursor.is_rewritten(self, file: io.File, before: io.Stat, now: io.Stat) -> Bool {
-  if not may_have_only_grown(before, now) { return true }
+  has_grown = now.is_same_file(before) and now.size > before.size
+  if now != before and not has_grown { return true }
 
-  // Blank lines can make a log grow that was otherwise rewritten at the same size.
-  is_padded = now.size > before.size and is_blank_from(file, before.size)
-  expected = if is_padded or @offset <= short_log_bytes { @whole } else { @tail }
-  var found = Digest {}, reader = file.reader(at: @offset - expected.size, max_bytes: expected.size)
+  is_padded = has_grown and is_blank_from(file, before.size)
+  expected = if @offset <= short_log_bytes or is_padded { @whole } else { @tail }
+  not expected.is_in(file, ending_at: @offset)
+}
+
+fn Digest.is_in(self, file: io.File, ending_at: Size) -> Bool {
+  var found = Digest {}, reader = file.reader(at: ending_at - @size, max_bytes: @size)
   while reader.next() is some(chunk) { found.add(chunk) }
-  (found.size, found.hash.digest()) != (expected.size, expected.hash.digest())
+  (found.size, found.hash.digest()) == (@size, @hash.digest())
 }
 
 fn is_blank_from(file: io.File, at: Size) -> Bool {
@@ -276,11 +300,6 @@ fn is_blank_from(file: io.File, at: Size) -> Bool {
 
 // A claim can name a call of this function, but not one of `receive`.
 fn pass_on(place: Str, line: [u8], receive: fn(Str, [u8])) { receive(place, line) }
-
-// A file that changed without growing has been rewritten, even if it still ends the same way.
-fn may_have_only_grown(before: io.Stat, now: io.Stat) -> Bool {
-  now == before or (now.is_same_file(before) and now.size > before.size)
-}
 
 fn is_json(line: [u8]) -> Bool {
   _ = json.parse(line) catch _ { return false }
