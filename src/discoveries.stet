@@ -7,6 +7,22 @@ import ./stopping { Ticks }
 import ./survey { Discovery, Survey }
 import ./words
 
+const age_width = 13
+
+// This has room for a time in the future, as long as "2.5 days from now".
+const wide_age_width = 17
+
+table Column | title: Str   | width: ui.Length       | align: ui.Align {
+  branch     | "Branch"     | :weighted(2)           | :left
+  age        | "Discovered" | :fixed(age_width)      | :right
+  wide_age   | "Discovered" | :fixed(wide_age_width) | :right
+  hits       | "Hits"       | :fixed(6)              | :right
+  reached_by | "Reached by" | :fill                  | :left
+}
+
+const usual_columns: [Column] = [:branch, :age, :hits, :reached_by]
+const left_behind_columns: [Column] = [:branch, :wide_age, :hits, :reached_by]
+
 // Shows just the branches that `worker` alone has reached, if there's one. Returns the row that's
 // selected now.
 pub fn show(survey: Survey, worker: Text?, selected: Size, now: Moment, room: Room) -> Size {
@@ -21,7 +37,7 @@ pub fn show(survey: Survey, worker: Text?, selected: Size, now: Moment, room: Ro
     [""]
   }
 
-  list(survey, shown, endings, selected, now, room, age_width: 13)
+  list(survey, shown, usual_columns, endings, selected, now, room)
 }
 
 // The same, for the branches that stopping the ticked workers would leave behind.
@@ -37,27 +53,25 @@ pub fn show_left_behind(
     if is_left { shown.push(survey.discoveries[at]) }
   }
 
-  // There's room for a time in the future, as long as "2.5 days from now".
-  list(survey, shown, [" that would be left behind"], selected, now, room, age_width: 17)
+  list(survey, shown, left_behind_columns, [" that would be left behind"], selected, now, room)
 }
 
 // `endings` has the ways to say which branches these are, longest first.
 fn list(
   survey: Survey,
   shown: [read Discovery],
+  columns: [Column],
   endings: [Text],
   selected: Size,
   now: Moment,
   room: Room,
-  age_width: Size,
 ) -> Size {
   var row = selected
-  columns = [
-    ui.TableColumn { title: "Branch", width: :weighted(2) },
-    ui.TableColumn { title: "Discovered", width: :fixed(age_width), align: :right },
-    ui.TableColumn { title: "Hits", width: :fixed(6), align: :right },
-    ui.TableColumn { title: "Reached by" },
-  ]
+  headings = columns.map(column => ui.TableColumn {
+    title: column.title,
+    width: column.width,
+    align: column.align,
+  })
 
   titles = endings.map(ending => "{words.branches(shown.size)}{ending}")
   chart(shown.map(discovery => discovery.at), survey.started, survey.as_of, now)
@@ -68,10 +82,10 @@ fn list(
     () => {
       row = ui.table_list(
         "branches",
-        columns,
+        headings,
         shown.size,
         selected,
-        (index, column) => cell(shown[index], column, now, age_width),
+        (index, at) => cell(shown[index], columns[at], now),
       )
     },
   )
@@ -79,20 +93,16 @@ fn list(
   row
 }
 
-fn cell(discovery: Discovery, column: Size, now: Moment, age_width: Size) {
+fn cell(discovery: Discovery, column: Column, now: Moment) {
   match column {
-    0 => names.show(discovery.branch)
-    1 => {
-      age = words.age(discovery.at, now)
-      ahead = age.replace("from now", "ahead")
-      shortest = ahead.replace("days", "d").replace("years", "y")
-      ui.label(fit.first_within(age_width, [age, ahead, shortest]), align: :right)
-    }
-    2 => {
+    :branch => names.show(discovery.branch)
+    :age => ui.label(fit.age(age_width, discovery.at, now), align: :right)
+    :wide_age => ui.label(fit.age(wide_age_width, discovery.at, now), align: :right)
+    :hits => {
       style = Style { color: if discovery.hits <= 2 { :green } else { :usual } }
       ui.label(words.amount(F64(discovery.hits)), style: style, align: :right)
     }
-    else => if discovery.only_worker is some(name) {
+    :reached_by => if discovery.only_worker is some(name) {
       names.show(name)
     } else {
       wordings = ["{discovery.workers} workers", "{discovery.workers}"]

@@ -19,24 +19,33 @@ test "only nothing is written as 0" (count: u32, divisor: u32) {
   expect (amount(F64(count) / (F64(divisor) + 1.0)) == "0") == (count == 0)
 }
 
+// The words in a time that can be shortened. fit.stet chooses among these.
+pub table Wording | days: Str | years: Str | future: Str {
+  full            | "days"    | "years"    | "from now"
+  short_years     | "days"    | "yrs"      | "from now"
+  short_future    | "days"    | "years"    | "ahead"
+  shortest        | "d"       | "y"        | "ahead"
+}
+
 // This takes seconds, since a wait can be longer than any Duration.
-pub fn span(seconds: F64) -> Text {
+pub fn span(seconds: F64, wording: Wording = :full) -> Text {
   days = seconds / 86_400.0
   if seconds < 1.0 { return "1 s" }
   if seconds < 90.0 { return "{seconds.to_fixed(0)} s" }
   if seconds < 5400.0 { return "{(seconds / 60.0).to_fixed(0)} min" }
   if days < 2.0 { return "{few_digits(seconds / 3600.0)} h" }
-  if days < 730.0 { "{few_digits(days)} days" } else { "{amount(days / 365.25)} years" }
+  if days < 730.0 { return "{few_digits(days)} {wording.days}" }
+  "{amount(days / 365.25)} {wording.years}"
 }
 
 expect [0.2, 45.0, 600.0, 9000.0, 3e5, 1e12].map(span)
   == ["1 s", "45 s", "10 min", "2.5 h", "3.5 days", "32k years"]
 
 // A worker's clock may be ahead of this one. A few seconds of that aren't worth mentioning.
-pub fn age(moment: Moment, now: Moment) -> Text {
-  length = span((now - moment).abs().float_seconds())
+pub fn age(moment: Moment, now: Moment, wording: Wording = :full) -> Text {
+  length = span((now - moment).abs().float_seconds(), wording)
   if moment > now + 10s {
-    "{length} from now"
+    "{length} {wording.future}"
   } else if moment > now {
     "1 s ago"
   } else {

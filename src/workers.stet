@@ -7,14 +7,16 @@ import ./names
 import ./ranking { Ranking }
 import ./words
 
-table Column | title: Str | width: ui.Length | align: ui.Align {
-  worker     | "Worker"   | :fill            | :left
-  time       | "Time"     | :fixed(9)        | :right
-  pace       | "Inputs/s" | :fixed(8)        | :right
-  reached    | "Reached"  | :fixed(7)        | :right
-  alone      | "Alone"    | :fixed(7)        | :right
-  once       | "Once"     | :fixed(6)        | :right
-  advice     | "Advice"   | :fixed(15)       | :left
+const time_width = 9
+
+table Column | title: Str | width: ui.Length   | align: ui.Align {
+  worker     | "Worker"   | :fill              | :left
+  time       | "Time"     | :fixed(time_width) | :right
+  pace       | "Inputs/s" | :fixed(8)          | :right
+  reached    | "Reached"  | :fixed(7)          | :right
+  alone      | "Alone"    | :fixed(7)          | :right
+  once       | "Once"     | :fixed(6)          | :right
+  advice     | "Advice"   | :fixed(15)         | :left
 }
 
 // Below this width, some columns give up their room to the workers' names.
@@ -98,10 +100,7 @@ fn cell(worker: Ranking, column: Column) {
   (verdict, color) = badge(worker.advice)
   text: Text = match column {
     :worker => return names.show(standing.name)
-    :time => {
-      span = words.span(standing.time_spent.float_seconds())
-      if column.has_room_for(span) { span } else { span.replace("years", "yrs") }
-    }
+    :time => fit.span(time_width, standing.time_spent.float_seconds())
     :pace => if standing.is_running { words.amount(standing.pace) } else { "-" }
     :reached => count_in(column, standing.reached)
     :alone => count_in(column, standing.alone)
