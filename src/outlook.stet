@@ -46,19 +46,27 @@ fn figures(survey: Survey, now: Moment, width: Size) {
         or value.starts_with("{survey.once.with_commas()} in "))
   }
 
-  // The counts get three sevenths. If that's too little, the gap and the bars give way.
-  share = ((width - 4) * 3).ceil_div(7)
-  (gap, right) = if share >= evidence_width {
-    (4, share)
-  } else {
-    (2, min(evidence_width, width * 5 / 9))
-  }
-
+  (gap, right) = gap_and_evidence_width(width)
   ui.row(gap: gap, () => {
     ui.column(width: :fill, () => chances(survey, width - gap - right))
     ui.column(width: :fixed(right), () => evidence(survey, now, right))
   })
 }
+
+// The counts get three sevenths of what a wide gap leaves. If that's too little, the gap and the
+// bars give way, until the counts have five ninths of the panel. That's just enough for them on a
+// screen of 60 columns, the narrowest that has to show everything. On a narrower one, both shrink.
+fn gap_and_evidence_width(panel_width: Size) -> (Size, Size) {
+  (wide_gap, narrow_gap) = (4, 2)
+  usual_share = ((panel_width - wide_gap) * 3).ceil_div(7)
+  if usual_share >= evidence_width { return (wide_gap, usual_share) }
+
+  largest_share = panel_width * 5 / 9
+  (narrow_gap, min(evidence_width, largest_share))
+}
+
+expect [80, 60, 40].map(columns => gap_and_evidence_width(Room { columns, rows: 24 }.panel_width()))
+  == [(4, 31), (2, 31), (2, 20)]
 
 fn headline(survey: Survey, is_brief: Bool) -> Text {
   forecast = survey.forecast else return "No inputs have been tried yet."

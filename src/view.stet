@@ -109,6 +109,9 @@ fn page_key(edit app: App, key: Char, page: Page, title: Str) {
   }
 }
 
+const header_gap = 2
+const header_padding = 1
+
 fn header(app: App) {
   claim ui.label(content: build_title(app)) called
   claim if app.problem_count() > 0 {
@@ -117,13 +120,10 @@ fn header(app: App) {
 
   var columns = 0
   ui.with_size(height: :fixed(0), (width, _) => columns = width)
-  ui.row(gap: 2, padding: (1, 0), () => {
+  ui.row(gap: header_gap, padding: (header_padding, 0), () => {
     ui.label(build_title(app), style: Style { bold: true }, width: :fill)
     if app.problem_count() > 0 {
-      ui.label(app.problem_count().with_noun("problem", "problems"), style: Style {
-        color: :red,
-        bold: true,
-      })
+      ui.label(problems_label(app.problem_count()), style: Style { color: :red, bold: true })
     }
 
     if not app.status.is_caught_up {
@@ -132,17 +132,28 @@ fn header(app: App) {
       if survey.is_live {
         ui.label("{words.amount(survey.pace)} inputs/s", style: Style { color: :green })
       } else {
-        ui.label(ended_notice(app, columns), style: Style { color: :yellow })
+        room = room_for_notice(app, columns)
+        notice = fit.first_within(room, ["No worker is running", "None running"])
+        ui.label(notice, style: Style { color: :yellow })
       }
     }
   })
 }
 
-// Of the header, only the build's name may be cut.
-fn ended_notice(app: App, columns: Int) -> Text {
-  counts = " Build {app.builds.size} of {app.builds.size}:…  {app.problem_count().with_commas()} problems   "
-  fit.first_within(columns - counts.char_count(), ["No worker is running", "None running"])
+// What the header's other two labels leave, if the build's name is cut to an ellipsis. It allows
+// for the last build's position and for a few problems, so that the notice keeps its words when the
+// user changes builds or the first problem is listed.
+fn room_for_notice(app: App, columns: Int) -> Int {
+  others = [
+    "{position_label(app.builds.size, app.builds.size)}…",
+    problems_label(max(app.problem_count(), 2)),
+  ]
+  columns - 2 * header_padding - others.sum(label => label.char_count() + header_gap)
 }
+
+fn problems_label(count: Size) -> Text { count.with_noun("problem", "problems") }
+
+fn position_label(number: Int, builds: Size) -> Text { "Build {number} of {builds}:" }
 
 // The position comes first, so that a long name can't push it off the screen.
 fn build_title(app: App) -> Text {
@@ -155,7 +166,7 @@ fn build_title(app: App) -> Text {
   if app.builds.size == 1 {
     "Build {name}"
   } else {
-    "Build {position + 1} of {app.builds.size}: {name}"
+    "{position_label(position + 1, app.builds.size)} {name}"
   }
 }
 
