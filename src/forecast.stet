@@ -24,6 +24,8 @@ pub type Forecast {
   // That of all the running workers, whether they find anything or not.
   pace: F64,
   sources: List<Source>,
+  // The longest that any worker has run, of those that have a part in it.
+  pub readonly longest_time: Duration,
 }
   claim @sources.size > 0
 
@@ -35,7 +37,13 @@ pub fn Forecast.of(running: [Record]) -> Forecast? {
   if running.is_empty() { return none }
   pace = running.sum(record => record.pace)
   finders = running.filter(record => record.once > 0)
-  if finders.size > 0 { return Forecast { pace, sources: finders.map(source_of) } }
+  if finders.size > 0 {
+    return Forecast {
+      pace,
+      sources: finders.map(source_of),
+      longest_time: longest_time_of(finders),
+    }
+  }
 
   // With nothing to measure, one guess covers them all.
   team = Record {
@@ -44,7 +52,11 @@ pub fn Forecast.of(running: [Record]) -> Forecast? {
     pace,
   }
 
-  Forecast { pace, sources: [source_of(team)] }
+  Forecast { pace, sources: [source_of(team)], longest_time: longest_time_of(running) }
+}
+
+fn longest_time_of(records: [Record]) -> Duration {
+  records.map(record => record.time_spent).max() else panic("a forecast has a worker")
 }
 
 // If any has a branch that was seen once, it adds up just those. Otherwise it's a guess, from the
@@ -99,6 +111,7 @@ pub fn Forecast.is_measured(self) -> Bool { @sources.all(source => source.curve.
 // Slows the workers to one input a second between them, so that each second stands for an input.
 pub fn Forecast.in_inputs(self) -> Forecast {
   Forecast {
+    ..self,
     pace: 1.0,
     sources: @sources.map(source => Source { ..source, pace: source.pace / @pace }),
   }

@@ -21,22 +21,35 @@ pub fn show(survey: Survey, limit: Limit, now: Moment, room: Room) {
   claim ui.text(
     content: "These are estimates. However long it stays quiet, more may remain."
   ) called
-  claim before figures(shown, _, _) { identical(shown, survey) }
+  claim before figures(shown, _, _, _) { identical(shown, survey) }
 
   width = room.panel_width()
-  verdict = verdict_on(survey, limit)
-  full = headline(survey, is_brief: false)
+  forecast = survey.forecast()
+
+  // A wait that's in inputs can't be compared with the limit.
+  verdict = if survey.pace > 0.0 and forecast is some(timed) {
+    verdict_on(timed, limit, survey.is_live)
+  } else {
+    "Your limit is {limit.in_words()}."
+  }
+
+  full = headline(survey, forecast, is_brief: false)
   rows = fit.rows_for(full, width) + fit.rows_for(verdict, width) + fit.rows_for(caveat, width)
-  opening = if room.holds_beside_table(rows) { full } else { headline(survey, is_brief: true) }
+  opening = if room.holds_beside_table(rows) {
+    full
+  } else {
+    headline(survey, forecast, is_brief: true)
+  }
+
   ui.panel("Is testing still finding anything?", height: :fit, padding: (1, 0), () => {
     ui.text(opening, style: Style { bold: true })
     ui.text(verdict)
-    if room.holds_beside_table(rows + figure_rows) { figures(survey, now, width) }
+    if room.holds_beside_table(rows + figure_rows) { figures(survey, forecast, now, width) }
     ui.text(caveat, style: muted)
   })
 }
 
-fn figures(survey: Survey, now: Moment, width: Size) {
+fn figures(survey: Survey, forecast: Forecast?, now: Moment, width: Size) {
   // Each count stands beside its own name.
   claim fact("Branches reached", survey.discoveries.size.with_commas()) called
   claim fact("Seen twice", survey.twice.with_commas()) called
@@ -48,7 +61,10 @@ fn figures(survey: Survey, now: Moment, width: Size) {
 
   (gap, right) = gap_and_evidence_width(width)
   ui.row(gap: gap, () => {
-    ui.column(width: :fill, () => chances(survey, width - gap - right))
+    ui.column(width: :fill, () => if forecast is some(known) {
+      chances(survey, known, width - gap - right)
+    })
+
     ui.column(width: :fixed(right), () => evidence(survey, now, right))
   })
 }
@@ -68,8 +84,8 @@ fn gap_and_evidence_width(panel_width: Size) -> (Size, Size) {
 expect [80, 60, 40].map(columns => gap_and_evidence_width(Room { columns, rows: 24 }.panel_width()))
   == [(4, 31), (2, 31), (2, 20)]
 
-fn headline(survey: Survey, is_brief: Bool) -> Text {
-  forecast = survey.forecast else return "No inputs have been tried yet."
+fn headline(survey: Survey, if_any: Forecast?, is_brief: Bool) -> Text {
+  forecast = if_any else return "No inputs have been tried yet."
   (even, likely) = (wait(survey, forecast, 0.5), wait(survey, forecast, 0.9))
   if not forecast.is_measured() {
     if is_brief {
@@ -83,15 +99,10 @@ fn headline(survey: Survey, is_brief: Bool) -> Text {
   "{opening} odds of a new branch within {even}, and 9 in 10 within {likely}."
 }
 
-// A wait that's in inputs can't be compared with the limit.
-pub fn verdict_on(survey: Survey, limit: Limit) -> Text {
-  if survey.pace > 0.0 and Verdict.of(survey.records, limit) is some(verdict) {
-    condition = if survey.is_live { "" } else { ", if testing resumes" }
-    doubt = if survey.forecast?.is_measured() == true { "" } else { " (a guess)" }
-    return "{verdict.in_words(limit)}{condition}{doubt}."
-  }
-
-  "Your limit is {limit.in_words()}."
+pub fn verdict_on(forecast: Forecast, limit: Limit, is_live: Bool) -> Text {
+  condition = if is_live { "" } else { ", if testing resumes" }
+  doubt = if forecast.is_measured() { "" } else { " (a guess)" }
+  "{Verdict.of(forecast, limit).in_words(limit)}{condition}{doubt}."
 }
 
 fn why_a_guess(survey: Survey) -> Str {
@@ -112,8 +123,7 @@ fn wait(survey: Survey, forecast: Forecast, chance: F64) -> Text {
   }
 }
 
-fn chances(survey: Survey, width: Int) {
-  forecast = survey.forecast else return
+fn chances(survey: Survey, forecast: Forecast, width: Int) {
   title = if forecast.is_measured() {
     "Chance of a new branch"
   } else {

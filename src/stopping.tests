@@ -64,7 +64,7 @@ test "a worker's own wait is the one that the overview would give if it ran alon
   for worker in candidates(survey) {
     name = worker.standing.name
     others = names_of(WorkerName.all).filter(other => other != name)
-    alone = survey_of(silenced(reports, others)).forecast else panic("it's running")
+    alone = survey_of(silenced(reports, others)).forecast() else panic("it's running")
     expect own_wait(survey, name)
       == if worker.standing.once > 0 { alone.wait_for(0.5) } else { none }
   }

@@ -29,9 +29,7 @@ pub data Survey {
   discoveries: List<Discovery>,
   // Where each worker's branches are in that list.
   reached: Reached,
-  // This describes only the running workers, while the counts above are the whole build's.
-  forecast: Forecast?,
-  // What the forecast is made from.
+  // One for each worker that the forecast is for, while the counts above are the whole build's.
   records: List<Record>,
   // In the overview's order.
   workers: List<Ranking>,
@@ -76,10 +74,17 @@ pub fn Survey.of(build: Text, tally: Tally, doubts: Doubts, now: Moment) -> Surv
     finds: lone_finds.sum(),
     discoveries,
     reached,
-    forecast: Forecast.of(records),
     records,
     workers: ranked,
   }
+}
+
+// There's none until an input has been tried.
+pub fn Survey.forecast(self) -> Forecast? {
+  claim (result is none) == @records.is_empty()
+  claim if result is some(forecast) { forecast.is_made_from(@records) }
+
+  Forecast.of(@records)
 }
 
 // The others may have been told to stop because this worker stood in for them, so they're all
@@ -121,10 +126,10 @@ pub spec fn Survey.is_true_to(self, tally: Tally) -> Bool {
     and @is_live == (any name, _ in tally.workers { is_running(tally.reports, name, @taken) })
     and (not @is_live or @as_of == @taken)
     and ranking.is_safe_to_follow(@workers, tally.reports, @as_of)
-    // Once an input has been tried there's always a forecast, and no silent worker has a part in
-    // it.
-    and (@forecast is none) == (@inputs == 0)
-    and (not @is_live or @forecasts_those_running(tally))
+    // Once an input has been tried there are records to forecast from, and no silent worker has
+    // one.
+    and @records.is_empty() == (@inputs == 0)
+    and (not @is_live or running.are_of_those_running(@records, tally, @as_of))
 }
 
 pub spec fn Survey.is_well_advised(self) -> Bool {
@@ -207,12 +212,6 @@ pub spec fn says_who_reached(reached: Reached, discoveries: [Discovery], tally: 
       rows.has(row) == has_reached(tally.reports, name, discovery.branch)
     }
   }
-}
-
-pub spec fn Survey.forecasts_those_running(self, tally: Tally) -> Bool {
-  running.are_of_those_running(@records, tally, @as_of)
-    and @forecast is some(forecast)
-    and forecast.is_made_from(@records)
 }
 
 // Returns the positions of the tally's branches.

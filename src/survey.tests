@@ -227,8 +227,8 @@ test "the forecast is that of the running workers, each by its own record and pa
   (reports, now) = (reports_of(stints), minute(each(60, 200)))
   running = running_now_or_last(reports, now)
   found = survey_of(reports, now)
-  expect (found.forecast is none) == running.is_empty()
-  forecast = found.forecast else return
+  expect (found.forecast() is none) == running.is_empty()
+  forecast = found.forecast() else return
   expect forecast.is_measured() == running.any(last => hits_on_seen(reports, last.worker, 1) > 0.0)
   next_input = model_chance(reports, running, 1.0 / joint_pace(running))
   expect (forecast.in_inputs().chance_within(1.0) / next_input).is_near(1.0, 1e-6)
@@ -261,7 +261,8 @@ test "the verdict and the time left agree with the model's chances" (
 ) {
   (reports, now, limit) = (reports_of(stints), minute(each(60, 200)), F64(minutes * 60))
   running = running_now_or_last(reports, now)
-  verdict = Verdict.of(survey_of(reports, now).records, limit_of("{minutes}m"))
+  verdict =
+    survey_of(reports, now).forecast().map(forecast => Verdict.of(forecast, limit_of("{minutes}m")))
   expect (verdict is none) == running.is_empty()
   finders = running.filter(last => hits_on_seen(reports, last.worker, 1) > 0.0)
   added_up = if finders.is_empty() { running } else { finders }
@@ -281,6 +282,11 @@ test "the verdict and the time left agree with the model's chances" (
   }
 }
 
+// The forecast but for its workers' Time, to which an empty batch does add.
+fn curves_of(survey: Survey) -> Forecast? {
+  Forecast.of(survey.records.map(record => Record { ..record, time_spent: 0s }))
+}
+
 test "a run ends with its last work, and empty batches change nothing that's forecast from it" (
   stints: Stints,
 ) {
@@ -288,5 +294,5 @@ test "a run ends with its last work, and empty batches change nothing that's for
   work = reports.filter(each => each.inputs > 0)
   last_work = work.map(each => each.ended).max() else return
   (found, plain) = (survey_of(reports, minute(200)), survey_of(work, minute(200)))
-  expect found.as_of == last_work and found.forecast == plain.forecast
+  expect found.as_of == last_work and curves_of(found) == curves_of(plain)
 }

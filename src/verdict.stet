@@ -12,20 +12,13 @@ pub type TimeLeft = about(F64) | more_than(F64)
 // day. This margin keeps the last bits of the arithmetic from deciding that.
 const margin = 1.0 + 1e-12
 
-// `running` has the record of each worker that the forecast is for, and there's none without one.
-pub fn Verdict.of(running: [Record], limit: Limit) -> Verdict? {
-  forecast = try Forecast.of(running)
+pub fn Verdict.of(forecast: Forecast, limit: Limit) -> Verdict {
   if forecast.wait_for(0.5) <= limit.seconds() * margin {
-    :within(time_left(forecast, limit, look_ahead(running, forecast.is_measured())))
+    // Distant forecasts are poor, so it only looks so far ahead.
+    :within(time_left(forecast, limit, furthest: 3 * forecast.longest_time))
   } else {
     :past
   }
-}
-
-// Distant forecasts are poor. A worker that has no part in this one doesn't make it reach further.
-fn look_ahead(running: [Record], is_measured: Bool) -> Duration {
-  added_up = running.filter(record => record.once > 0 or not is_measured)
-  3 * (added_up.map(record => record.time_spent).max() else panic("a forecast has a worker"))
 }
 
 fn time_left(forecast: Forecast, limit: Limit, furthest: Duration) -> TimeLeft {
@@ -57,5 +50,9 @@ pub proof fn only_finders_matter(one: [Record], other: [Record], limit: Limit) {
   require one.any(record => record.once > 0)
   require identical(one.filter(record => record.once > 0), other.filter(record => record.once > 0))
 
-  claim identical(Verdict.of(one, limit), Verdict.of(other, limit))
+  claim if Forecast.of(one) returns first and Forecast.of(other) returns second {
+    first is some(by_one)
+      and second is some(by_other)
+      and identical(Verdict.of(by_one, limit), Verdict.of(by_other, limit))
+  }
 }

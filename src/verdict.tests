@@ -53,11 +53,15 @@ test "with no forecast, or a wait in inputs, there's no verdict" {
   expect text.contains("Your limit is 8 hours.") and not text.contains("your limit")
 }
 
+fn verdict_for(running: [Record], limit: Limit) -> Verdict? {
+  Verdict.of(try Forecast.of(running), limit)
+}
+
 test "a wait that's exactly the limit is within it, at any pace" {
   for inputs in 1..=2000 {
     steady = [Record { worker: "bob", inputs: inputs * 1440, pace: F64(inputs) / 60.0 }]
-    expect Verdict.of(steady, limit_of("1d")) is some(:within(_))
-    expect Verdict.of(steady, limit_of("1439m")) == :past
+    expect verdict_for(steady, limit_of("1d")) is some(:within(_))
+    expect verdict_for(steady, limit_of("1439m")) == :past
   }
 }
 
@@ -83,9 +87,9 @@ test "a time left that's exactly as far as it looks isn't called more" {
     steady = [
       Record { worker: "bob", inputs: inputs * 360, pace: F64(inputs) / 60.0, time_spent: 6h },
     ]
-    expect Verdict.of(steady, limit_of("1d")) is some(:within(:about(left)))
+    expect verdict_for(steady, limit_of("1d")) is some(:within(:about(left)))
       and left.is_near(64_800.0, 0.001)
-    expect Verdict.of(steady, limit_of("1441m")) == :within(:more_than(64_800.0))
+    expect verdict_for(steady, limit_of("1441m")) == :within(:more_than(64_800.0))
   }
 }
 

@@ -41,8 +41,10 @@ pub fn show(survey: Survey?, ticks: Ticks, limit: Limit, selected: Size, room: R
     }
   })
 
-  (title, entries) = if survey is some(shown) and shown.is_live {
-    changes(shown, ticks, limit, room)
+  (title, entries) = if survey is some(shown)
+      and shown.is_live
+      and shown.forecast() is some(forecast) {
+    changes(shown, forecast, ticks, limit, room)
   } else {
     ("What it would change", [])
   }
@@ -87,14 +89,20 @@ fn cell(survey: Survey, ticks: Ticks, worker: Ranking, column: Column) {
 }
 
 // Returns the lower panel's title and entries, in as much detail as leaves room for a worker's row.
-fn changes(survey: Survey, ticks: Ticks, limit: Limit, room: Room) -> (Text, List<(Text, Text)>) {
+fn changes(
+  survey: Survey,
+  forecast: Forecast,
+  ticks: Ticks,
+  limit: Limit,
+  room: Room,
+) -> (Text, List<(Text, Text)>) {
   left = words.branches(stopping.left_behind(survey, ticks).count(is_left => is_left))
   unticked = stopping.unticked(survey, ticks)
   width = room.panel_width()
   var entries = List<(Text, Text)>(), title = "What it would change"
   for detail in Detail.all {
     entries = [
-      ("Now", as_it_is(survey, limit, detail)),
+      ("Now", as_it_is(forecast, limit, detail)),
       ("Unticked only", prospects(unticked, limit, detail)),
       ("Left behind", left),
     ]
@@ -106,10 +114,9 @@ fn changes(survey: Survey, ticks: Ticks, limit: Limit, room: Room) -> (Text, Lis
   (title, entries)
 }
 
-fn as_it_is(survey: Survey, limit: Limit, detail: Detail) -> Text {
-  forecast = survey.forecast else panic("a running worker has tried inputs")
+fn as_it_is(forecast: Forecast, limit: Limit, detail: Detail) -> Text {
   if detail is not :sentences {
-    return in_brief(forecast, verdict_of(survey.records, limit), detail)
+    return in_brief(forecast, Verdict.of(forecast, limit), detail)
   }
 
   wait = if forecast.is_measured() {
@@ -118,7 +125,7 @@ fn as_it_is(survey: Survey, limit: Limit, detail: Detail) -> Text {
     "At a guess, the next new branch takes {words.span(forecast.wait_for(0.5))} or more."
   }
 
-  "{wait}\n{outlook.verdict_on(survey, limit)}"
+  "{wait}\n{outlook.verdict_on(forecast, limit, is_live: true)}"
 }
 
 // These get no guess, since it could make stopping the best worker look like a gain.
@@ -129,13 +136,9 @@ fn prospects(unticked: [Record], limit: Limit, detail: Detail) -> Text {
     return "None of them has a branch that was seen once, so their chance is too small to measure. That doesn't make it zero."
   }
 
-  verdict = verdict_of(unticked, limit)
+  verdict = Verdict.of(forecast, limit)
   if detail is not :sentences { return in_brief(forecast, verdict, detail) }
   "{even_odds(forecast)}\n{verdict.in_words(limit)}."
-}
-
-fn verdict_of(running: [Record], limit: Limit) -> Verdict {
-  Verdict.of(running, limit) else panic("there's a forecast")
 }
 
 fn in_brief(forecast: Forecast, verdict: Verdict, detail: Detail) -> Text {
