@@ -2,7 +2,7 @@
 import extra/term_ui as ui
 import extra/tui { Style }
 import ./fit { Room }
-import ./forecast { Forecast, Record }
+import ./forecast { Forecast }
 import ./limit { Limit }
 import ./names
 import ./outlook
@@ -23,6 +23,13 @@ table Column | title: Str        | width: ui.Length | align: ui.Align {
 // How much is said of each forecast, most first.
 type Detail = sentences | one_line | wait_only
 
+// What the lower panel says.
+type Comparison { now: Forecast, unticked: Forecast?, left_behind: Size }
+
+// How it says that. Each entry is a label and its text.
+type Changes { title: Text = changes_title, entries: List<(Text, Text)> = [] }
+
+const changes_title = "What it would change"
 const label_width = 15
 
 // Returns the row that's selected now. The list comes first, so that its rows stay where they are
@@ -41,17 +48,15 @@ pub fn show(survey: Survey?, ticks: Ticks, limit: Limit, selected: Size, room: R
     }
   })
 
-  (title, entries) = if survey is some(shown)
-      and shown.is_live
-      and shown.forecast() is some(forecast) {
-    changes(shown, forecast, ticks, limit, room)
+  changes = if survey is some(shown) and Comparison.of(shown, ticks) is some(comparison) {
+    comparison.fitted(limit, room)
   } else {
-    ("What it would change", [])
+    Changes {}
   }
 
-  ui.panel(title, height: :fit, padding: (1, 0), () => {
-    for (name, text) in entries { entry(name, text) }
-    if entries.is_empty() { ui.text("Your limit is {limit.in_words()}.") }
+  ui.panel(changes.title, height: :fit, padding: (1, 0), () => {
+    for (name, text) in changes.entries { entry(name, text) }
+    if changes.entries.is_empty() { ui.text("Your limit is {limit.in_words()}.") }
     ui.text(outlook.caveat, style: Style { dim: true })
   })
 
@@ -88,73 +93,66 @@ fn cell(survey: Survey, ticks: Ticks, worker: Ranking, column: Column) {
   }
 }
 
-// Returns the lower panel's title and entries, in as much detail as leaves room for a worker's row.
-fn changes(
-  survey: Survey,
-  forecast: Forecast,
-  ticks: Ticks,
-  limit: Limit,
-  room: Room,
-) -> (Text, List<(Text, Text)>) {
-  left = words.branches(stopping.left_behind(survey, ticks).count(is_left => is_left))
-  unticked = stopping.unticked(survey, ticks)
-  width = room.panel_width()
-  var entries = List<(Text, Text)>(), title = "What it would change"
-  for detail in Detail.all {
-    entries = [
-      ("Now", as_it_is(forecast, limit, detail)),
-      ("Unticked only", prospects(unticked, limit, detail)),
-      ("Left behind", left),
-    ]
-    rows = entries.sum(((_, text)) => fit.rows_for(text, width - label_width))
-    if room.holds_beside_table(rows + fit.rows_for(outlook.caveat, width)) { break }
-    title = "What it would change (limit {limit.in_words()})"
+// There's nothing to compare unless a worker is running.
+fn Comparison.of(survey: Survey, ticks: Ticks) -> Comparison? {
+  if not survey.is_live { return none }
+  Comparison {
+    now: try survey.forecast(),
+    unticked: Forecast.of(stopping.unticked(survey, ticks)),
+    left_behind: stopping.left_behind(survey, ticks).count(is_left => is_left),
   }
-
-  (title, entries)
 }
 
-fn as_it_is(forecast: Forecast, limit: Limit, detail: Detail) -> Text {
-  if detail is not :sentences {
-    return in_brief(forecast, Verdict.of(forecast, limit), detail)
+// Gives as much detail as leaves room for a worker's row.
+fn Comparison.fitted(self, limit: Limit, room: Room) -> Changes {
+  width = room.panel_width()
+  for detail in [Detail.sentences, :one_line] {
+    changes = @in_words(limit, detail)
+    rows = changes.entries.sum(((_, text)) => fit.rows_for(text, width - label_width))
+    if room.holds_beside_table(rows + fit.rows_for(outlook.caveat, width)) { return changes }
   }
 
-  wait = if forecast.is_measured() {
-    even_odds(forecast)
+  @in_words(limit, :wait_only)
+}
+
+fn Comparison.in_words(self, limit: Limit, detail: Detail) -> Changes {
+  Changes {
+    // Only the sentences name the limit themselves.
+    title: if detail is :sentences {
+      changes_title
+    } else {
+      "{changes_title} (limit {limit.in_words()})"
+    },
+    entries: [
+      ("Now", describe(@now, limit, detail)),
+      ("Unticked only", describe_unticked(@unticked, limit, detail)),
+      ("Left behind", words.branches(@left_behind)),
+    ],
+  }
+}
+
+fn describe(forecast: Forecast, limit: Limit, detail: Detail) -> Text {
+  span = words.span(forecast.wait_for(0.5))
+  (sentence, phrase) = if forecast.is_measured() {
+    ("Even odds of a new branch within {span}.", "Even odds within {span}")
   } else {
-    "At a guess, the next new branch takes {words.span(forecast.wait_for(0.5))} or more."
+    ("At a guess, the next new branch takes {span} or more.", "At a guess, {span} or more")
   }
 
-  "{wait}\n{outlook.verdict_on(forecast, limit, is_live: true)}"
+  match detail {
+    :sentences => "{sentence}\n{outlook.verdict_on(forecast, limit, is_live: true)}"
+    :one_line =>
+      "{phrase}, {if Verdict.of(forecast, limit) is :past { "past" } else { "within" }} limit."
+    :wait_only => "{phrase}."
+  }
 }
 
 // These get no guess, since it could make stopping the best worker look like a gain.
-fn prospects(unticked: [Record], limit: Limit, detail: Detail) -> Text {
-  forecast = Forecast.of(unticked) else return "No worker would be left."
-  if not forecast.is_measured() {
-    if detail is not :sentences { return "Too small a chance to measure, not zero." }
-    return "None of them has a branch that was seen once, so their chance is too small to measure. That doesn't make it zero."
-  }
-
-  verdict = Verdict.of(forecast, limit)
-  if detail is not :sentences { return in_brief(forecast, verdict, detail) }
-  "{even_odds(forecast)}\n{verdict.in_words(limit)}."
-}
-
-fn in_brief(forecast: Forecast, verdict: Verdict, detail: Detail) -> Text {
-  span = words.span(forecast.wait_for(0.5))
-  wait = if forecast.is_measured() {
-    "Even odds within {span}"
-  } else {
-    "At a guess, {span} or more"
-  }
-
-  if detail is :wait_only { return "{wait}." }
-  "{wait}, {if verdict is :past { "past" } else { "within" }} limit."
-}
-
-fn even_odds(forecast: Forecast) -> Text {
-  "Even odds of a new branch within {words.span(forecast.wait_for(0.5))}."
+fn describe_unticked(unticked: Forecast?, limit: Limit, detail: Detail) -> Text {
+  forecast = unticked else return "No worker would be left."
+  if forecast.is_measured() { return describe(forecast, limit, detail) }
+  if detail is not :sentences { return "Too small a chance to measure, not zero." }
+  "None of them has a branch that was seen once, so their chance is too small to measure. That doesn't make it zero."
 }
 
 fn entry(name: Str, text: Str) {
