@@ -1,4 +1,5 @@
 // Compares workers by what they alone have reached, and recommends what to do with each.
+import ./reach { Reached, has_row, has_rows }
 import ./standings { Standing }
 import ./tally { WorkerId, are_distinct_ids }
 
@@ -16,9 +17,6 @@ pub type Advice =
   | repeating  // Stop it.
   | silent     // Check on it.
   | retired    // There's nothing to do, since the user has stopped it.
-
-// Where each worker's branches are in a list of them all, by its name.
-pub type Reached = Map<Text, List<Size>>
 
 // Whether this worker can be counted on in place of one that stops.
 fn can_stand_in(standings: [Standing], advice: [Advice], id: WorkerId) -> Bool {
@@ -90,15 +88,6 @@ fn add(edit counts: List<Int>, positions: [Size], amount: Int) {
   }
 
   for position in positions { counts[position] += amount }
-}
-
-// This worker has a list, in which no branch comes twice.
-pub spec fn has_rows(reached: Reached, worker: Text, branches: Int) -> Bool {
-  reached.get(worker) is some(rows) and are_distinct_ids(rows, branches)
-}
-
-pub spec fn has_row(reached: Reached, worker: Text, row: Size) -> Bool {
-  reached.get(worker) is some(rows) and rows.has(row)
 }
 
 spec fn stand_ins(ids: [WorkerId], standings: [Standing], advice: [Advice]) -> Int {

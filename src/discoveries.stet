@@ -4,7 +4,8 @@ import extra/tui { Style }
 import ./fit { Room }
 import ./names
 import ./stopping { Ticks }
-import ./survey { Discovery, Survey }
+import ./survey { Survey }
+import ./timeline { Discovery }
 import ./words
 
 const age_width = 13

@@ -1,15 +1,17 @@
-// The list of workers, each with its counts and its advice.
-import ./advice { Advice, Reached }
+// The list of workers, each with its counts and its advice, and the proof that the advice is safe.
+import ./advice { Advice }
 import ./history { has_reached, is_running }
+import ./reach { Reached, has_row, has_rows, says_who_reached }
 import ./report { Report }
 import ./standings { Standing }
 import ./tally { Tally }
+import ./timeline { Discovery, lists_each_branch }
 
 pub data Ranking { standing: Standing, advice: Advice }
 
 // Those with the most branches of their own come first, but the retired come after all the rest.
 pub fn rank_workers(standings: [Standing], reached: Reached, branches: Size) -> List<Ranking> {
-  proved require every standing in standings { advice.has_rows(reached, standing.name, branches) }
+  proved require every standing in standings { has_rows(reached, standing.name, branches) }
   claim is_permutation(
     result.map(worker => worker.standing.name),
     standings.map(standing => standing.name),
@@ -33,7 +35,7 @@ pub fn rank_workers(standings: [Standing], reached: Reached, branches: Size) -> 
 // The advice is safe to follow, going by these lists of the workers' branches.
 pub spec fn are_well_advised(workers: [Ranking], reached: Reached, branches: Int) -> Bool {
   every worker in workers {
-    advice.has_rows(reached, worker.standing.name, branches)
+    has_rows(reached, worker.standing.name, branches)
       and advice.agrees_with(worker.advice, worker.standing)
       and (worker.advice is not :repeating or can_be_spared(worker, workers, reached))
   }
@@ -41,9 +43,9 @@ pub spec fn are_well_advised(workers: [Ranking], reached: Reached, branches: Int
 
 pub spec fn can_be_spared(worker: Ranking, workers: [Ranking], reached: Reached) -> Bool {
   (any other in workers { other.is_stand_in() }) and every row: Size {
-    if advice.has_row(reached, worker.standing.name, row) {
+    if has_row(reached, worker.standing.name, row) {
       any other in workers {
-        other.is_stand_in() and advice.has_row(reached, other.standing.name, row)
+        other.is_stand_in() and has_row(reached, other.standing.name, row)
       }
     }
   }
@@ -99,4 +101,39 @@ pub spec fn Ranking.is_running_stand_in(self, reports: [Report], at: Moment) -> 
 
 pub spec fn Ranking.stands_in_for(self, reports: [Report], at: Moment, branch: Text) -> Bool {
   @is_running_stand_in(reports, at) and has_reached(reports, @standing.name, branch)
+}
+
+// The advice goes by the lists of who reached each branch, which agree with the reports.
+pub proof fn advice_is_safe(
+  workers: [Ranking],
+  reached: Reached,
+  discoveries: [Discovery],
+  tally: Tally,
+  at: Moment,
+) {
+  require are_well_advised(workers, reached, discoveries.size)
+  require lists_each_worker(workers, tally, at)
+  require lists_each_branch(discoveries, tally), says_who_reached(reached, discoveries, tally)
+
+  claim is_safe_to_follow(workers, tally.reports, at)
+
+  spec reports = tally.reports
+  prove every worker in workers { tally.workers.keys().has(worker.standing.name) }
+
+  prove every worker in workers {
+    if worker.is_stand_in() { worker.is_running_stand_in(reports, at) }
+  }
+
+  prove every worker in workers {
+    every branch: Text {
+      if worker.advice is :repeating and has_reached(reports, worker.standing.name, branch) {
+        any other in workers { other.stands_in_for(reports, at, branch) }
+      }
+    }
+  } by {
+    prove tally.branches.has(branch)
+    spec names = discoveries.map(discovery => discovery.branch)
+    prove names.has(branch)
+    if names.find(branch) is some(row) { prove has_row(reached, worker.standing.name, row) }
+  }
 }
