@@ -2,7 +2,7 @@
 import ./forecast { Record }
 import ./history { inputs_by, is_latest, is_running, seen_once_by }
 import ./standings { Standing }
-import ./tally { Tally, Worker, WorkerId, are_distinct_ids, running_is_as_reported }
+import ./tally { Batch, Tally, Worker, WorkerId, are_distinct_ids, running_is_as_reported }
 
 // `by_id` and `lone_finds` are indexed by WorkerId.
 pub fn records(
@@ -22,21 +22,15 @@ pub fn records(
   claim result.is_empty() == every _, worker in tally.workers { worker.inputs == 0 }
   claim if is_live { are_of_those_running(result, tally, as_of) }
 
-  var workers = tally.workers.values()
-
-  // A worker that signed off with an empty batch may still have run to the end.
-  if not is_live {
-    workers = workers.map(worker => Worker { ..worker, latest: worker.latest_work })
-  }
-
-  prove workers.any(worker => worker.is_running(as_of))
+  workers = tally.workers.values()
+  prove workers.any(worker => has_part(worker, as_of, is_live))
     == any _, worker in tally.workers { worker.inputs > 0 }
-  ids = running_ids(workers, by_id, as_of)
+  ids = ids_with_a_part(workers, by_id, as_of, is_live)
   twice = seen_twice(tally)
   found = ids.map(id => Record {
     worker: by_id[id].name,
     inputs: workers[id].inputs,
-    pace: workers[id].pace(),
+    pace: deciding_batch(workers[id], is_live).pace(),
     time_spent: workers[id].time_spent,
     finds: lone_finds[id],
     once: by_id[id].once,
@@ -51,13 +45,28 @@ pub fn records(
   found
 }
 
+// The batch that says whether a worker has a part in the forecast, and at what pace. Once the run
+// has ended, one that signed off with an empty batch may still have worked to the end.
+fn deciding_batch(worker: Worker, is_live: Bool) -> Batch {
+  if is_live { worker.latest } else { worker.latest_work }
+}
+
+fn has_part(worker: Worker, at: Moment, is_live: Bool) -> Bool {
+  worker.is_running_by(deciding_batch(worker, is_live), at)
+}
+
 // They go by name, so that sums over them don't depend on the order that reports arrived in.
-fn running_ids(workers: [Worker], by_id: [Standing], at: Moment) -> List<WorkerId> {
+fn ids_with_a_part(
+  workers: [Worker],
+  by_id: [Standing],
+  at: Moment,
+  is_live: Bool,
+) -> List<WorkerId> {
   claim are_distinct_ids(result, workers.size)
-  claim every id, worker in workers { result.has(id) == worker.is_running(at) }
+  claim every id, worker in workers { result.has(id) == has_part(worker, at, is_live) }
 
   var ids = List.filled_by(workers.size, id => WorkerId(id))
-  ids.retain(id => workers[id].is_running(at))
+  ids.retain(id => has_part(workers[id], at, is_live))
   ids.sort_by(id => by_id[id].name[..])
   ids
 }

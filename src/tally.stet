@@ -26,6 +26,9 @@ fn Batch.of(report: Report) -> Batch {
   Batch { ended: report.ended, number: report.batch, inputs: report.inputs, took: report.took }
 }
 
+// Inputs a second.
+pub fn Batch.pace(self) -> F64 { F64(@inputs) / @took.float_seconds() }
+
 // A report conflicts if its batch has already been counted, and it says something else about it.
 pub type Receipt = counted | repeated | conflicting
 
@@ -95,13 +98,16 @@ pub fn Tally.started(self) -> Moment {
   @workers.map((_, worker) => worker.started).min() else panic("a build begins with a report")
 }
 
-// A report that's dated far ahead is no better a sign of life than one from long ago.
-pub fn Worker.is_running(self, at: Moment) -> Bool {
-  @latest.inputs > 0 and (at - @latest.ended).abs() <= @longest_batch * 3 + 1m
+pub fn Worker.is_running(self, at: Moment) -> Bool { @is_running_by(@latest, at) }
+
+// Whether this batch of its own shows that it's at work. One that's dated far ahead is no better a
+// sign of life than one from long ago.
+pub fn Worker.is_running_by(self, batch: Batch, at: Moment) -> Bool {
+  batch.inputs > 0 and (at - batch.ended).abs() <= @longest_batch * 3 + 1m
 }
 
-// Inputs a second. Workers slow down as their inputs grow, so this goes by the latest batch.
-pub fn Worker.pace(self) -> F64 { F64(@latest.inputs) / @latest.took.float_seconds() }
+// Workers slow down as their inputs grow, so this goes by the latest batch.
+pub fn Worker.pace(self) -> F64 { @latest.pace() }
 
 // Going by a worker's record is the same as going through its reports.
 pub proof fn running_is_as_reported(tally: Tally, at: Moment) {
