@@ -33,58 +33,65 @@ None.
 13. A name that's shortened in a table shows its own start and its own end.
 
 ## Other rules
+### Reading logs
+- Blank lines and unknown fields are skipped. Hits are taken as given, even if they outnumber the inputs,
+  and a count of 0 isn't a hit.
+- Of two different reports for one batch, the first one read is kept, and the other is listed as a
+  problem.
 - A date is judged each time that its line is read. So a report that was too far ahead is counted if
   it's read again within the bound, and its problem stays listed. A repeat of a counted report is never
   refused, even if the clock has been put back (rule 2).
 - A report that breaks both bounds on dates is called too old. One with a wrong date for a batch that's
   already counted is listed for its date, and not as a conflict.
-- Of two different reports for one batch, the first one read is kept, and the other is listed as a
-  problem.
-- The monitor only recommends. It stops no worker, and changes no file.
-- A worker is running if its latest batch tried some inputs, and is dated within three times its
-  longest batch, plus a minute, of now. Any other is shown as silent, unless you've retired it.
+- Reports stay counted until the monitor is restarted, even if their lines are gone.
+- A compressed log, such as ann.jsonl.2.gz, is listed as a problem, even if its reports were counted
+  before it was compressed.
+- A last line that's still unfinished at the next poll is listed as a problem until it's finished.
+- A rewrite of a log of over 256 KiB is missed only if it's in place and also gains a report between two
+  polls, with the last report that was read still where it was. Any other rewritten log is read again.
+- A path that's missing at the start is an error. One that goes missing later is listed as a problem.
+- While a backlog is being read, the figures stay as they were and the build can't be changed.
+  The key r still works, and the advice then goes by the figures that are shown. A mark that a report
+  in the backlog takes off is shown until the backlog has been read.
+- During a backlog in many files, the paths are looked at again less often, so a new problem may be
+  listed late. The backlog ends only with a look that leaves nothing unread.
+
+### The forecast
 - If no worker is running, the pace, the forecast and the advice are those of the moment that the run
   ended, which is when work was last reported. The forecast is for the workers that worked until
   then, even those that have since sent a batch with no inputs. If they all have, its waits are in
   inputs, and it gives no chance for the next hour, day or week.
-- The waits and all the chances describe the running workers, each by its own record and at its own
-  pace. One worker's inputs never earn another's finds. The next input is any running worker's, in
-  proportion to their paces.
-- "Seen once" and "seen twice" mean in the whole build, so a silent worker's hits count there.
-- The pace comes from each running worker's latest batch.
-- A worker gets more time if it has branches that were seen once, and has as many for its time as
-  the running workers do on average.
-- It also gets more time until it has run for five minutes, and for a tenth as long as any running
-  worker.
+- One worker's inputs never earn another's finds. The next input is any running worker's, in proportion
+  to their paces.
+- A guess is made as if the running workers had one branch that was seen once between them, and its time
+  left looks ahead by the longest Time of them all. It says that no branch was seen once only if no
+  silent worker has one either.
+- A branch is dated by the end of the earliest batch that reached it.
+
+### Stopping and retiring
 - Of workers that repeat each other, the one that has reached least is stopped first, then the one
   that started first, and then the last by name.
 - A "Stop" counts as shown from the moment that it's advised for the build in the header, whichever
   page is open. It's gone when the advice changes or another build is shown.
-- Until it falls silent, a retired worker still counts toward the running workers' average and the
-  length of a trial.
-- A report shows that its worker carries on only when it's counted. So one that was read before the
-  "Stop" was gone or you pressed r doesn't, whatever its date, and nor does a repeat or one that's
-  refused. A batch that began at that very moment didn't begin after it.
+- A repeat, or a report that's refused, never shows that its worker carries on. Nor does one that was
+  read before the "Stop" was gone or you pressed r, whatever its date. A batch that began at that very
+  moment didn't begin after it.
 - A retired worker that's seen to carry on in other builds stands in there. In the build that has its
   mark, it's still "Retired" and stands in for nobody.
 - Taking a mark off with r undoes only that mark. An earlier "Stop", or a mark in another build, still
   keeps the worker from standing in.
-- The key s takes off every other tick in that build, even a silent worker's. It ticks a retired
-  worker only while that's listed.
-- If no running worker has a branch that was seen once, the forecast is made as if they had one
-  between them, from their inputs and pace alone, and is called a guess. It says that no branch was
-  seen once only if no silent worker has one either.
+
+### The screen
 - The limit is shown in the largest of days, hours and minutes that gives a whole number, so 24h is
   "1 day" and 90m is "90 minutes". It's shown even if there's no verdict.
-- The time left looks ahead three times the longest Time of the workers that have a part in the
-  forecast. For a guess, that's all the running workers.
 - The what-if page has its own selection, which stays on its worker. If no worker is running, it gives
   no wait or verdict, and Space, s and Enter do nothing.
+- The key s takes off even a silent worker's tick, in that build. It ticks a retired worker only while
+  that's listed.
 - In the workers' table, Reached and Alone are rounded from 1,000,000 and Once from 100,000, as in 1.2M
   or 123k, however wide the screen is. A time that doesn't fit there says "yrs" for "years".
 - A name is shortened between whole characters, so a cell of under five columns may have no room for
   both of its ends.
-- Outside the tables, a name that doesn't fit is cut at the end.
 - The reason under the workers' table has two rows, and drops the clauses that don't fit. At 80 columns
   it cuts a name that's longer than about 150 characters.
 - With too few rows, the overview leaves out the reason. If that isn't enough, it leaves out the chances
@@ -92,22 +99,3 @@ None.
   line, with the limit in its title and no time left, and then just the waits.
 - With too few columns, "Seen once" rounds the inputs beside it and then leaves them out, a time in the
   future says "ahead" for "from now", and the workers' title drops its first counts.
-- The build that started last is shown, unless the user has gone back to an older one.
-- While a backlog is being read, the figures stay as they were and the build can't be changed.
-  The key r still works, and the advice then goes by the figures that are shown. A mark that a report
-  in the backlog takes off is shown until the backlog has been read.
-- During a backlog in many files, the paths are looked at again less often, so a new problem may be
-  listed late. The backlog ends only with a look that leaves nothing unread.
-- A branch is dated by the end of the earliest batch that reached it. A count of 0 isn't a hit.
-- Hits are taken as given, even if they outnumber the inputs. Unknown fields are skipped.
-- A folder's rotated logs are read too, if just a number or a date follows `.jsonl`, as in
-  ann.jsonl.1 or ann.jsonl-20270108. Its subfolders aren't.
-- A compressed log, such as ann.jsonl.2.gz, is listed as a problem, even if its reports were counted
-  before it was compressed.
-- A last line that's still unfinished at the next poll is listed as a problem until it's finished.
-- Blank lines are skipped, and make no difference to which reports are read.
-- A file that's replaced or rewritten is read again. That's missed only in a log of over 256 KiB that's
-  rewritten in place and also gains a report between two polls, with the last report that was read
-  still where it was.
-- Reports stay counted, and bad lines stay listed, until the monitor is restarted. It saves nothing.
-- A path that's missing at the start is an error. One that goes missing later is listed as a problem.
