@@ -21,7 +21,9 @@ pub fn show(survey: Survey, limit: Limit, now: Moment, room: Room) {
   claim ui.text(
     content: "These are estimates. However long it stays quiet, more may remain."
   ) called
-  claim before figures(shown, _, _, _) { identical(shown, survey) }
+  claim before figures(shown, its_forecast, _, _) {
+    identical(shown, survey) and identical(its_forecast, survey.forecast())
+  }
 
   width = room.panel_width()
   forecast = survey.forecast()
